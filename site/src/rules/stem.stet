@@ -1,0 +1,124 @@
+// The wood of one felled trunk, as the grower has measured it. Places along it are whole
+// centimetres from the butt, and girths are millimetres.
+import json { Json }
+
+// These limits are beyond any teak tree, and are here to catch a slip of the finger.
+pub const max_length = 4000
+pub const min_girth = 100
+pub const max_girth = 10_000
+
+pub type Place = Int where 0 <= it <= max_length
+pub type Girth = Int where min_girth <= it <= max_girth
+pub data Measurement { at: Place, girth: Girth }
+
+pub type DefectKind = slight_bend | sharp_bend | surface_rot | heart_rot
+pub data Defect { kind: DefectKind, from: Place, to: Place } where from < to
+
+pub type Stem { pub readonly measurements: List<Measurement>, pub readonly defects: List<Defect> }
+  // The first measurement is at the butt and the last at the top, so no girth is ever a guess
+  // about wood beyond the tape.
+  claim @measurements.size >= 2 and @measurements[0].at == 0
+  // allow(slow-guard): A trunk is measured in a few dozen places at most.
+  claim every later in 0..@measurements.size {
+    every earlier in 0..later { @measurements[earlier].at < @measurements[later].at }
+  }
+  claim every defect in @defects { defect.to <= @measurements[@measurements.size - 1].at }
+
+pub Stem is Json
+
+pub fn Stem.new(length: Place, butt: Girth, top: Girth) -> Stem {
+  require length > 0
+
+  Stem {
+    measurements: [Measurement { at: 0, girth: butt }, Measurement { at: length, girth: top }],
+    defects: [],
+  }
+}
+
+pub fn Stem.length(self) -> Place { @measurements[@measurements.size - 1].at }
+
+// Between two measurements, the trunk is taken to taper evenly.
+pub fn Stem.girth_at(self, place: Place) -> Girth {
+  require place <= @length()
+  claim every measured in @measurements {
+    if measured.at == place { result == measured.girth }
+  }
+
+  var next = 1
+  while @measurements[next].at < place {
+    invariant 1 <= next < @measurements.size and @measurements[next - 1].at <= place
+    invariant next == 1 or @measurements[next - 1].at < place
+
+    next += 1
+  }
+
+  girth_between(@measurements[next - 1], @measurements[next], place)
+}
+
+fn girth_between(lower: Measurement, upper: Measurement, place: Place) -> Girth {
+  require lower.at <= place <= upper.at and lower.at < upper.at
+  claim min(lower.girth, upper.girth) <= result <= max(lower.girth, upper.girth)
+  claim if place == lower.at { result == lower.girth }
+  claim if place == upper.at { result == upper.girth }
+
+  (lower.girth * (upper.at - place) + upper.girth * (place - lower.at)) / (upper.at - lower.at)
+}
+
+// Replaces any measurement at the same place. One that's beyond the top makes the trunk longer.
+pub fn Stem.measure(edit self, measurement: Measurement) {
+  below = @measurements.find_where(it => it.at >= measurement.at) else @measurements.size
+  if below < @measurements.size and @measurements[below].at == measurement.at {
+    @measurements[below] = measurement
+  } else {
+    @measurements.insert(below, measurement)
+  }
+}
+
+// Any measurement but the butt's can move, as far as its neighbours.
+pub fn Stem.can_move(self, index: Size, to: Place) -> Bool {
+  if not (1 <= index < @measurements.size) { return false }
+  is_last = index == @measurements.size - 1
+  @measurements[index - 1].at < to and (is_last or to < @measurements[index + 1].at)
+}
+
+pub fn Stem.move_measurement(edit self, index: Size, to: Place) {
+  if not @can_move(index, to) { return }
+  @measurements[index].at = to
+  @defects = clipped(@defects, @measurements[@measurements.size - 1].at)
+}
+
+// The two ends stay, since they say how long the trunk is.
+pub fn Stem.can_forget(self, index: Size) -> Bool { 1 <= index < @measurements.size - 1 }
+
+pub fn Stem.forget_measurement(edit self, index: Size) {
+  if @can_forget(index) { _ = @measurements.remove(index) }
+}
+
+// Whatever part of the defect lies beyond the top is left out.
+pub fn Stem.mark(edit self, defect: Defect) {
+  for inside in clipped([defect], @length()) {
+    if not @defects.has(inside) { @defects.push(inside) }
+  }
+}
+
+pub fn Stem.change_defect(edit self, index: Size, defect: Defect) {
+  if index < @defects.size and defect.to <= @length() { @defects[index] = defect }
+}
+
+pub fn Stem.unmark(edit self, index: Size) {
+  if index < @defects.size { _ = @defects.remove(index) }
+}
+
+// A defect that ends just where a piece begins isn't in that piece.
+pub fn Defect.reaches_into(self, from: Int, to: Int) -> Bool { @from < to and from < @to }
+
+fn clipped(defects: [Defect], length: Place) -> List<Defect> {
+  claim every defect in result { defect.to <= length }
+
+  var kept = List<Defect>()
+  for defect in defects {
+    if defect.from < length { kept.push(Defect { ..defect, to: min(defect.to, length) }) }
+  }
+
+  kept
+}
