@@ -1,0 +1,59 @@
+// How a buyer rounds the sizes of a log, and how those sizes give its volume.
+import json { Json }
+
+pub type Direction = down | nearest
+pub type Step = Int where 1 <= it <= 100
+
+pub data Rounding { direction: Direction = :down, step: Step }
+
+// Rounds a size that's in finer units than the step, with `scale` of them to one of the step's.
+// A size that's exactly halfway goes up.
+pub fn Rounding.apply(self, size: Size, scale: Int = 1) -> Size {
+  require 1 <= scale <= 100 and size <= 1_000_000_000
+  spec unit = @step * scale
+  claim result % @step == 0
+  claim if @direction == :down { size - unit < result * scale <= size }
+  claim if @direction == :nearest { -unit < 2 * (result * scale - size) <= unit }
+
+  whole = @step * scale
+  nudge = if @direction == :nearest { whole / 2 } else { 0 }
+  (size + nudge) / whole * @step
+}
+
+// Volumes are counted in ten-thousandths of a cubic metre, the finest that a table uses.
+pub const volume_units_per_m3 = 10_000
+const cm3_per_volume_unit = 100
+
+pub type Bark = Int where 0 <= it <= 10
+
+pub data Scaling {
+  bark: Bark = 0,  // Centimetres taken off the diameter.
+  diameter: Rounding = Rounding { step: 1 },
+  length: Rounding = Rounding { step: 10 },
+  volume: Rounding = Rounding { step: 10 },
+}
+
+pub Scaling is Json
+
+// The diameter in centimetres that's paid for, from a girth in millimetres.
+pub fn Scaling.paid_diameter(self, girth: Size) -> Size {
+  require girth <= 10_000
+
+  // 355/113 is so near to pi that it gives the same millimetre for any girth of a tree.
+  over_bark = girth * 113 / 355
+  @diameter.apply(max(over_bark - @bark * 10, 0), scale: 10)
+}
+
+pub fn Scaling.paid_length(self, length: Size) -> Size {
+  require length <= 4000
+
+  @length.apply(length)
+}
+
+// A log is paid as a cylinder, by the trade's formula of 0.7854 × diameter² × length.
+pub fn Scaling.paid_volume(self, diameter: Size, length: Size) -> Size {
+  require diameter <= 400 and length <= 4100
+
+  cm3 = 7854 * diameter * diameter * length / 10_000
+  @volume.apply(cm3, scale: cm3_per_volume_unit)
+}
