@@ -1,0 +1,162 @@
+// A buyer's price table. It has a row for each class of thickness and a column for each band of
+// lengths, and each cell has a price per cubic metre for each grade.
+import json { Json }
+
+pub const max_rate = 1_000_000_000
+pub const max_diameter = 300
+
+// The best grade comes first.
+pub type Grade = a | b | c
+
+// Rupiah per cubic metre.
+pub type Rate = Int where 1 <= it <= max_rate
+pub type Diameter = Int where 1 <= it <= max_diameter
+pub type Length = Int where 1 <= it <= 4000
+
+// A grade with no rate isn't bought.
+pub data Cell { a: Rate? = none, b: Rate? = none, c: Rate? = none }
+
+// A class runs from its own diameter up to the next class's.
+pub data Class { name: Text, from: Diameter, cells: List<Cell> }
+
+// A band includes both of its ends, and they're equal if the buyer wants one length only.
+pub data Band { shortest: Length, longest: Length } where shortest <= longest
+
+pub type PriceTable { pub readonly classes: List<Class>, pub readonly bands: List<Band> }
+  // No log can fall in two rows or two columns.
+  // allow(slow-guard): A table has a dozen rows at most.
+  claim every later in 0..@classes.size {
+    every earlier in 0..later { @classes[earlier].from < @classes[later].from }
+  }
+  // allow(slow-guard): A table has a dozen columns at most.
+  claim every later in 0..@bands.size {
+    every earlier in 0..later { @bands[earlier].longest < @bands[later].shortest }
+  }
+  claim every class in @classes { class.cells.size == @bands.size }
+
+pub PriceTable is Json
+
+pub fn PriceTable.new() -> PriceTable { PriceTable { classes: [], bands: [] } }
+
+pub fn Cell.rate(self, grade: Grade) -> Rate? {
+  match grade {
+    :a => @a
+    :b => @b
+    :c => @c
+  }
+}
+
+fn Cell.set_rate(edit self, grade: Grade, rate: Rate?) {
+  match grade {
+    :a => @a = rate
+    :b => @b = rate
+    :c => @c = rate
+  }
+}
+
+pub fn Band.has(self, length: Int) -> Bool { @shortest <= length <= @longest }
+
+pub fn PriceTable.row_for(self, diameter: Int) -> Size? {
+  claim (result is none) == @classes.all(class => diameter < class.from)
+  claim if result is some(row) {
+    row < @classes.size
+      and every other, class in @classes { (class.from <= diameter) == (other <= row) }
+  }
+
+  @classes.find_last_where(class => class.from <= diameter)
+}
+
+pub fn PriceTable.column_for(self, length: Int) -> Size? {
+  claim every column, band in @bands { (result == column) == band.has(length) }
+  claim if result is some(column) { column < @bands.size }
+
+  @bands.find_where(band => band.has(length))
+}
+
+pub fn PriceTable.rate(self, row: Size, column: Size, grade: Grade) -> Rate? {
+  class = try @classes.get(row)
+  cell = try class.cells.get(column)
+  cell.rate(grade)
+}
+
+pub fn PriceTable.set_rate(edit self, row: Size, column: Size, grade: Grade, rate: Rate?) {
+  if row < @classes.size and column < @bands.size {
+    @classes[row].cells[column].set_rate(grade, rate)
+  }
+}
+
+pub type Percent = Int where 1 <= it <= 100
+
+// Many buyers pay a fixed share of grade A's price for a lower grade.
+pub fn PriceTable.fill_from_best(edit self, grade: Grade, percent: Percent) {
+  for edit class in @classes {
+    for edit cell in class.cells {
+      cell.set_rate(grade, Rate.of((cell.a else 0) * percent / 100))
+    }
+  }
+}
+
+pub fn PriceTable.has_class_from(self, diameter: Diameter) -> Bool {
+  @classes.any(class => class.from == diameter)
+}
+
+pub fn PriceTable.add_class(edit self, name: Str, from: Diameter) {
+  @insert_class(Class { name, from, cells: List.filled(@bands.size, Cell {}) })
+}
+
+// The class keeps its prices, and moves to its new place in the order.
+pub fn PriceTable.change_class(edit self, row: Size, name: Str, from: Diameter) {
+  if row >= @classes.size or (@classes[row].from != from and @has_class_from(from)) { return }
+  before = @classes.remove(row)
+  @insert_class(Class { ..before, name, from })
+}
+
+fn PriceTable.insert_class(edit self, take class: Class) {
+  require class.cells.size == @bands.size
+
+  if @has_class_from(class.from) { return }
+  row = @classes.find_where(other => other.from > class.from) else @classes.size
+  @classes.insert(row, class)
+}
+
+pub fn PriceTable.remove_class(edit self, row: Size) {
+  if row < @classes.size { _ = @classes.remove(row) }
+}
+
+// Whether the band shares a length with one of the table's, other than the one in `except`.
+pub fn PriceTable.overlaps(self, band: Band, except: Size? = none) -> Bool {
+  for column, other in @bands {
+    if column != except and other.shortest <= band.longest and band.shortest <= other.longest {
+      return true
+    }
+  }
+
+  false
+}
+
+pub fn PriceTable.add_band(edit self, band: Band) {
+  @insert_band(band, List.filled(@classes.size, Cell {}))
+}
+
+// The band keeps its prices, and moves to its new place in the order.
+pub fn PriceTable.change_band(edit self, column: Size, band: Band) {
+  if column >= @bands.size or @overlaps(band, except: column) { return }
+  cells = @classes.map(class => class.cells[column])
+  @remove_band(column)
+  @insert_band(band, cells)
+}
+
+fn PriceTable.insert_band(edit self, band: Band, cells: [Cell]) {
+  require cells.size == @classes.size
+
+  if @overlaps(band) { return }
+  column = @bands.find_where(other => other.shortest > band.longest) else @bands.size
+  @bands.insert(column, band)
+  for row in 0..@classes.size { @classes[row].cells.insert(column, cells[row]) }
+}
+
+pub fn PriceTable.remove_band(edit self, column: Size) {
+  if column >= @bands.size { return }
+  _ = @bands.remove(column)
+  for edit class in @classes { _ = class.cells.remove(column) }
+}
