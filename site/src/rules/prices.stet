@@ -5,8 +5,8 @@ import json { Json }
 pub const max_rate = 1_000_000_000
 pub const max_diameter = 300
 
-// The best grade comes first.
-pub type Grade = a | b | c
+// The best grade comes first. Rejected wood has no price.
+pub type Grade = a | b | c | rejected
 
 // Rupiah per cubic metre.
 pub type Rate = Int where 1 <= it <= max_rate
@@ -43,6 +43,7 @@ pub fn Cell.rate(self, grade: Grade) -> Rate? {
     :a => @a
     :b => @b
     :c => @c
+    :rejected => none
   }
 }
 
@@ -51,6 +52,7 @@ fn Cell.set_rate(edit self, grade: Grade, rate: Rate?) {
     :a => @a = rate
     :b => @b = rate
     :c => @c = rate
+    :rejected => {}
   }
 }
 

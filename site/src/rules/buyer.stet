@@ -1,0 +1,139 @@
+// What a buyer makes of one piece of a trunk: its grade, its sizes and its price.
+import json { Json }
+import ./prices { Grade, PriceTable, Rate }
+import ./rounding { Scaling, volume_units_per_m3 }
+import ./stem { DefectKind, Place, Stem }
+
+// The best grade that a log can have with each kind of defect in it.
+pub data Grading {
+  slight_bend: Grade = :b,
+  sharp_bend: Grade = :c,
+  surface_rot: Grade = :c,
+  heart_rot: Grade = :rejected,
+}
+
+pub data Buyer { prices: PriceTable, scaling: Scaling = Scaling {}, grading: Grading = Grading {} }
+
+pub Buyer is Json
+
+// This is far more than the largest log can fetch. It shows the prover that totals can't overflow.
+pub type Price = Int where 0 <= it <= 1_000_000_000_000
+
+// The sizes are those that the buyer pays for, after rounding. `row` is the class in the table.
+pub data Log {
+  diameter: Size,
+  length: Size,
+  volume: Size,
+  row: Size,
+  grade: Grade,
+  rate: Rate,
+  price: Price,
+}
+
+pub type Refusal = too_short | too_long | between_lengths | too_thin | defective | no_price
+pub type Verdict = log(Log) | waste(Refusal)
+
+pub fn Verdict.price(self) -> Price {
+  if self is :log(log) { log.price } else { 0 }
+}
+
+pub fn Grading.grade_with(self, kind: DefectKind) -> Grade {
+  match kind {
+    :slight_bend => @slight_bend
+    :sharp_bend => @sharp_bend
+    :surface_rot => @surface_rot
+    :heart_rot => @heart_rot
+  }
+}
+
+pub fn Grading.set(edit self, kind: DefectKind, grade: Grade) {
+  match kind {
+    :slight_bend => @slight_bend = grade
+    :sharp_bend => @sharp_bend = grade
+    :surface_rot => @surface_rot = grade
+    :heart_rot => @heart_rot = grade
+  }
+}
+
+pub fn Grading.grade(self, wood: Stem, from: Place, to: Place) -> Grade {
+  // No defect that shares any wood with the piece is worse than its grade.
+  claim every defect in wood.defects {
+    if max(defect.from, from) < min(defect.to, to) { Int(@grade_with(defect.kind)) <= Int(result) }
+  }
+
+  // And a piece is only marked down for a defect that's in it.
+  claim result == :a or any defect in wood.defects {
+    defect.from < to and from < defect.to and @grade_with(defect.kind) == result
+  }
+
+  var worst = Grade.a
+  for defect in wood.defects {
+    allowed = @grade_with(defect.kind)
+    if defect.reaches_into(from, to) and Int(allowed) > Int(worst) { worst = allowed }
+  }
+
+  worst
+}
+
+// A trunk can swell at a fork, so the thinner end isn't always the upper one.
+pub fn Buyer.diameter(self, wood: Stem, from: Place, to: Place) -> Size {
+  require from <= to <= wood.length()
+  spec at_lower_end = @scaling.paid_diameter(wood.girth_at(from))
+  spec at_upper_end = @scaling.paid_diameter(wood.girth_at(to))
+  claim result == min(at_lower_end, at_upper_end)
+
+  @scaling.paid_diameter(min(wood.girth_at(from), wood.girth_at(to)))
+}
+
+pub fn Buyer.appraise(self, wood: Stem, from: Place, to: Place) -> Verdict {
+  require from <= to <= wood.length()
+
+  // A piece is a log just when the table has a price for its sizes and its grade.
+  claim (result is :log(_)) == (@listed_rate(wood, from, to) is not none)
+  claim if result is :log(log) {
+    log.rate == @listed_rate(wood, from, to)
+      and log.grade == @grading.grade(wood, from, to)
+      and log.diameter == @diameter(wood, from, to)
+      and log.row == @prices.row_for(log.diameter)
+      and log.length == @scaling.paid_length(to - from)
+      and log.volume == @scaling.paid_volume(log.diameter, log.length)
+      and log.price == log.rate * log.volume / 10_000
+  }
+
+  // The grower is never told to count on a log that the buyer would turn away.
+  claim if result is :log(log) {
+    @prices.bands.any(it => it.shortest <= log.length <= it.longest)
+  }
+
+  claim if result is :log(_) {
+    every defect in wood.defects {
+      @grading.grade_with(defect.kind) != :rejected or min(defect.to, to) <= max(defect.from, from)
+    }
+  }
+
+  length = @scaling.paid_length(to - from)
+  column = @prices.column_for(length) else return :waste(@length_refusal(length))
+  grade = @grading.grade(wood, from, to)
+  if grade == :rejected { return :waste(:defective) }
+  diameter = @diameter(wood, from, to)
+  row = @prices.row_for(diameter) else return :waste(:too_thin)
+  rate = @prices.rate(row, column, grade) else return :waste(:no_price)
+  volume = @scaling.paid_volume(diameter, length)
+  price = rate * volume / volume_units_per_m3
+  :log(Log { diameter, length, volume, row, grade, rate, price })
+}
+
+spec fn Buyer.listed_rate(self, wood: Stem, from: Place, to: Place) -> Rate? {
+  require from <= to <= wood.length()
+
+  row = try @prices.row_for(@diameter(wood, from, to))
+  column = try @prices.column_for(@scaling.paid_length(to - from))
+  @prices.rate(row, column, @grading.grade(wood, from, to))
+}
+
+fn Buyer.length_refusal(self, length: Int) -> Refusal {
+  first = @prices.bands.first() else return :no_price
+  last = @prices.bands.last() else return :no_price
+  if length < first.shortest { return :too_short }
+  if length > last.longest { :too_long } else { :between_lengths }
+}

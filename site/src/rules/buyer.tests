@@ -1,0 +1,57 @@
+import ./fixtures { plain_buyer, plain_stem }
+import ./stem { Defect, Measurement }
+
+fn grade_of(defects: [Defect], from: Place, to: Place) -> Grade {
+  var wood = plain_stem()
+  for defect in defects { wood.mark(defect) }
+  Grading {}.grade(wood, from, to)
+}
+
+test "a log is priced by its thinner end and its rounded length" {
+  // The girth at 2.19 m is 98.1 cm, or 31.2 cm across. 0.7854 × 0.31² × 2.1 is 0.1585 m³.
+  expect plain_buyer().appraise(plain_stem(), 0, 219) == :log(Log {
+    diameter: 31,
+    length: 210,
+    volume: 1580,
+    row: 1,
+    grade: :a,
+    rate: 6_000_000,
+    price: 948_000,
+  })
+}
+
+test "the thinner end is the lower one where the trunk swells" {
+  var wood = plain_stem()
+  wood.measure(Measurement { at: 200, girth: 1500 })
+  expect plain_buyer().diameter(wood, 0, 200) == 38
+}
+
+test "the worst defect decides the grade, whichever was marked first" {
+  bend = Defect { kind: :slight_bend, from: 50, to: 100 }
+  rot = Defect { kind: :surface_rot, from: 150, to: 160 }
+  expect grade_of([bend], 0, 200) == :b
+  expect grade_of([bend, rot], 0, 200) == :c
+  expect grade_of([rot, bend], 0, 200) == :c
+}
+
+test "a defect counts once a centimetre of it is in the log" {
+  rot = Defect { kind: :heart_rot, from: 200, to: 250 }
+  expect grade_of([rot], 0, 200) == :a
+  expect grade_of([rot], 0, 201) == :rejected
+  expect grade_of([rot], 249, 400) == :rejected
+  expect grade_of([rot], 250, 400) == :a
+}
+
+test "each piece that isn't bought says why" {
+  var wood = Stem(900, 1200, 300)
+  wood.mark(Defect { kind: :heart_rot, from: 0, to: 10 })
+  wood.mark(Defect { kind: :sharp_bend, from: 300, to: 310 })
+  merchant = plain_buyer()
+  expect merchant.appraise(wood, 10, 109) == :waste(:too_short)
+  expect merchant.appraise(wood, 10, 170) == :waste(:between_lengths)
+  expect merchant.appraise(wood, 10, 310) == :waste(:too_long)
+  expect merchant.appraise(wood, 0, 200) == :waste(:defective)
+  expect merchant.appraise(wood, 200, 400) == :waste(:no_price)
+  expect merchant.appraise(wood, 700, 900) == :waste(:too_thin)
+  expect Buyer { prices: PriceTable() }.appraise(wood, 10, 210) == :waste(:no_price)
+}

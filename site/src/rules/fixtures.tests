@@ -1,0 +1,26 @@
+// A buyer and some trunks whose figures are easy to work out by hand.
+import ./buyer { Buyer }
+import ./prices { Band, PriceTable }
+import ./stem { Stem }
+
+// Grade A, in millions of rupiah per cubic metre. B is half of that, and C isn't bought.
+//
+//                 1.0–1.5 m   2.0–2.9 m
+//     from 15 cm      1           2
+//     from 30 cm      4           6
+pub fn plain_buyer() -> Buyer {
+  var table = PriceTable()
+  table.add_class("Thin", 15)
+  table.add_class("Thick", 30)
+  table.add_band(Band { shortest: 100, longest: 150 })
+  table.add_band(Band { shortest: 200, longest: 290 })
+  table.set_rate(0, 0, :a, 1_000_000)
+  table.set_rate(0, 1, :a, 2_000_000)
+  table.set_rate(1, 0, :a, 4_000_000)
+  table.set_rate(1, 1, :a, 6_000_000)
+  table.fill_from_best(:b, 50)
+  Buyer { prices: table }
+}
+
+// It's 6 m long, and loses 10 cm of girth each metre from 120 cm at the butt.
+pub fn plain_stem() -> Stem { Stem(600, 1200, 600) }
