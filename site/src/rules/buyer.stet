@@ -12,7 +12,15 @@ pub data Grading {
   heart_rot: Grade = :rejected,
 }
 
-pub data Buyer { prices: PriceTable, scaling: Scaling = Scaling {}, grading: Grading = Grading {} }
+// The centimetres of wood that each cut turns to sawdust.
+pub type Kerf = Int where 0 <= it <= 5
+
+pub data Buyer {
+  prices: PriceTable,
+  scaling: Scaling = Scaling {},
+  grading: Grading = Grading {},
+  kerf: Kerf = 1,
+}
 
 pub Buyer is Json
 

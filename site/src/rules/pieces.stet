@@ -1,0 +1,87 @@
+// The pieces that a trunk falls into when it's sawn at its marks.
+import ./buyer { Buyer, Verdict }
+import ./stem { Place, Stem }
+import ./trunk { Trunk, are_cuts_of }
+
+// `sawdust` is the wood that the saw took just below this piece.
+pub data Piece { sawdust: Place, from: Place, to: Place, verdict: Verdict } where from <= to
+
+pub fn Piece.length(self) -> Place { @to - @from }
+pub fn Piece.price(self) -> Int { @verdict.price() }
+pub fn Piece.is_log(self) -> Bool { @verdict is :log(_) }
+
+// The saw takes its width from above a mark. The butt was cut when the tree was felled, so nothing
+// is lost there.
+pub fn piece_between(wood: Stem, terms: Buyer, mark: Place, next_mark: Place) -> Piece {
+  require mark < next_mark <= wood.length()
+  claim result.from == mark + result.sawdust and result.to == next_mark
+  claim result.sawdust == if mark == 0 { 0 } else { min(terms.kerf, next_mark - mark) }
+  claim result.verdict == terms.appraise(wood, result.from, result.to)
+
+  from = if mark == 0 { 0 } else { min(mark + terms.kerf, next_mark) }
+  Piece {
+    sawdust: from - mark,
+    from,
+    to: next_mark,
+    verdict: terms.appraise(wood, from, next_mark),
+  }
+}
+
+// What the wood up to `top` fetches when it's sawn at these cuts.
+pub spec fn worth(wood: Stem, terms: Buyer, cuts: [Place], top: Place) -> Int {
+  require 0 < top <= wood.length() and are_cuts_of(cuts, top)
+
+  last = cuts.last() else return piece_between(wood, terms, 0, top).price()
+  worth(wood, terms, cuts[..cuts.size - 1], last) + piece_between(wood, terms, last, top).price()
+}
+
+pub fn saw(tree: Trunk, terms: Buyer) -> List<Piece> {
+  spec marks = [0] + tree.cuts + [tree.wood.length()]
+
+  // There's a piece between each mark and the next, so none overlap and no wood is left out.
+  claim result.size == tree.cuts.size + 1
+  claim every index, piece in result {
+    piece == piece_between(tree.wood, terms, marks[index], marks[index + 1])
+  }
+
+  claim result.sum(piece => piece.sawdust + piece.length()) == tree.wood.length()
+  claim result.sum(piece => piece.price()) == worth(tree.wood, terms, tree.cuts, tree.wood.length())
+
+  var pieces = List<Piece>(), mark: Place = 0
+  for index, cut in tree.cuts {
+    invariant pieces.size == index and mark == if index == 0 { 0 } else { tree.cuts[index - 1] }
+    invariant pieces.sum(piece => piece.sawdust + piece.length()) == mark
+    invariant pieces.sum(piece => piece.price())
+      == if index == 0 { 0 } else { worth(tree.wood, terms, tree.cuts[..index - 1], mark) }
+
+    pieces.push(piece_between(tree.wood, terms, mark, cut))
+    mark = cut
+  }
+
+  pieces.push(piece_between(tree.wood, terms, mark, tree.wood.length()))
+  pieces
+}
+
+// Where a trunk's length goes, in centimetres, and what it fetches.
+pub data Tally { logs: Int, sawdust: Int, waste: Int, price: Int }
+
+pub fn tally(tree: Trunk, terms: Buyer) -> Tally {
+  claim result.logs + result.sawdust + result.waste == tree.wood.length()
+  claim result.logs == saw(tree, terms).filter(it => it.is_log()).sum(it => it.length())
+  claim result.sawdust == saw(tree, terms).sum(it => it.sawdust)
+  claim result.price == saw(tree, terms).sum(it => it.price())
+
+  var sums = Tally { logs: 0, sawdust: 0, waste: 0, price: 0 }
+  pieces = saw(tree, terms)
+  for index, piece in pieces {
+    invariant sums.logs == pieces[..index].filter(it => it.is_log()).sum(it => it.length())
+    invariant sums.logs + sums.sawdust + sums.waste
+      == pieces[..index].sum(it => it.sawdust + it.length())
+
+    if piece.is_log() { sums.logs += piece.length() } else { sums.waste += piece.length() }
+    sums.sawdust += piece.sawdust
+    sums.price += piece.price()
+  }
+
+  sums
+}
