@@ -1,0 +1,113 @@
+// Finds the most valuable way to saw a trunk, with every cut at a multiple of a step.
+//
+// The best cuts up to some mark are the best cuts up to an earlier mark, and then one more piece.
+// So the search works up from the butt, and keeps the best plan for each mark that it passes.
+import ./buyer { Buyer }
+import ./pieces { piece_between, worth }
+import ./stem { Place, Stem }
+import ./trunk { are_cuts_of }
+
+pub type CutStep = Int where 5 <= it <= 100
+
+// A way to saw the wood from the butt up to `top`.
+data Plan { cuts: List<Place>, top: Place, price: Int }
+
+pub spec fn are_at_steps(cuts: [Place], top: Place, step: CutStep) -> Bool {
+  are_cuts_of(cuts, top) and every cut in cuts { cut % step == 0 }
+}
+
+pub fn best_cuts(wood: Stem, terms: Buyer, step: CutStep) -> List<Place> {
+  spec top = wood.length()
+  claim are_at_steps(result, top, step)
+
+  // No other cuts at these steps would fetch more.
+  claim every other: List<Place> {
+    if are_at_steps(other, top, step) {
+      worth(wood, terms, other, top) <= worth(wood, terms, result, top)
+    }
+  }
+
+  var plans = List<Plan>()
+  for mark in 1..wood.length() {
+    invariant are_best_below(plans, wood, terms, step, mark)
+
+    if mark % step == 0 { plans.push(best_plan(plans, wood, terms, step, mark)) }
+  }
+
+  best_plan(plans, wood, terms, step, wood.length()).cuts
+}
+
+// Of two plans that fetch the same, the one with less sawing wins.
+fn best_plan(earlier: [Plan], wood: Stem, terms: Buyer, step: CutStep, top: Place) -> Plan {
+  proved require 0 < top <= wood.length() and are_best_below(earlier, wood, terms, step, top)
+  claim result.top == top and is_best(result, wood, terms, step)
+
+  var best = Plan { cuts: [], top, price: piece_between(wood, terms, 0, top).price() }
+  for index, plan in earlier {
+    invariant best.top == top and is_sound(best, wood, terms, step)
+    invariant best.price >= piece_between(wood, terms, 0, top).price()
+    invariant every tried in earlier[..index] {
+      best.price >= tried.price + piece_between(wood, terms, tried.top, top).price()
+    }
+
+    price = plan.price + piece_between(wood, terms, plan.top, top).price()
+    if price > best.price or (price == best.price and plan.cuts.size + 1 < best.cuts.size) {
+      best = Plan { cuts: plan.cuts + [plan.top], top, price }
+      prove best.cuts[..plan.cuts.size] == plan.cuts
+    }
+  }
+
+  prove every other: List<Place> {
+    if are_at_steps(other, top, step) { worth(wood, terms, other, top) <= best.price }
+  } by {
+    if are_at_steps(other, top, step) { no_better(other, earlier, wood, terms, step, top) }
+  }
+
+  best
+}
+
+// Any cuts end with one last piece, and the best plan for the wood below that piece is known.
+proof fn no_better(
+  cuts: [Place],
+  earlier: [Plan],
+  wood: Stem,
+  terms: Buyer,
+  step: CutStep,
+  top: Place,
+) {
+  require 0 < top <= wood.length() and are_at_steps(cuts, top, step)
+  require are_best_below(earlier, wood, terms, step, top)
+  claim cuts.is_empty() or any plan in earlier {
+    worth(wood, terms, cuts, top) <= plan.price + piece_between(wood, terms, plan.top, top).price()
+  }
+
+  if cuts.last() is some(last) {
+    prove are_at_steps(cuts[..cuts.size - 1], last, step)
+    prove any plan in earlier { plan.top == last }
+  }
+}
+
+// The plan's cuts are at steps, and its price is what they fetch.
+spec fn is_sound(plan: Plan, wood: Stem, terms: Buyer, step: CutStep) -> Bool {
+  0 < plan.top <= wood.length()
+    and are_at_steps(plan.cuts, plan.top, step)
+    and plan.price == worth(wood, terms, plan.cuts, plan.top)
+}
+
+spec fn is_best(plan: Plan, wood: Stem, terms: Buyer, step: CutStep) -> Bool {
+  is_sound(plan, wood, terms, step) and every other: List<Place> {
+    if are_at_steps(other, plan.top, step) { worth(wood, terms, other, plan.top) <= plan.price }
+  }
+}
+
+// These are the best plans for just the steps that are below `top`.
+spec fn are_best_below(plans: [Plan], wood: Stem, terms: Buyer, step: CutStep, top: Int) -> Bool {
+  (every plan in plans {
+    plan.top < top and plan.top % step == 0 and is_best(plan, wood, terms, step)
+  })
+    and every mark in 1..top {
+      if mark % step == 0 {
+        any plan in plans { plan.top == mark }
+      }
+    }
+}

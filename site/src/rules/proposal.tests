@@ -1,0 +1,72 @@
+import ./fixtures { plain_buyer, plain_stem }
+import ./pieces { saw, tally }
+import ./prices { PriceTable }
+import ./stem { Defect, DefectKind, Girth, Measurement }
+import ./trunk { Trunk }
+
+type Decimetres = Int where 1 <= it <= 45
+data Flaw { kind: DefectKind, from: Decimetres, length: Decimetres }
+
+fn sawn(wood: Stem, cuts: [Place]) -> Trunk {
+  var tree = Trunk("Test", wood)
+  tree.set_cuts(cuts)
+  tree
+}
+
+fn flawed_stem(girths: (Girth, Girth, Girth), flaws: [Flaw]) -> Stem {
+  var wood = Stem(473, girths.0, girths.2)
+  wood.measure(Measurement { at: 220, girth: girths.1 })
+  for flaw in flaws {
+    wood.mark(Defect { kind: flaw.kind, from: flaw.from * 10, to: flaw.from * 10 + flaw.length })
+  }
+
+  wood
+}
+
+test "the butt log ends where it's still 30 cm thick, since that class pays three times as much" {
+  // The girth falls below 94.25 cm at 2.58 m.
+  expect best_cuts(plain_stem(), plain_buyer(), 50).first() == 250
+}
+
+test "rot is cut out, and the logs on each side of it are sold" {
+  var wood = Stem(500, 1000, 1000)
+  wood.mark(Defect { kind: :heart_rot, from: 210, to: 280 })
+  expect best_cuts(wood, plain_buyer(), 10) == [210, 280]
+}
+
+test "nothing is cut if nothing can be sold, or if the trunk is best sold whole" {
+  expect best_cuts(plain_stem(), Buyer { prices: PriceTable() }, 10).is_empty()
+  expect best_cuts(Stem(250, 1000, 1000), plain_buyer(), 10).is_empty()
+  expect best_cuts(Stem(3, 1000, 1000), plain_buyer(), 10).is_empty()
+}
+
+test "trying every set of cuts finds no higher price, nor the same with less sawing" (
+  girths: (Girth, Girth, Girth),
+  flaws: List<Flaw>,
+) {
+  (wood, terms) = (flawed_stem(girths, flaws), plain_buyer())
+  var best = (0, 0)
+  for choice in 0..512 {
+    var cuts = List<Place>()
+    for bit in 0..9 {
+      if (choice >> bit) % 2 == 1 { cuts.push((bit + 1) * 50) }
+    }
+
+    score = (tally(sawn(wood, cuts), terms).price, -cuts.size)
+    if score > best { best = score }
+  }
+
+  proposed = best_cuts(wood, terms, 50)
+  expect (tally(sawn(wood, proposed), terms).price, -proposed.size) == best
+}
+
+test "every proposed log has a length that the buyer takes" (
+  girths: (Girth, Girth, Girth),
+  flaws: List<Flaw>,
+  step: CutStep,
+) {
+  wood = flawed_stem(girths, flaws)
+  for piece in saw(sawn(wood, best_cuts(wood, plain_buyer(), step)), plain_buyer()) {
+    if piece.is_log() { expect piece.length() is 100..=159 | 200..=299 }
+  }
+}
