@@ -1,0 +1,23 @@
+import ./fixtures { plain_buyer, plain_stem }
+
+fn sawn_at(cuts: [Place]) -> Trunk {
+  var tree = Trunk("Test", plain_stem())
+  tree.set_cuts(cuts)
+  tree
+}
+
+test "logs are numbered across the trunks, and waste gets no number" {
+  bill = Bill([sawn_at([200, 405]), sawn_at([]), sawn_at([50, 251])], plain_buyer())
+  listed = bill.lines.map(line => "{line.number}: trunk {line.tree} from {line.from}")
+  expect listed == ["1: trunk 0 from 0", "2: trunk 0 from 201", "3: trunk 2 from 51"]
+  expect [0, 1, 2].map(tree => bill.first_number(tree)) == [1, 3, 3]
+  expect bill.volume() == 1500 + 980 + 1410
+  expect bill.price == 900_000 + 196_000 + 846_000
+}
+
+test "a sale with no trunks is worth nothing" { expect Bill([], plain_buyer()).price == 0 }
+
+expect compare(750, 1000) == :short(250, 75)
+expect compare(999_999, 1_000_000) == :short(1, 99)
+expect compare(1000, 1000) == :exact
+expect compare(1200, 0) == :over(1200)
