@@ -24,7 +24,7 @@ pub fn Trunk.set_wood(edit self, take wood: Stem) {
 }
 
 pub fn Trunk.set_cuts(edit self, take cuts: List<Place>) {
-  require are_cuts_of(cuts, @wood.length())
+  proved require are_cuts_of(cuts, @wood.length())
   claim @cuts == cuts and @wood == old @wood
 
   @cuts = cuts
