@@ -1,0 +1,38 @@
+.piece-labels, .defect-labels, .ruler { position: relative; margin: 0; padding: 0; list-style: none }
+.piece-labels li, .defect-labels li, .ruler span { position: absolute; margin: 0; white-space: nowrap }
+
+.piece-labels { height: 4.25rem; line-height: 1.35 }
+.piece-labels li {
+  container-type: inline-size;
+  inset-block: 0;
+  display: flex;
+  flex-direction: column;
+  align-items: center;
+  justify-content: end;
+}
+.class, .price { font-weight: 650 }
+.sizes, .waste { color: var(--muted-foreground); font-size: 0.8rem }
+.price { font-variant-numeric: tabular-nums }
+
+@container (width < 112px) { .sizes { display: none } .price, .class { font-size: 0.8rem } }
+@container (width < 78px) { .price { display: none } }
+@container (width < 66px) { .class { display: none } }
+@container (width < 36px) { .waste { display: none } }
+
+.defect-labels li {
+  display: flex;
+  justify-content: center;
+  border-top: 4px solid;
+  color: var(--defect);
+  font-size: 0.78rem;
+  font-weight: 600;
+  line-height: 1.4;
+}
+
+.ruler { height: 1.5rem; border-top: 1px solid var(--input); color: var(--muted-foreground) }
+.ruler span { translate: -50%; padding-top: 0.35rem; font-size: 0.72rem }
+.ruler span::before { content: ""; position: absolute; top: 0; left: 50%; height: 5px; border-left: 1px solid }
+
+.length-sum { margin: 0; color: var(--muted-foreground); font-size: 0.9rem }
+.length-sum span { white-space: nowrap }
+.length-sum strong { color: var(--foreground) }

@@ -1,0 +1,76 @@
+// The rows of labels that run above and below the picture of a trunk, lined up with it.
+import ../rules/buyer { Buyer }
+import ../rules/outline
+import ../rules/pieces { Piece, Tally }
+import ../rules/stem { Stem }
+import ../wording { cubic_metres, defect_name, grade_letter, metres, rupiah }
+import ../words { say }
+import ./picture { percent_along }
+
+// A narrow piece shows only as much of its label as fits. The table has the rest.
+pub view PieceLabels(wood: Stem, pieces: [Piece], terms: Buyer, first_number: Int) {
+  <ol class="piece-labels">
+    for index, piece in pieces key index {
+      <li
+        style.left="{percent_along(piece.from, wood)}%"
+        style.width="{percent_along(piece.length(), wood)}%"
+      >
+        if piece.verdict is :log(log) {
+          number = first_number + pieces[..index].count(it => it.is_log())
+          <div class="heading">
+            <span class="log-number" data-grade={log.grade.name}>{number}</span>
+            <span class="class">
+              " {terms.prices.classes[log.row].name} · {grade_letter(log.grade)}"
+            </span>
+          </div>
+          <div class="sizes">
+            "{metres(log.length)} · {cubic_metres(log.volume, terms.scaling)}"
+          </div>
+          <div class="price">{rupiah(log.price)}</div>
+        } else {
+          <div class="waste">{say(:waste)}</div>
+        }
+      </li>
+    }
+  </ol>
+}
+
+pub view DefectLabels(wood: Stem) {
+  live rows = outline.label_rows(wood)
+
+  <ul class="defect-labels" style.height="{((@rows.max() else -1) + 1) * 24}px">
+    for index, defect in wood.defects key index {
+      <li
+        data-kind={defect.kind.name}
+        style.left="{percent_along(defect.from, wood)}%"
+        style.width="{percent_along(defect.to - defect.from, wood)}%"
+        style.top="{@rows[index] * 24}px"
+      >
+        {defect_name(defect.kind)}
+      </li>
+    }
+  </ul>
+}
+
+pub view Ruler(wood: Stem) {
+  live gap = if wood.length() > 2000 { 200 } else { 100 }
+
+  <div class="ruler" aria-hidden="true">
+    for place in 0..=wood.length() by @gap {
+      <span style.left="{percent_along(place, wood)}%">"{place / 100} m"</span>
+    }
+  </div>
+}
+
+// Shows that nothing is lost or counted twice.
+pub view LengthSum(sums: Tally, wood: Stem) {
+  <p class="length-sum">
+    <span>{say(:logs_length(metres(sums.logs)))}</span>
+    " + "
+    <span>{say(:sawdust_length(metres(sums.sawdust)))}</span>
+    " + "
+    <span>{say(:waste_length(metres(sums.waste)))}</span>
+    " = "
+    <strong>{metres(wood.length())}</strong>
+  </p>
+}

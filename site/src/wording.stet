@@ -1,0 +1,33 @@
+// Turns the rules' values into text, in the reader's language.
+import locale
+import ./rules/prices { Grade }
+import ./rules/rounding { Scaling }
+import ./rules/stem { DefectKind }
+import ./words { say }
+
+pub fn rupiah(amount: Int) -> Text { "Rp {locale.number(amount)}" }
+
+pub fn in_metres(cm: Int) -> Text { locale.number(F64(cm) / 100.0, decimals: 2) }
+pub fn metres(cm: Int) -> Text { "{in_metres(cm)} m" }
+
+// A volume has as many decimals as the buyer rounds it to.
+pub fn in_cubic_metres(volume: Int, scaling: Scaling) -> Text {
+  step = scaling.volume.step
+  decimals = if step % 100 == 0 { 2 } else if step % 10 == 0 { 3 } else { 4 }
+  locale.number(F64(volume) / 10_000.0, decimals: decimals)
+}
+
+pub fn cubic_metres(volume: Int, scaling: Scaling) -> Text {
+  "{in_cubic_metres(volume, scaling)} m³"
+}
+
+pub fn grade_letter(grade: Grade) -> Text { grade.name.upper_ascii() }
+
+pub fn defect_name(kind: DefectKind) -> Text {
+  say(match kind {
+    :slight_bend => :slight_bend
+    :sharp_bend => :sharp_bend
+    :surface_rot => :surface_rot
+    :heart_rot => :heart_rot
+  })
+}
