@@ -1,25 +1,63 @@
+import icons { Icon }
 import site
-import ./rules/example { example_sale }
-import ./rules/pieces { saw, tally }
-import ./views/annotations { DefectLabels, LengthSum, PieceLabels, Ruler }
-import ./views/picture { Picture }
+import widgets/shortcuts
+import widgets/tooltips
+import ./store
+import ./views/workbench { Workbench }
 import ./words { say }
 
 const config = site.Config { base: "./" }
 
-view Page() {
-  example = example_sale()
-  tree = example.trunks[0]
-  sawn = saw(tree, example.terms)
+type Command = undo | redo
 
-  <main>
-    <h1>{say(:title)}</h1>
-    <section class="card" style.--picture-height="10rem">
-      <PieceLabels wood={tree.wood} pieces={sawn} terms={example.terms} first_number={1}/>
-      <Picture wood={tree.wood} pieces={sawn} role="img" aria-label={say(:picture_of(tree.name))}/>
-      <DefectLabels wood={tree.wood}/>
-      <Ruler wood={tree.wood}/>
-      <LengthSum sums={tally(tree, example.terms)} wood={tree.wood}/>
-    </section>
-  </main>
+live commands = [
+  shortcuts.Command { id: Command.undo, label: say(:undo), keys: "mod+z" },
+  shortcuts.Command { id: Command.redo, label: say(:redo), keys: "mod+shift+z" },
+  shortcuts.Command { id: Command.redo, label: say(:redo), keys: "mod+y" },
+]
+
+view Page() {
+  var listener = shortcuts.Listener()
+
+  fn press_key(key: KeyEvent) {
+    if key.key == "Escape" { return store.cancel_drag() }
+    match @listener.press(key, @commands) else return {
+      :undo => store.go_back()
+      :redo => store.go_forward()
+    }
+  }
+
+  <div class="app" on.keydown={press_key(event)}>
+    <Masthead/>
+    <main>
+      if store.shown.trunks.get(store.selected) is some(tree) { <Workbench tree={tree}/> }
+    </main>
+    <tooltips.Tooltips/>
+  </div>
+}
+
+view Masthead() {
+  <header class="masthead">
+    <h1><img src="./icon.svg" alt=""/>{say(:title)}</h1>
+    <div class="actions">
+      <button
+        class="ghost icon"
+        aria-label={say(:undo)}
+        data-tip={say(:undo)}
+        disabled={not store.can_undo}
+        on.click={store.go_back()}
+      >
+        <Icon name={icons.undo_2}/>
+      </button>
+      <button
+        class="ghost icon"
+        aria-label={say(:redo)}
+        data-tip={say(:redo)}
+        disabled={not store.can_redo}
+        on.click={store.go_forward()}
+      >
+        <Icon name={icons.redo_2}/>
+      </button>
+    </div>
+  </header>
 }

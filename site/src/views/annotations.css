@@ -14,9 +14,12 @@
 .sizes, .waste { color: var(--muted-foreground); font-size: 0.8rem }
 .price { font-variant-numeric: tabular-nums }
 
-@container (width < 112px) { .sizes { display: none } .price, .class { font-size: 0.8rem } }
-@container (width < 78px) { .price { display: none } }
-@container (width < 66px) { .class { display: none } }
+@container (width < 124px) {
+  .sizes { display: none }
+  .price, .class { font-size: 0.78rem }
+  .heading { display: grid; justify-items: center }
+}
+@container (width < 80px) { .price, .class { display: none } }
 @container (width < 36px) { .waste { display: none } }
 
 .defect-labels li {

@@ -20,7 +20,7 @@ pub view PieceLabels(wood: Stem, pieces: [Piece], terms: Buyer, first_number: In
           <div class="heading">
             <span class="log-number" data-grade={log.grade.name}>{number}</span>
             <span class="class">
-              " {terms.prices.classes[log.row].name} · {grade_letter(log.grade)}"
+              " {terms.prices.classes[log.row].name} · {say(:grade(grade_letter(log.grade)))}"
             </span>
           </div>
           <div class="sizes">

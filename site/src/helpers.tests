@@ -1,0 +1,24 @@
+// Steps that several page tests share.
+import json
+import test_tabs { BrowserTab, css, open_blank_tab }
+import ./rules/fixtures { plain_buyer, plain_stem }
+import ./rules/sale { Sale }
+import ./rules/trunk { Trunk }
+
+// One plain trunk, cut at 2.00 m and 4.05 m. It gives logs of Rp 900,000 and Rp 196,000.
+pub fn plain_sale() -> Sale {
+  var tree = Trunk("Jati", plain_stem())
+  tree.add_cut(200)
+  tree.add_cut(405)
+  Sale { terms: plain_buyer(), trunks: [tree] }
+}
+
+pub fn open_sale(saved: Sale) -> BrowserTab {
+  tab = open_blank_tab()
+  tab.store(:local, "teak-sale", json.encode(saved))
+  tab.visit("/")
+  tab
+}
+
+// The places of the cut marks, as they're labelled on the drawing.
+pub fn cut_marks(tab: BrowserTab) -> List<Text> { tab.texts(css("[role=slider]")) }

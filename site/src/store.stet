@@ -1,0 +1,101 @@
+// The sale that's being worked on, with its saving and its Undo. Every change comes through here.
+import storage
+import extra/undo
+import ./rules/bill { Bill }
+import ./rules/example { example_sale }
+import ./rules/gesture { Aim, Gesture }
+import ./rules/sale { Sale }
+import ./rules/trunk { Trunk }
+
+var history = undo.History<Sale>.new(max_steps: 200)
+var chosen: Size = 0
+
+// A drag isn't saved until it's let go, so one that's interrupted leaves no trace.
+pub var drag: Gesture? = none
+
+live slot = storage.slot("teak-sale", example_sale(), on.outside_change: forget_history())
+
+pub live saved = @slot.value
+pub live can_undo = @history.can_undo()
+pub live can_redo = @history.can_redo()
+
+// The position of the trunk that's on the workbench.
+pub live selected: Size = min(@chosen, max(@saved.trunks.size - 1, 0))
+
+// The sale as it would be if the drag were let go now.
+pub live shown = with_drag(@saved, @selected, @drag)
+pub live log_list = Bill(@shown.trunks, @shown.terms)
+
+fn with_drag(take current: Sale, position: Size, held: Gesture?) -> Sale {
+  step = current.step
+  if held is some(moving) and position < current.trunks.size {
+    moving.apply(edit current.trunks[position], step)
+  }
+
+  current
+}
+
+// Undo would otherwise erase what was done in another tab.
+fn forget_history() {
+  @history.clear()
+  @drag = none
+}
+
+pub fn change(make_change: fn(edit Sale)) {
+  @drag = none
+  var next = copy @saved
+  make_change(edit next)
+  if next == @saved { return }
+  @history.record(@saved)
+  @slot.set(next)
+}
+
+pub fn change_trunk(make_change: fn(edit Trunk)) {
+  position = @selected
+  change(it => if position < it.trunks.size { make_change(edit it.trunks[position]) })
+}
+
+pub fn select(position: Size) {
+  @drag = none
+  @chosen = position
+}
+
+pub fn go_back() {
+  var next = copy @saved
+  if @history.undo(edit next) { restore(next) }
+}
+
+pub fn go_forward() {
+  var next = copy @saved
+  if @history.redo(edit next) { restore(next) }
+}
+
+// Brings the trunk that changed onto the workbench, so that Undo never works out of sight.
+fn restore(next: Sale) {
+  var changed = List<Size>()
+  for position, tree in next.trunks {
+    if @saved.trunks.get(position) != tree { changed.push(position) }
+  }
+
+  select(if changed.has(@selected) { @selected } else { changed.first() else @selected })
+  @slot.set(next)
+}
+
+// A second finger can't take over a drag that's under way.
+pub fn begin_drag(aim: Aim, pointer: Int, position: F64) {
+  if @drag is none {
+    @drag = Gesture { aim, pointer, start: position, now: position }
+  }
+}
+
+pub fn continue_drag(pointer: Int, position: F64) {
+  if edit @drag is some(held) and held.pointer == pointer { held.move_to(position) }
+}
+
+pub fn end_drag(pointer: Int) {
+  if @drag?.pointer != pointer { return }
+  dropped = copy @shown
+  change(it => it = dropped)
+}
+
+pub fn cancel_drag() { @drag = none }

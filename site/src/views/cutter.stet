@@ -1,0 +1,95 @@
+// The large picture of a trunk, on which cuts are dragged and defects are marked.
+import icons { Icon }
+import ../rules/gesture { Aim, snapped }
+import ../rules/pieces { Piece }
+import ../rules/proposal { CutStep }
+import ../rules/trunk { Trunk }
+import ../store
+import ../wording { in_metres, metres }
+import ../words { say }
+import ./picture { Picture, percent_along }
+
+// `tool` is what a press on the wood does.
+pub view Cutter(tree: Trunk, pieces: [Piece], step: CutStep, tool: Aim) {
+  var hovered: Int? = none
+
+  // A press on a cut mark is heard there first, and then here, where its position is known.
+  var pressed_cut: Size? = none
+
+  fn position(pointer: PointerEvent) -> F64 { pointer.x / pointer.width * F64(tree.wood.length()) }
+
+  fn press(pointer: PointerEvent) {
+    aim: Aim = if @pressed_cut.take() is some(index) { :move_cut(index) } else { tool }
+    if pointer.button == 0 { store.begin_drag(aim, pointer.id, position(pointer)) }
+  }
+
+  fn move(pointer: PointerEvent) {
+    store.continue_drag(pointer.id, position(pointer))
+    @hovered = if pointer.touch { none } else { snapped(position(pointer), step) }
+  }
+
+  <div
+    class="cutter"
+    class.marking={tool is :mark(_)}
+    on.pointerdown={press(event)}
+    on.pointermove={move(event)}
+    on.pointerup={store.end_drag(event.id)}
+    on.pointercancel={store.cancel_drag()}
+    on.pointerleave={@hovered = none}
+  >
+    <Picture wood={tree.wood} pieces={pieces} role="img" aria-label={say(:picture_of(tree.name))}/>
+    if @hovered is some(place) and tool == :add_cut and store.drag is none and tree.can_cut(place) {
+      <div class="guide" style.left="{percent_along(place, tree.wood)}%">
+        <span>"+ {in_metres(place)}"</span>
+      </div>
+    }
+    for index, cut in tree.cuts key index {
+      <CutMark tree={tree} index={index} cut={cut} step={step} on.press={@pressed_cut = index}/>
+    }
+  </div>
+}
+
+view CutMark(tree: Trunk, index: Size, cut: Int, step: CutStep, on.press) {
+  fn remove() { store.change_trunk(it => it.remove_cut(index)) }
+
+  // An arrow goes to the next step, or with Shift by a single centimetre.
+  fn press_key(key: KeyEvent) {
+    stride = if key.shift { 1 } else { step }
+    (previous, next) = ((cut - 1) / stride * stride, (cut / stride + 1) * stride)
+    match key.key {
+      "ArrowLeft" | "ArrowDown" =>
+        store.change_trunk(it => it.move_cut(index, previous, step: stride))
+      "ArrowRight" | "ArrowUp" => store.change_trunk(it => it.move_cut(index, next, step: stride))
+      "Delete" | "Backspace" => remove()
+      else => return
+    }
+
+    key.prevent_default()
+  }
+
+  <div class="cut" style.left="{percent_along(cut, tree.wood)}%">
+    <div
+      class="grip"
+      role="slider"
+      tabindex="0"
+      aria-label={say(:cut_number(index + 1))}
+      aria-valuemin="0"
+      aria-valuemax={tree.wood.length()}
+      aria-valuenow={cut}
+      aria-valuetext={metres(cut)}
+      on.pointerdown={on.press()}
+      on.keydown={press_key(event)}
+    >
+      <span>{in_metres(cut)}</span>
+    </div>
+    <button
+      class="plain remove"
+      tabindex="-1"
+      aria-label={say(:take_away_cut(index + 1))}
+      on.pointerdown={event.stop_propagation()}
+      on.click={remove()}
+    >
+      <Icon name={icons.x}/>
+    </button>
+  </div>
+}

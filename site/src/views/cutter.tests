@@ -1,0 +1,114 @@
+import test_tabs { BrowserTab, css, open_tab }
+import ../helpers { cut_marks, open_sale, plain_sale }
+
+with test_tabs
+
+const drawing = css(".cutter svg.picture")
+
+// Points at a place along the trunk, given in centimetres.
+fn point(tab: BrowserTab, place: F64) {
+  box = tab.bounding_box(css(".cutter"))
+  tab.point_at(css(".cutter"), place / 600.0 * box.width, box.height / 2.0)
+}
+
+fn hold(tab: BrowserTab, from: F64, to: F64) {
+  point(tab, from)
+  tab.pointer_down()
+  point(tab, to)
+}
+
+fn labels(tab: BrowserTab) -> List<Text> { tab.texts(css(".to-scale > .piece-labels li")) }
+
+test "dragging a cut updates each log's class, volume and price before it's let go" {
+  tab = open_sale(plain_sale())
+  expect labels(tab) == [
+    "1 Thick · Grade A 2.00 m · 0.150 m³ Rp 900,000",
+    "2 Thin · Grade A 2.00 m · 0.098 m³ Rp 196,000",
+    "Waste",
+  ]
+
+  // At 2.8 m the trunk is only 29 cm across, and the next piece is 1.24 m long.
+  hold(tab, 200.0, 281.0)
+  expect labels(tab) == [
+    "1 Thin · Grade A 2.80 m · 0.184 m³ Rp 368,000",
+    "2 Thin · Grade A 1.20 m · 0.058 m³ Rp 58,000",
+    "Waste",
+  ]
+
+  tab.pointer_up()
+  tab.reload()
+  expect cut_marks(tab) == ["2.80", "4.05"]
+  expect tab.texts(css(".length-sum"))
+    == ["4.04 m of logs + 0.02 m of saw cuts + 1.94 m of waste = 6.00 m"]
+}
+
+test "a whole drag is one step to undo and redo" {
+  tab = open_sale(plain_sale())
+  hold(tab, 200.0, 250.0)
+  point(tab, 590.0)
+  tab.pointer_up()
+  expect cut_marks(tab) == ["4.00", "4.05"]
+  tab.press("ctrl+z")
+  expect cut_marks(tab) == ["2.00", "4.05"] and tab.is_disabled("Undo")
+  tab.click("Redo")
+  expect cut_marks(tab) == ["4.00", "4.05"]
+}
+
+test "Escape puts a dragged cut back" {
+  tab = open_sale(plain_sale())
+  hold(tab, 200.0, 300.0)
+  tab.press("escape")
+  point(tab, 320.0)
+  tab.pointer_up()
+  expect cut_marks(tab) == ["2.00", "4.05"] and tab.is_disabled("Undo")
+}
+
+test "a finger drags a cut, and an interrupted touch leaves no trace" {
+  tab = open_sale(plain_sale())
+  tab.finger_down("Cut 1", 16.0, 80.0)
+  tab.finger_move(drawing, 300.0, 80.0)
+  expect cut_marks(tab) == ["3.00", "4.05"]
+  tab.cancel_touch()
+  expect cut_marks(tab) == ["2.00", "4.05"] and tab.is_disabled("Undo")
+}
+
+test "a click on the wood adds a cut, and its cross takes it away" {
+  tab = open_sale(plain_sale())
+  hold(tab, 512.0, 512.0)
+  tab.pointer_up()
+  expect cut_marks(tab) == ["2.00", "4.05", "5.10"]
+  tab.hover("Cut 2")
+  tab.click("Take away cut 2")
+  expect cut_marks(tab) == ["2.00", "5.10"]
+}
+
+test "the keys move a cut by a step or a centimetre, and remove it" {
+  tab = open_sale(plain_sale())
+  tab.press_in("Cut 2", "right")
+  tab.press_in("Cut 1", "left")
+  tab.press("shift+left")
+  expect cut_marks(tab) == ["1.89", "4.10"]
+  tab.press("delete")
+  expect cut_marks(tab) == ["4.10"]
+}
+
+test "a bend that's dragged out lowers the grade of just the log that it's in" {
+  tab = open_sale(plain_sale())
+  tab.click("Slight bend")
+  hold(tab, 150.0, 50.0)
+  tab.pointer_up()
+  expect tab.texts(css(".defect-labels li")) == ["Slight bend"]
+  expect labels(tab)[0] == "1 Thick · Grade B 2.00 m · 0.150 m³ Rp 450,000"
+  expect ["b", "a", "waste"].all(grade => tab.count(css(".cutter [data-grade={grade}]")) == 1)
+}
+
+test "another tab's change ends a drag here, and can't be undone from here" {
+  tab = open_sale(plain_sale())
+  tab.press_in("Cut 1", "right")
+  other = open_tab("/")
+  hold(tab, 405.0, 500.0)
+  other.press_in("Cut 1", "delete")
+  tab.pointer_up()
+  expect cut_marks(tab) == ["4.05"] and cut_marks(other) == ["4.05"]
+  expect tab.is_disabled("Undo")
+}

@@ -1,0 +1,11 @@
+.workbench { display: grid; grid-template-columns: minmax(0, 1fr); gap: 0.5rem }
+header { display: flex; flex-wrap: wrap; align-items: center; gap: 0.5rem 1rem }
+h2 { margin: 0; font-size: 1.5rem; overflow-wrap: anywhere }
+
+.tools { margin-inline-start: auto; flex-wrap: wrap }
+.tools :global(svg) { color: var(--defect, var(--blade)) }
+.hint { margin: 0; color: var(--muted-foreground); font-size: 0.9rem }
+
+/* On a phone the trunk scrolls sideways, so that a finger can still pick out one step. */
+.scroller { overflow-x: auto; margin-inline: -0.75rem }
+.to-scale { box-sizing: content-box; min-width: calc(var(--metres) * 4rem); padding-inline: 1.75rem }

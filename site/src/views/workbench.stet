@@ -1,0 +1,61 @@
+// The trunk that's being worked on.
+import icons { Icon }
+import ../rules/gesture { Aim }
+import ../rules/pieces { saw, tally }
+import ../rules/stem { DefectKind }
+import ../rules/trunk { Trunk }
+import ../store
+import ../wording { defect_name }
+import ../words { say }
+import ./annotations { DefectLabels, LengthSum, PieceLabels, Ruler }
+import ./cutter { Cutter }
+
+pub view Workbench(tree: Trunk) {
+  var tool: Aim = :add_cut
+
+  live terms = store.shown.terms
+  live sawn = saw(tree, @terms)
+  live first_number = store.log_list.first_number(store.selected)
+
+  <section class="card workbench" aria-label={tree.name}>
+    <header>
+      <h2>{tree.name}</h2>
+      <Tools tool={edit @tool}/>
+    </header>
+    <p class="hint">
+      {say(if @tool == :add_cut { :cutting_hint } else { :marking_hint })}
+    </p>
+    <div class="scroller">
+      <div class="to-scale" style.--metres={tree.wood.length() / 100}>
+        <PieceLabels wood={tree.wood} pieces={@sawn} terms={@terms} first_number={@first_number}/>
+        <Cutter tree={tree} pieces={@sawn} step={store.shown.step} tool={@tool}/>
+        <Ruler wood={tree.wood}/>
+        <DefectLabels wood={tree.wood}/>
+      </div>
+    </div>
+    <LengthSum sums={tally(tree, @terms)} wood={tree.wood}/>
+  </section>
+}
+
+view Tools(edit tool: Aim) {
+  <div class="segmented tools" role="group" aria-label={say(:tools)}>
+    <button aria-pressed={@tool == :add_cut} on.click={@tool = :add_cut}>
+      <Icon name={icons.axe}/>
+      {say(:cut_tool)}
+    </button>
+    for kind in DefectKind.all {
+      <button
+        data-kind={kind.name}
+        aria-pressed={@tool == :mark(kind)}
+        on.click={@tool = :mark(kind)}
+      >
+        <Icon
+          name={
+            if kind is :slight_bend | :sharp_bend { icons.spline } else { icons.circle_dot_dashed }
+          }
+        />
+        {defect_name(kind)}
+      </button>
+    }
+  </div>
+}
