@@ -34,3 +34,22 @@ html, body { background: var(--paper) }
   font-size: 0.78rem;
   font-weight: 700;
 }
+
+/* A card with rows of fields, which ends with a form for one more. `--fields` sizes the columns. */
+.entries { display: grid; grid-template-columns: minmax(0, 1fr); align-content: start; gap: 0.4rem }
+.entries h3 { margin: 0; font-size: 1.15rem }
+.entries > p { margin: 0 0 0.3rem; color: var(--muted-foreground); font-size: 0.88rem }
+.entries ul { display: grid; gap: 0.4rem; margin: 0; padding: 0; list-style: none; outline: none }
+.entries ul:empty { display: none }
+
+.entry {
+  display: grid;
+  grid-template-columns: var(--fields, 1fr 1fr) 2.5rem;
+  align-items: center;
+  gap: 0.4rem;
+  margin: 0;
+}
+.entry > * { min-width: 0 }
+.entry > small { text-align: center }
+.entry.headings { color: var(--muted-foreground); font-size: 0.8rem; font-weight: 600 }
+form.entry { margin-top: 0.2rem; padding-top: 0.6rem; border-top: 1px dashed var(--input) }

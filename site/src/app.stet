@@ -1,8 +1,10 @@
 import icons { Icon }
 import site
 import widgets/shortcuts
+import widgets/toasts
 import widgets/tooltips
 import ./store
+import ./views/girths { Girths }
 import ./views/workbench { Workbench }
 import ./words { say }
 
@@ -30,8 +32,12 @@ view Page() {
   <div class="app" on.keydown={press_key(event)}>
     <Masthead/>
     <main>
-      if store.shown.trunks.get(store.selected) is some(tree) { <Workbench tree={tree}/> }
+      if store.shown.trunks.get(store.selected) is some(tree) {
+        <Workbench tree={tree}/>
+        <Girths wood={tree.wood}/>
+      }
     </main>
+    <toasts.ToastList/>
     <tooltips.Tooltips/>
   </div>
 }

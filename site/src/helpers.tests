@@ -22,3 +22,8 @@ pub fn open_sale(saved: Sale) -> BrowserTab {
 
 // The places of the cut marks, as they're labelled on the drawing.
 pub fn cut_marks(tab: BrowserTab) -> List<Text> { tab.texts(css("[role=slider]")) }
+
+pub fn enter(tab: BrowserTab, field: Str, text: Str) {
+  tab.type(field, text)
+  tab.press("enter")
+}

@@ -5,6 +5,7 @@ import ./rules/bill { Bill }
 import ./rules/example { example_sale }
 import ./rules/gesture { Aim, Gesture }
 import ./rules/sale { Sale }
+import ./rules/stem { Stem }
 import ./rules/trunk { Trunk }
 
 var history = undo.History<Sale>.new(max_steps: 200)
@@ -54,6 +55,8 @@ pub fn change_trunk(make_change: fn(edit Trunk)) {
   position = @selected
   change(it => if position < it.trunks.size { make_change(edit it.trunks[position]) })
 }
+
+pub fn change_wood(make_change: fn(edit Stem)) { change_trunk(it => it.change_wood(make_change)) }
 
 pub fn select(position: Size) {
   @drag = none

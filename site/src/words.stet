@@ -25,6 +25,25 @@ pub table Say                  | text: Literal? {
   marking_hint                 | `Drag along the trunk to mark where it is.`
   cut_number(number: Int)      | `Cut {number}`
   take_away_cut(number: Int)   | `Take away cut {number}`
+
+  // Typed numbers.
+  number_needed(field: Text, least: Text, most: Text, unit: Text) | `{field}: type a number from {least} to {most} ({unit}).`
+
+  // Girths.
+  girths                       | `Girths`
+  girths_hint                  | `Tape the trunk at both ends, and wherever its shape changes.`
+  from_butt                    | `From the butt`
+  girth                        | `Girth`
+  butt                         | `Butt`
+  top                          | `Top`
+  trunk_length                 | `Length of the trunk`
+  place_of_girth(number: Int)  | `Place of girth {number}`
+  girth_at(place: Text)        | `Girth at {place}`
+  remove_girth(place: Text)    | `Remove the girth at {place}`
+  new_girth_place              | `Place of a new girth`
+  new_girth                    | `New girth`
+  add_girth                    | `Add this girth`
+  girths_out_of_order          | `A measurement has to stay between the ones above and below it.`
 }
 
 pub Say is translated

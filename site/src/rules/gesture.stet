@@ -31,9 +31,8 @@ pub fn Gesture.apply(self, edit tree: Trunk, step: CutStep) {
     }
     :add_cut => tree.add_cut(snapped(@now, step))
     :mark(kind) => {
-      var wood = copy tree.wood
-      wood.mark(@defect(kind, wood.length()) else return)
-      tree.set_wood(wood)
+      defect = @defect(kind, tree.wood.length()) else return
+      tree.change_wood(wood => wood.mark(defect))
     }
   }
 }

@@ -17,7 +17,9 @@ pub fn are_cuts_of(cuts: [Place], top: Int) -> Bool {
 pub fn Trunk.new(name: Str, take wood: Stem) -> Trunk { Trunk { name, wood, cuts: [] } }
 
 // Cuts that a shorter trunk has no room for are dropped.
-pub fn Trunk.set_wood(edit self, take wood: Stem) {
+pub fn Trunk.change_wood(edit self, make_change: fn(edit Stem)) {
+  var wood = copy @wood
+  make_change(edit wood)
   kept = @cuts.find_where(cut => cut >= wood.length()) else @cuts.size
   @cuts.truncate(kept)
   @wood = wood

@@ -29,7 +29,7 @@ test "a cut with no step between its neighbours stays put" {
 
 test "shortening a trunk drops the cuts that no longer fit" {
   var trunk = cut_at([200, 400, 500])
-  trunk.set_wood(Stem(400, 1200, 800))
+  trunk.change_wood(wood => wood.move_measurement(1, 400))
   expect trunk.cuts == [200]
 }
 

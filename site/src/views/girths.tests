@@ -1,0 +1,49 @@
+import test_tabs { css }
+import ../helpers { cut_marks, open_sale, plain_sale, enter }
+
+with test_tabs
+
+test "a new girth goes in its place, and reprices the logs that end near it" {
+  tab = open_sale(plain_sale())
+  tab.type("Place of a new girth", "2")
+  enter(tab, "New girth", "94,5")
+  expect tab.value("Girth at 2.00 m") == "94.5"
+  expect tab.value("New girth") == "" and tab.is_focused("Place of a new girth")
+
+  // The first log is now 30 cm across, and the second 24 cm.
+  expect tab.has_text(css(".workbench"), "Rp 846,000")
+    and tab.has_text(css(".workbench"), "Rp 180,000")
+  tab.click("Remove the girth at 2.00 m")
+  expect tab.has_text(css(".workbench"), "Rp 900,000")
+}
+
+test "a girth that's typed in metres is refused, and the field goes back" {
+  tab = open_sale(plain_sale())
+  enter(tab, "Girth at 0.00 m", "1.2")
+  expect tab.is_visible("Girth at 0.00 m: type a number from 10 to 1000 (cm).")
+  expect tab.value("Girth at 0.00 m") == "120" and tab.is_disabled("Undo")
+}
+
+test "a half-filled form adds nothing, and keeps what was typed" {
+  tab = open_sale(plain_sale())
+  enter(tab, "Place of a new girth", "3")
+  expect tab.is_visible("New girth: type a number from 10 to 1000 (cm).")
+  expect tab.value("Place of a new girth") == "3" and tab.is_disabled("Undo")
+}
+
+test "a shorter trunk loses the cuts beyond its top, until that's undone" {
+  tab = open_sale(plain_sale())
+  enter(tab, "Length of the trunk", "4")
+  expect cut_marks(tab) == ["2.00"]
+  tab.click("Undo")
+  expect cut_marks(tab) == ["2.00", "4.05"] and tab.value("Length of the trunk") == "6.00"
+}
+
+test "a measurement can't be moved past another" {
+  tab = open_sale(plain_sale())
+  tab.type("Place of a new girth", "3")
+  enter(tab, "New girth", "90")
+  enter(tab, "Length of the trunk", "2.5")
+  expect tab.is_visible("A measurement has to stay between the ones above and below it.")
+  expect tab.value("Length of the trunk") == "6.00"
+}
