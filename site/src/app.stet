@@ -4,6 +4,8 @@ import widgets/shortcuts
 import widgets/toasts
 import widgets/tooltips
 import ./store
+import ./views/cuts { Cuts }
+import ./views/defects { Defects }
 import ./views/girths { Girths }
 import ./views/workbench { Workbench }
 import ./words { say }
@@ -35,6 +37,8 @@ view Page() {
       if store.shown.trunks.get(store.selected) is some(tree) {
         <Workbench tree={tree}/>
         <Girths wood={tree.wood}/>
+        <Defects wood={tree.wood}/>
+        <Cuts tree={tree}/>
       }
     </main>
     <toasts.ToastList/>

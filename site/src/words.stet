@@ -1,49 +1,74 @@
 // All that the page says. Its translations are in site/catalogs.
 import messages
 
-pub table Say                  | text: Literal? {
-  title                        | `Teak Log Sale Tally`
-  undo                         | `Undo`
-  redo                         | `Redo`
+pub table Say                    | text: Literal? {
+  title                          | `Teak Log Sale Tally`
+  undo                           | `Undo`
+  redo                           | `Redo`
 
   // The picture of a trunk.
-  picture_of(name: Text)       | `Drawing of {name}`
-  grade(letter: Text)          | `Grade {letter}`
-  waste                        | `Waste`
-  slight_bend                  | `Slight bend`
-  sharp_bend                   | `Sharp bend`
-  surface_rot                  | `Surface rot`
-  heart_rot                    | `Heart rot`
-  logs_length(length: Text)    | `{length} of logs`
-  sawdust_length(length: Text) | `{length} of saw cuts`
-  waste_length(length: Text)   | `{length} of waste`
+  picture_of(name: Text)         | `Drawing of {name}`
+  grade(letter: Text)            | `Grade {letter}`
+  waste                          | `Waste`
+  slight_bend                    | `Slight bend`
+  sharp_bend                     | `Sharp bend`
+  surface_rot                    | `Surface rot`
+  heart_rot                      | `Heart rot`
+  logs_length(length: Text)      | `{length} of logs`
+  sawdust_length(length: Text)   | `{length} of saw cuts`
+  waste_length(length: Text)     | `{length} of waste`
 
   // The workbench.
-  tools                        | `What a press on the trunk does`
-  cut_tool                     | `Cut`
-  cutting_hint                 | `Drag a red mark to move a cut, or press on the wood to add one.`
-  marking_hint                 | `Drag along the trunk to mark where it is.`
-  cut_number(number: Int)      | `Cut {number}`
-  take_away_cut(number: Int)   | `Take away cut {number}`
+  tools                          | `What a press on the trunk does`
+  cut_tool                       | `Cut`
+  cutting_hint                   | `Drag a red mark to move a cut, or press on the wood to add one.`
+  marking_hint                   | `Drag along the trunk to mark where it is.`
+  cut_number(number: Int)        | `Cut {number}`
+  take_away_cut(number: Int)     | `Take away cut {number}`
 
   // Typed numbers.
   number_needed(field: Text, least: Text, most: Text, unit: Text) | `{field}: type a number from {least} to {most} ({unit}).`
 
   // Girths.
-  girths                       | `Girths`
-  girths_hint                  | `Tape the trunk at both ends, and wherever its shape changes.`
-  from_butt                    | `From the butt`
-  girth                        | `Girth`
-  butt                         | `Butt`
-  top                          | `Top`
-  trunk_length                 | `Length of the trunk`
-  place_of_girth(number: Int)  | `Place of girth {number}`
-  girth_at(place: Text)        | `Girth at {place}`
-  remove_girth(place: Text)    | `Remove the girth at {place}`
-  new_girth_place              | `Place of a new girth`
-  new_girth                    | `New girth`
-  add_girth                    | `Add this girth`
-  girths_out_of_order          | `A measurement has to stay between the ones above and below it.`
+  girths                         | `Girths`
+  girths_hint                    | `Tape the trunk at both ends, and wherever its shape changes.`
+  from_butt                      | `From the butt`
+  girth                          | `Girth`
+  butt                           | `Butt`
+  top                            | `Top`
+  trunk_length                   | `Length of the trunk`
+  place_of_girth(number: Int)    | `Place of girth {number}`
+  girth_at(place: Text)          | `Girth at {place}`
+  remove_girth(place: Text)      | `Remove the girth at {place}`
+  new_girth_place                | `Place of a new girth`
+  new_girth                      | `New girth`
+  add_girth                      | `Add this girth`
+  girths_out_of_order            | `A measurement has to stay between the ones above and below it.`
+
+  // Defects.
+  defects                        | `Bends and rot`
+  defects_hint                   | `A log takes the grade of the worst one that it touches.`
+  kind                           | `Kind`
+  from                           | `From`
+  to                             | `To`
+  kind_of_defect(number: Int)    | `Kind of defect {number}`
+  start_of_defect(number: Int)   | `Start of defect {number}`
+  end_of_defect(number: Int)     | `End of defect {number}`
+  remove_defect(number: Int)     | `Remove defect {number}`
+  new_defect_kind                | `Kind of a new defect`
+  new_defect_start               | `Start of a new defect`
+  new_defect_end                 | `End of a new defect`
+  add_defect                     | `Add this defect`
+  defect_off_trunk(length: Text) | `A defect has to end after it starts, and within the trunk's {length}.`
+
+  // Cuts.
+  cuts                           | `Cuts`
+  cuts_hint                      | `Type one to the centimetre.`
+  place_of_cut(number: Int)      | `Place of cut {number}`
+  remove_cut(number: Int)        | `Remove cut {number}`
+  new_cut                        | `Place of a new cut`
+  add_cut                        | `Add this cut`
+  cut_off_trunk(length: Text)    | `A cut has to be inside the trunk's {length}, where there isn't one already.`
 }
 
 pub Say is translated

@@ -1,0 +1,21 @@
+import test_tabs
+import ../helpers { cut_marks, enter, open_sale, plain_sale }
+
+with test_tabs
+
+test "cuts are typed in, moved past each other and removed" {
+  tab = open_sale(plain_sale())
+  enter(tab, "Place of a new cut", "1,03")
+  enter(tab, "Place of cut 2", "5")
+  expect cut_marks(tab) == ["1.03", "4.05", "5.00"]
+  expect tab.value("Place of cut 2") == "4.05"
+  tab.click("Remove cut 1")
+  expect cut_marks(tab) == ["4.05", "5.00"]
+}
+
+test "a cut can't go on another, or off the wood" {
+  tab = open_sale(plain_sale())
+  enter(tab, each("Place of a new cut", "Place of cut 1"), each("4.05", "0", "6"))
+  expect tab.is_visible("A cut has to be inside the trunk's 6.00 m, where there isn't one already.")
+  expect cut_marks(tab) == ["2.00", "4.05"]
+}

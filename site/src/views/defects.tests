@@ -1,0 +1,34 @@
+import test_tabs { BrowserTab, css }
+import ../helpers { enter, open_sale, plain_sale }
+
+with test_tabs
+
+fn add_defect(tab: BrowserTab, kind: Str, from: Str, to: Str) {
+  tab.type("Kind of a new defect", kind)
+  tab.type("Start of a new defect", from)
+  enter(tab, "End of a new defect", to)
+}
+
+fn grades(tab: BrowserTab) -> List<Int> {
+  ["a", "b", "waste"].map(grade => tab.count(css(".cutter [data-grade={grade}]")))
+}
+
+test "a defect is added, stretched over a cut, made worse and removed" {
+  tab = open_sale(plain_sale())
+  add_defect(tab, "Slight bend", "1", "2")
+  expect grades(tab) == [1, 1, 1]
+  enter(tab, "End of defect 1", "2.02")
+  expect grades(tab) == [0, 2, 1]
+  tab.type("Kind of defect 1", "Heart rot")
+  expect grades(tab) == [0, 0, 3] and tab.count(css(".cutter .rot")) == 1
+  tab.click("Remove defect 1")
+  expect grades(tab) == [2, 0, 1] and tab.count(css(".cutter .rot")) == 0
+}
+
+test "a defect that's backward, empty or beyond the top is refused" {
+  tab = open_sale(plain_sale())
+  (from, to) = each(("3", "2"), ("2", "2"), ("5", "6.01"))
+  add_defect(tab, "Heart rot", from, to)
+  expect tab.is_visible("A defect has to end after it starts, and within the trunk's 6.00 m.")
+  expect tab.is_disabled("Undo")
+}
