@@ -4,10 +4,7 @@ import widgets/shortcuts
 import widgets/toasts
 import widgets/tooltips
 import ./store
-import ./views/cuts { Cuts }
-import ./views/defects { Defects }
-import ./views/girths { Girths }
-import ./views/workbench { Workbench }
+import ./views/trunks_screen { TrunksScreen }
 import ./words { say }
 
 const config = site.Config { base: "./" }
@@ -34,12 +31,7 @@ view Page() {
   <div class="app" on.keydown={press_key(event)}>
     <Masthead/>
     <main>
-      if store.shown.trunks.get(store.selected) is some(tree) {
-        <Workbench tree={tree}/>
-        <Girths wood={tree.wood}/>
-        <Defects wood={tree.wood}/>
-        <Cuts tree={tree}/>
-      }
+      <TrunksScreen/>
     </main>
     <toasts.ToastList/>
     <tooltips.Tooltips/>

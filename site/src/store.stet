@@ -17,6 +17,7 @@ pub var drag: Gesture? = none
 live slot = storage.slot("teak-sale", example_sale(), on.outside_change: forget_history())
 
 pub live saved = @slot.value
+pub live terms = @saved.terms
 pub live can_undo = @history.can_undo()
 pub live can_redo = @history.can_redo()
 

@@ -69,6 +69,25 @@ pub table Say                    | text: Literal? {
   new_cut                        | `Place of a new cut`
   add_cut                        | `Add this cut`
   cut_off_trunk(length: Text)    | `A cut has to be inside the trunk's {length}, where there isn't one already.`
+
+  // Trunks.
+  trunks                         | `Trunks`
+  trunk                          | `Trunk`
+  add_trunk                      | `Add a trunk`
+  new_trunk                      | `A new trunk`
+  new_trunk_hint                 | `Start with its two ends. You can add more girths afterward.`
+  name                           | `Name`
+  length                         | `Length`
+  butt_girth                     | `Girth at the butt`
+  top_girth                      | `Girth at the top`
+  add                            | `Add`
+  cancel                         | `Cancel`
+  trunk_name                     | `Name of the trunk`
+  trunk_name_needed              | `Give the trunk a name that no other trunk has.`
+  remove_trunk                   | `Remove this trunk`
+  trunk_removed(name: Text)      | `{name} was removed. Undo brings it back.`
+  no_trunks                      | `No trunks yet`
+  no_trunks_hint                 | `Add a trunk with its length and its girth at each end, and it will be drawn here.`
 }
 
 pub Say is translated

@@ -79,13 +79,14 @@ view WithUnit(quantity: Quantity, children: view()) {
   </span>
 }
 
+// The next row slides under the pointer, so the second half of a double click is ignored.
 pub view RemoveButton(label: Str, on.remove) {
   <button
     type="button"
     class="ghost icon"
     aria-label={label}
     data-tip={label}
-    on.click={on.remove()}
+    on.click={if event.click_count <= 1 { on.remove() }}
   >
     <Icon name={icons.trash_2}/>
   </button>

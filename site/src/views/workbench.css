@@ -1,6 +1,16 @@
 .workbench { display: grid; grid-template-columns: minmax(0, 1fr); gap: 0.5rem }
 header { display: flex; flex-wrap: wrap; align-items: center; gap: 0.5rem 1rem }
-h2 { margin: 0; font-size: 1.5rem; overflow-wrap: anywhere }
+
+.title { display: flex; align-items: center; gap: 0.25rem; min-width: 0 }
+.title input {
+  field-sizing: content;
+  width: auto;
+  min-width: 4rem;
+  margin-inline-start: -0.4rem;
+  padding: 0 0.4rem;
+  font: 700 1.5rem var(--font-heading);
+}
+.title input:not(:hover, :focus) { border-color: transparent; background: none; box-shadow: none }
 
 .tools { margin-inline-start: auto; flex-wrap: wrap }
 .tools :global(svg) { color: var(--defect, var(--blade)) }

@@ -1,5 +1,6 @@
 // The trunk that's being worked on.
 import icons { Icon }
+import widgets/toasts
 import ../rules/gesture { Aim }
 import ../rules/pieces { saw, tally }
 import ../rules/stem { DefectKind }
@@ -9,17 +10,18 @@ import ../wording { defect_name }
 import ../words { say }
 import ./annotations { DefectLabels, LengthSum, PieceLabels, Ruler }
 import ./cutter { Cutter }
+import ./fields { RemoveButton }
+import ./trunk_picker { name_or_refuse }
 
 pub view Workbench(tree: Trunk) {
   var tool: Aim = :add_cut
 
-  live terms = store.shown.terms
-  live sawn = saw(tree, @terms)
+  live sawn = saw(tree, store.terms)
   live first_number = store.log_list.first_number(store.selected)
 
   <section class="card workbench" aria-label={tree.name}>
     <header>
-      <h2>{tree.name}</h2>
+      <Title name={tree.name}/>
       <Tools tool={edit @tool}/>
     </header>
     <p class="hint">
@@ -27,14 +29,38 @@ pub view Workbench(tree: Trunk) {
     </p>
     <div class="scroller">
       <div class="to-scale" style.--metres={tree.wood.length() / 100}>
-        <PieceLabels wood={tree.wood} pieces={@sawn} terms={@terms} first_number={@first_number}/>
+        <PieceLabels
+          wood={tree.wood}
+          pieces={@sawn}
+          terms={store.terms}
+          first_number={@first_number}
+        />
         <Cutter tree={tree} pieces={@sawn} step={store.shown.step} tool={@tool}/>
         <Ruler wood={tree.wood}/>
         <DefectLabels wood={tree.wood}/>
       </div>
     </div>
-    <LengthSum sums={tally(tree, @terms)} wood={tree.wood}/>
+    <LengthSum sums={tally(tree, store.terms)} wood={tree.wood}/>
   </section>
+}
+
+view Title(name: Str) {
+  fn rename(typed: Str) {
+    if typed.trim() == name { return }
+    new_name = name_or_refuse(typed) else return
+    store.change_trunk(it => it.name = copy new_name)
+  }
+
+  fn remove() {
+    position = store.selected
+    toasts.show(say(:trunk_removed(name)))
+    store.change(it => _ = it.trunks.remove(position))
+  }
+
+  <div class="title">
+    <input aria-label={say(:trunk_name)} maxlength="30" value={name} on.change={rename(value)}/>
+    <RemoveButton label={say(:remove_trunk)} on.remove={remove()}/>
+  </div>
 }
 
 view Tools(edit tool: Aim) {

@@ -1,0 +1,33 @@
+.picker { display: flex; gap: 0.6rem; overflow-x: auto; margin: -3px; padding: 3px }
+
+.tile {
+  --picture-height: 2.1rem;
+  flex: 0 0 12.5rem;
+  display: grid;
+  grid-template-columns: minmax(0, 1fr) auto;
+  align-items: baseline;
+  gap: 0 0.5rem;
+  padding: 0.45rem 0.75rem;
+  border: 1px solid var(--border);
+  border-radius: var(--radius);
+  background: var(--card);
+  text-align: start;
+}
+.tile:hover { border-color: var(--input) }
+.tile[aria-pressed=true] { border-color: var(--primary-text); box-shadow: 0 0 0 1.5px var(--primary-text) }
+
+.tile :global(.picture) { grid-area: 2 / 1 / 3 / 3 }
+.name { grid-area: 1 / 1; overflow: hidden; font-weight: 650; text-overflow: ellipsis; white-space: nowrap }
+.price { grid-area: 1 / 2; font-size: 0.85rem; font-variant-numeric: tabular-nums }
+
+.add {
+  display: flex;
+  flex-basis: 10rem;
+  align-items: center;
+  justify-content: center;
+  min-height: 4.25rem;
+  border: 1.5px dashed var(--input);
+  background: none;
+  color: var(--primary-text);
+  font-weight: 600;
+}
