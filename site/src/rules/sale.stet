@@ -3,6 +3,7 @@ import json { Json }
 import ./buyer { Buyer }
 import ./pieces { tally }
 import ./proposal { CutStep, best_cuts }
+import ./stem { Stem }
 import ./trunk { Trunk }
 
 pub const max_offer = 1_000_000_000_000
@@ -31,16 +32,21 @@ pub fn Sale.unused_name(self, prefix: Str) -> Text {
   "{prefix} {number}"
 }
 
-// The grower's own cuts may lie between the steps, so they can beat the proposal. Then they stay.
-pub fn improve(edit tree: Trunk, terms: Buyer, step: CutStep) {
-  claim tally(tree, terms).price >= tally(old tree, terms).price
-  claim tree.wood == old tree.wood
+pub fn proposed(wood: Stem, terms: Buyer, step: CutStep) -> Trunk {
+  claim result.wood == wood and result.cuts == best_cuts(wood, terms, step)
 
-  var proposed = copy tree
-  proposed.set_cuts(best_cuts(tree.wood, terms, step))
-  if tally(proposed, terms).price > tally(tree, terms).price { tree = proposed }
+  var tree = Trunk("", wood)
+  tree.set_cuts(best_cuts(wood, terms, step))
+  tree
 }
 
-pub fn Sale.improve_all(edit self) {
-  for edit tree in @trunks { improve(edit tree, @terms, @step) }
+// The grower's own cuts may lie between the steps, so they can beat the proposal. Then they stay.
+pub fn adopt(edit tree: Trunk, best: Trunk, terms: Buyer) {
+  claim tally(tree, terms).price >= tally(old tree, terms).price
+  claim if tree.wood == best.wood { tally(tree, terms).price >= tally(best, terms).price }
+  claim tree.wood == old tree.wood and tree.name == old tree.name
+
+  if tree.wood == best.wood and tally(best, terms).price > tally(tree, terms).price {
+    tree.set_cuts(best.cuts)
+  }
 }

@@ -1,6 +1,5 @@
 import ./example { example_sale }
 import ./fixtures { plain_buyer }
-import ./stem { Stem }
 
 test "a new trunk's name isn't one that's in use" {
   trunks: List<Trunk> = [Trunk("Trunk 2", Stem(300, 900, 800))]
@@ -11,14 +10,15 @@ test "cuts that beat the proposal are left alone" {
   // No cut at a whole metre gives two long logs, since one of them would be 3 m or more.
   var tree = Trunk("Test", Stem(510, 1000, 1000))
   tree.add_cut(250)
-  improve(edit tree, plain_buyer(), 100)
+  adopt(edit tree, proposed(tree.wood, plain_buyer(), 100), plain_buyer())
   expect tree.cuts == [250]
 }
 
 test "better cuts turn the example's offer from fair to short" {
   var example = example_sale()
   expect example.trunks.sum(tree => tally(tree, example.terms).price) < 4_000_000
-  example.improve_all()
+  terms = example.terms
+  for edit tree in example.trunks { adopt(edit tree, proposed(tree.wood, terms, 10), terms) }
   expect example.trunks.sum(tree => tally(tree, example.terms).price) > 4_000_000
 }
 

@@ -1,6 +1,7 @@
 // The trunk that's being worked on.
 import icons { Icon }
 import widgets/toasts
+import ../proposals
 import ../rules/gesture { Aim }
 import ../rules/pieces { saw, tally }
 import ../rules/stem { DefectKind }
@@ -9,6 +10,7 @@ import ../store
 import ../wording { defect_name }
 import ../words { say }
 import ./annotations { DefectLabels, LengthSum, PieceLabels, Ruler }
+import ./best_cuts { BestCuts }
 import ./cutter { Cutter }
 import ./fields { RemoveButton }
 import ./trunk_picker { name_or_refuse }
@@ -17,6 +19,7 @@ pub view Workbench(tree: Trunk) {
   var tool: Aim = :add_cut
 
   live sawn = saw(tree, store.terms)
+  live sums = tally(tree, store.terms)
   live first_number = store.log_list.first_number(store.selected)
 
   <section class="card workbench" aria-label={tree.name}>
@@ -40,7 +43,10 @@ pub view Workbench(tree: Trunk) {
         <DefectLabels wood={tree.wood}/>
       </div>
     </div>
-    <LengthSum sums={tally(tree, store.terms)} wood={tree.wood}/>
+    <LengthSum sums={@sums} wood={tree.wood}/>
+    if proposals.trunks.get(store.selected) is some(best) {
+      <BestCuts best={best} own_price={@sums.price}/>
+    }
   </section>
 }
 

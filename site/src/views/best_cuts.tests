@@ -1,0 +1,44 @@
+import test_tabs { css }
+import ../helpers { cut_marks, enter, open_sale, plain_sale }
+import ../rules/buyer { Buyer }
+import ../rules/prices { PriceTable }
+import ../rules/sale { Sale }
+
+with test_tabs
+
+const finding = css(".best-cuts .outcome")
+
+test "the proposal is drawn and priced, and changes nothing until it's taken" {
+  tab = open_sale(plain_sale())
+  tab.type("Best cuts at steps of", "50 cm")
+
+  // That is 0.176 m³ at 6 million, and 2.4 m at 22 cm, which is 0.091 m³ at 2 million.
+  expect tab.texts(css(".best-cuts li")) == ["2.50", "5.00"]
+  expect tab.texts(finding) == ["Rp 1,238,000, which is Rp 142,000 more than your cuts."]
+  expect cut_marks(tab) == ["2.00", "4.05"]
+  tab.click("Use these cuts")
+  expect cut_marks(tab) == ["2.50", "5.00"]
+  expect tab.texts(finding) == ["Your cuts are as good as any at these steps."]
+  expect tab.is_disabled("Use these cuts")
+}
+
+test "the proposal follows the wood" {
+  tab = open_sale(Sale { ..plain_sale(), step: 50 })
+  tab.type("Kind of a new defect", "Heart rot")
+  tab.type("Start of a new defect", "0")
+  enter(tab, "End of a new defect", "0.5")
+  expect tab.texts(css(".best-cuts li")).first() == "0.50"
+}
+
+test "her own cuts between the steps can't be swapped for worse ones" {
+  tab = open_sale(Sale { ..plain_sale(), step: 50 })
+  enter(tab, "Place of cut 1", "2.5")
+  enter(tab, "Place of cut 2", "4.91")
+  expect tab.has_text(finding, "Your cuts beat the best at these steps")
+  expect tab.is_disabled("Use these cuts")
+}
+
+test "with no prices, nothing is proposed" {
+  tab = open_sale(Sale { ..plain_sale(), terms: Buyer { prices: PriceTable() } })
+  expect tab.texts(finding) == ["No log from this trunk has a price in the buyer's table."]
+}
