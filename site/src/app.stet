@@ -4,6 +4,7 @@ import widgets/shortcuts
 import widgets/toasts
 import widgets/tooltips
 import ./store
+import ./views/offer { OfferPanel }
 import ./views/trunks_screen { TrunksScreen }
 import ./words { say }
 
@@ -31,6 +32,7 @@ view Page() {
   <div class="app" on.keydown={press_key(event)}>
     <Masthead/>
     <main>
+      <OfferPanel/>
       <TrunksScreen/>
     </main>
     <toasts.ToastList/>

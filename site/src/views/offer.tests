@@ -1,0 +1,43 @@
+import test_tabs { BrowserTab, css, open_tab }
+import ../helpers { enter, open_sale, plain_sale }
+import ../rules/sale { Sale }
+
+with test_tabs
+
+fn conclusion(tab: BrowserTab) -> Text { tab.texts(css(".offer footer b")).join("") }
+fn figures(tab: BrowserTab) -> List<Text> { tab.texts(css(".offer strong")) }
+
+test "the offer is set against the logs as they're marked" {
+  tab = open_sale(Sale { ..plain_sale(), step: 50 })
+  expect figures(tab) == ["Rp 1,096,000", "Rp 1,238,000"]
+  expect tab.is_visible("Your 2 logs as marked, 0.248 m³")
+  expect tab.has_text(css(".offer footer"), "Better cuts would add Rp 142,000.")
+  expect conclusion(tab) == "Type in the offer to check it."
+  enter(tab, "The offer", "619.000")
+  expect conclusion(tab)
+    == "The offer is Rp 477,000 short. It pays 56% of what these logs are worth."
+  widths =
+    ["asked", "marked", "best"].map(bar => tab.attribute(css(".{bar} .bar div"), "style") else "")
+  expect widths[0].contains("50") and widths[1].contains("88.5") and widths[2].contains("100")
+  enter(tab, "The offer", "1096000")
+  expect conclusion(tab) == "The offer is just what these logs are worth."
+  enter(tab, "The offer", "Rp 1,100,000")
+  expect conclusion(tab) == "The offer is Rp 4,000 more than these logs are worth."
+  enter(tab, "The offer", "")
+  expect conclusion(tab) == "Type in the offer to check it."
+}
+
+test "an offer isn't called generous when there are no logs to set against it" {
+  tab = open_sale(Sale { ..plain_sale(), trunks: [], offer: 1000 })
+  expect conclusion(tab) == "There are no priced logs to check an offer against yet."
+}
+
+test "one press recuts every trunk, and one Undo puts them all back" {
+  tab = open_tab("/")
+  before = figures(tab)
+  tab.click("Use the best cuts on every trunk")
+  expect figures(tab) == [before[1], before[1]] and before[0] != before[1]
+  expect not tab.is_visible("Use the best cuts on every trunk")
+  tab.click("Undo")
+  expect figures(tab) == before
+}
