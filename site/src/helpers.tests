@@ -27,3 +27,5 @@ pub fn enter(tab: BrowserTab, field: Str, text: Str) {
   tab.type(field, text)
   tab.press("enter")
 }
+
+pub fn table_rows(tab: BrowserTab) -> List<Text> { tab.texts(css(".log-table tbody tr")) }

@@ -1,5 +1,6 @@
 // Turns the rules' values into text, in the reader's language.
 import locale
+import ./rules/buyer { Refusal }
 import ./rules/prices { Grade }
 import ./rules/rounding { Scaling }
 import ./rules/stem { DefectKind }
@@ -29,5 +30,16 @@ pub fn defect_name(kind: DefectKind) -> Text {
     :sharp_bend => :sharp_bend
     :surface_rot => :surface_rot
     :heart_rot => :heart_rot
+  })
+}
+
+pub fn refusal_reason(refusal: Refusal) -> Text {
+  say(match refusal {
+    :too_short => :too_short
+    :too_long => :too_long
+    :between_lengths => :between_lengths
+    :too_thin => :too_thin
+    :defective => :defective
+    :no_price => :no_price
   })
 }

@@ -110,6 +110,26 @@ pub table Say                              | text: Literal? {
   offer_over(gap: Text)                    | `The offer is {gap} more than these logs are worth.`
   better_cuts_add(gain: Text)              | `Better cuts would add {gain}.`
   use_all_best_cuts                        | `Use the best cuts on every trunk`
+
+  // The table of logs.
+  pieces                                   | `Pieces of this trunk`
+  number_column                            | `No.`
+  span_column                              | `From–to, m`
+  sawn_column                              | `Sawn, m`
+  length_column                            | `Paid, m`
+  diameter_column                          | `Thin end Ø, cm`
+  class_column                             | `Class`
+  grade_column                             | `Grade`
+  volume_column                            | `Volume, m³`
+  rate_column                              | `Rp per m³`
+  price_column                             | `Price, Rp`
+  no_logs                                  | `No piece has a price yet.`
+  too_short                                | `Too short`
+  too_long                                 | `Too long`
+  between_lengths                          | `Unwanted length`
+  too_thin                                 | `Too thin`
+  defective                                | `Rejected defect`
+  no_price                                 | `No price`
 }
 
 pub Say is translated

@@ -3,7 +3,7 @@ import ../rules/buyer { Buyer }
 import ../rules/outline
 import ../rules/pieces { Piece, Tally }
 import ../rules/stem { Stem }
-import ../wording { cubic_metres, defect_name, grade_letter, metres, rupiah }
+import ../wording { cubic_metres, defect_name, grade_letter, metres, refusal_reason, rupiah }
 import ../words { say }
 import ./picture { percent_along }
 
@@ -27,8 +27,9 @@ pub view PieceLabels(wood: Stem, pieces: [Piece], terms: Buyer, first_number: In
             "{metres(log.length)} · {cubic_metres(log.volume, terms.scaling)}"
           </div>
           <div class="price">{rupiah(log.price)}</div>
-        } else {
+        } else if piece.verdict is :waste(why) {
           <div class="waste">{say(:waste)}</div>
+          <div class="sizes">"{metres(piece.length())} · {refusal_reason(why)}"</div>
         }
       </li>
     }

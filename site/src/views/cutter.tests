@@ -24,7 +24,7 @@ test "dragging a cut updates each log's class, volume and price before it's let 
   expect labels(tab) == [
     "1 Thick · Grade A 2.00 m · 0.150 m³ Rp 900,000",
     "2 Thin · Grade A 2.00 m · 0.098 m³ Rp 196,000",
-    "Waste",
+    "Waste 1.94 m · Unwanted length",
   ]
 
   // At 2.8 m the trunk is only 29 cm across, and the next piece is 1.24 m long.
@@ -32,7 +32,7 @@ test "dragging a cut updates each log's class, volume and price before it's let 
   expect labels(tab) == [
     "1 Thin · Grade A 2.80 m · 0.184 m³ Rp 368,000",
     "2 Thin · Grade A 1.20 m · 0.058 m³ Rp 58,000",
-    "Waste",
+    "Waste 1.94 m · Unwanted length",
   ]
 
   tab.pointer_up()

@@ -1,9 +1,12 @@
 // The screen on which trunks are measured and cut.
+import ../rules/pieces { saw }
+import ../rules/trunk { Trunk }
 import ../store
 import ../words { say }
 import ./cuts { Cuts }
 import ./defects { Defects }
 import ./girths { Girths }
+import ./log_table { LogTable, piece_rows }
 import ./trunk_picker { TrunkPicker }
 import ./workbench { Workbench }
 
@@ -18,6 +21,7 @@ pub view TrunksScreen() {
         <Defects wood={tree.wood}/>
         <Cuts tree={tree}/>
       </div>
+      <Pieces tree={tree}/>
     </div>
   } else {
     <div class="card empty">
@@ -25,4 +29,14 @@ pub view TrunksScreen() {
       <p>{say(:no_trunks_hint)}</p>
     </div>
   }
+}
+
+view Pieces(tree: Trunk) {
+  live first_number = store.log_list.first_number(store.selected)
+  live rows = piece_rows(saw(tree, store.terms), @first_number, store.terms)
+
+  <section class="card entries">
+    <h3>{say(:pieces)}</h3>
+    <LogTable rows={@rows} label={say(:pieces)}/>
+  </section>
 }

@@ -1,0 +1,108 @@
+// A table with a row for each piece of wood. It shows every figure that a price comes from, so that
+// the grower and the buyer can check it on a calculator.
+import fields
+import locale
+import extra/data_table
+import ../rules/bill { Line }
+import ../rules/buyer { Buyer }
+import ../rules/pieces { Piece }
+import ../rules/prices { Grade }
+import ../wording { grade_letter, in_cubic_metres, in_metres, refusal_reason }
+import ../words { say }
+
+pub data Row {
+  id: Text,
+  number: Text = "",
+  trunk: Text = "",
+  span: Text,
+  sawn: Text,
+  length: Text = "",
+  diameter: Text = "",
+  class: Text = "",
+  grade: Grade? = none,
+  volume: Text = "",
+  rate: Text = "",
+  price: Text = "",
+}
+
+pub Row is fields.Fields
+
+fn bare_row(tree: Str, from: Int, to: Int) -> Row {
+  Row {
+    id: "{tree} {from} {to}",
+    trunk: tree,
+    span: "{in_metres(from)}–{in_metres(to)}",
+    sawn: in_metres(to - from),
+  }
+}
+
+pub fn log_row(line: Line, tree: Str, terms: Buyer) -> Row {
+  log = line.log
+  Row {
+    ..bare_row(tree, line.from, line.to),
+    id: "{line.number}",
+    number: "{line.number}",
+    length: in_metres(log.length),
+    diameter: "{log.diameter}",
+    class: terms.prices.classes[log.row].name,
+    grade: log.grade,
+    volume: in_cubic_metres(log.volume, terms.scaling),
+    rate: locale.number(log.rate),
+    price: locale.number(log.price),
+  }
+}
+
+// The rows for all of one trunk's pieces, where waste says why it isn't bought.
+pub fn piece_rows(pieces: [Piece], first_number: Int, terms: Buyer) -> List<Row> {
+  var rows = List<Row>(), number = first_number
+  for piece in pieces {
+    match piece.verdict {
+      :log(log) => {
+        rows.push(log_row(Line { number, tree: 0, from: piece.from, to: piece.to, log }, "", terms))
+        number += 1
+      }
+      :waste(why) =>
+        rows.push(Row { ..bare_row("", piece.from, piece.to), class: refusal_reason(why) })
+    }
+  }
+
+  rows
+}
+
+fn columns(shows_trunk: Bool) -> List<data_table.Column> {
+  [
+    data_table.column("number", say(:number_column), sortable: false),
+    data_table.column("trunk", say(:trunk), sortable: false, hidden: not shows_trunk),
+    data_table.column("span", say(:span_column), sortable: false),
+    data_table.column("sawn", say(:sawn_column), sortable: false, numeric: true),
+    data_table.column("length", say(:length_column), sortable: false, numeric: true),
+    data_table.column("diameter", say(:diameter_column), sortable: false, numeric: true),
+    data_table.column("class", say(:class_column), sortable: false),
+    data_table.column("grade", say(:grade_column), sortable: false),
+    data_table.column("volume", say(:volume_column), sortable: false, numeric: true),
+    data_table.column("rate", say(:rate_column), sortable: false, numeric: true),
+    data_table.column("price", say(:price_column), sortable: false, numeric: true),
+  ]
+}
+
+pub view LogTable(rows: List<Row>, label: Str, shows_trunk: Bool = false) {
+  live table = data_table.table(rows, row => row.id, columns(shows_trunk), is_paged: false)
+
+  <data_table.Table
+    table={@table}
+    label={label}
+    empty={say(:no_logs)}
+    cards={false}
+    class="log-table"
+  >
+    view cell(row, field) {
+      match field {
+        "number" if row.number.is_empty() => <span class="muted">{say(:waste)}</span>
+        "number" => <span class="log-number" data-grade={row.grade}>{row.number}</span>
+        "grade" => if row.grade is some(grade) { {grade_letter(grade)} }
+        "price" => <strong>{row.price}</strong>
+        else => "{@table.cell_text(row, field)}"
+      }
+    }
+  </data_table.Table>
+}
