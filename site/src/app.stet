@@ -1,16 +1,21 @@
 import icons { Icon }
 import site
 import widgets/shortcuts
+import widgets/tabs
 import widgets/toasts
 import widgets/tooltips
 import ./store
+import ./views/buyer_screen { BuyerScreen }
 import ./views/offer { OfferPanel }
 import ./views/trunks_screen { TrunksScreen }
 import ./words { say }
 
 const config = site.Config { base: "./" }
 
+type Screen = trunks | buyer
 type Command = undo | redo
+
+var screen = Screen.trunks
 
 live commands = [
   shortcuts.Command { id: Command.undo, label: say(:undo), keys: "mod+z" },
@@ -33,7 +38,12 @@ view Page() {
     <Masthead/>
     <main>
       <OfferPanel/>
-      <TrunksScreen/>
+      <tabs.Panel id="screens" class="screen">
+        match @screen {
+          :trunks => <TrunksScreen/>
+          :buyer => <BuyerScreen/>
+        }
+      </tabs.Panel>
     </main>
     <toasts.ToastList/>
     <tooltips.Tooltips/>
@@ -43,6 +53,27 @@ view Page() {
 view Masthead() {
   <header class="masthead">
     <h1><img src="./icon.svg" alt=""/>{say(:title)}</h1>
+    <tabs.Tabs
+      id="screens"
+      class="screens"
+      aria-label={say(:screens)}
+      items={Screen.all}
+      selected={@screen}
+      on.select={@screen = value}
+    >
+      view label(choice) {
+        match choice {
+          :trunks => {
+            <Icon name={icons.ruler}/>
+            {say(:trunks)}
+          }
+          :buyer => {
+            <Icon name={icons.table_2}/>
+            {say(:buyer_screen)}
+          }
+        }
+      }
+    </tabs.Tabs>
     <div class="actions">
       <button
         class="ghost icon"

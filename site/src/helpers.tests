@@ -29,3 +29,12 @@ pub fn enter(tab: BrowserTab, field: Str, text: Str) {
 }
 
 pub fn table_rows(tab: BrowserTab) -> List<Text> { tab.texts(css(".log-table tbody tr")) }
+
+pub fn open_prices() -> BrowserTab {
+  tab = open_sale(plain_sale())
+  tab.click("Buyer's table")
+  tab
+}
+
+// What the page says that the logs are worth as they're marked.
+pub fn worth(tab: BrowserTab) -> Text { tab.texts(css(".offer .marked strong")).join("") }

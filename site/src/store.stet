@@ -4,6 +4,7 @@ import extra/undo
 import ./rules/bill { Bill }
 import ./rules/example { example_sale }
 import ./rules/gesture { Aim, Gesture }
+import ./rules/prices { PriceTable }
 import ./rules/sale { Sale }
 import ./rules/stem { Stem }
 import ./rules/trunk { Trunk }
@@ -58,6 +59,10 @@ pub fn change_trunk(make_change: fn(edit Trunk)) {
 }
 
 pub fn change_wood(make_change: fn(edit Stem)) { change_trunk(it => it.change_wood(make_change)) }
+
+pub fn change_prices(make_change: fn(edit PriceTable)) {
+  change(it => make_change(edit it.terms.prices))
+}
 
 pub fn select(position: Size) {
   @drag = none

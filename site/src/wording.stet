@@ -1,7 +1,7 @@
 // Turns the rules' values into text, in the reader's language.
 import locale
 import ./rules/buyer { Refusal }
-import ./rules/prices { Grade }
+import ./rules/prices { Band, Grade, PriceTable }
 import ./rules/rounding { Scaling }
 import ./rules/stem { DefectKind }
 import ./words { say }
@@ -42,4 +42,19 @@ pub fn refusal_reason(refusal: Refusal) -> Text {
     :defective => :defective
     :no_price => :no_price
   })
+}
+
+pub fn grade_name(grade: Grade) -> Text {
+  say(if grade == :rejected { :rejected } else { :grade(grade_letter(grade)) })
+}
+
+pub fn band_range(band: Band) -> Text {
+  if band.shortest == band.longest { return metres(band.longest) }
+  "{in_metres(band.shortest)}–{metres(band.longest)}"
+}
+
+pub fn class_range(sheet: PriceTable, row: Size) -> Text {
+  from = sheet.classes[row].from
+  next = sheet.classes.get(row + 1) else return say(:and_up("{from} cm"))
+  if next.from == from + 1 { "{from} cm" } else { "{from}–{next.from - 1} cm" }
 }

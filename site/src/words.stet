@@ -5,10 +5,12 @@ pub table Say                              | text: Literal? {
   title                                    | `Teak Log Sale Tally`
   undo                                     | `Undo`
   redo                                     | `Redo`
+  screens                                  | `Screens`
 
   // The picture of a trunk.
   picture_of(name: Text)                   | `Drawing of {name}`
   grade(letter: Text)                      | `Grade {letter}`
+  rejected                                 | `Rejected`
   waste                                    | `Waste`
   slight_bend                              | `Slight bend`
   sharp_bend                               | `Sharp bend`
@@ -130,6 +132,18 @@ pub table Say                              | text: Literal? {
   too_thin                                 | `Too thin`
   defective                                | `Rejected defect`
   no_price                                 | `No price`
+
+  // The price table.
+  buyer_screen                             | `Buyer's table`
+  prices_title                             | `Prices per cubic metre`
+  prices_hint                              | `Leave a box blank if the buyer doesn't take such logs.`
+  thickness                                | `Thin end diameter`
+  and_up(size: Text)                       | `{size} and up`
+  not_bought                               | `not bought`
+  no_classes                               | `Add a class of thickness to get a row here.`
+  fill_hint                                | `Or set them all to a share of grade A:`
+  share_of_best                            | `Share of the grade A price`
+  fill                                     | `Fill in`
 }
 
 pub Say is translated

@@ -3,7 +3,7 @@ import ../rules/buyer { Buyer }
 import ../rules/outline
 import ../rules/pieces { Piece, Tally }
 import ../rules/stem { Stem }
-import ../wording { cubic_metres, defect_name, grade_letter, metres, refusal_reason, rupiah }
+import ../wording { cubic_metres, defect_name, grade_name, metres, refusal_reason, rupiah }
 import ../words { say }
 import ./picture { percent_along }
 
@@ -20,7 +20,7 @@ pub view PieceLabels(wood: Stem, pieces: [Piece], terms: Buyer, first_number: In
           <div class="heading">
             <span class="log-number" data-grade={log.grade.name}>{number}</span>
             <span class="class">
-              " {terms.prices.classes[log.row].name} · {say(:grade(grade_letter(log.grade)))}"
+              " {terms.prices.classes[log.row].name} · {grade_name(log.grade)}"
             </span>
           </div>
           <div class="sizes">

@@ -3,7 +3,7 @@ import ../rules/trunk { Trunk }
 import ../store
 import ../wording { metres }
 import ../words { say }
-import ./fields { AddButton, DraftField, NumberField, RemoveButton, read_or_refuse, refuse }
+import ./inputs { AddButton, DraftField, NumberField, RemoveButton, read_or_refuse, refuse }
 
 pub view Cuts(tree: Trunk) {
   var typed = ""

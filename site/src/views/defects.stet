@@ -3,7 +3,7 @@ import ../rules/stem { Defect, DefectKind, Place, Stem }
 import ../store
 import ../wording { defect_name, metres }
 import ../words { say }
-import ./fields { AddButton, DraftField, NumberField, RemoveButton, read_or_refuse, refuse }
+import ./inputs { AddButton, DraftField, NumberField, RemoveButton, read_or_refuse, refuse }
 
 pub view Defects(wood: Stem) {
   <section class="card entries defects" style.--fields="1.5fr 1fr 1fr">

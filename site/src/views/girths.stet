@@ -3,7 +3,7 @@ import ../rules/stem { Measurement, Stem }
 import ../store
 import ../wording { metres }
 import ../words { say }
-import ./fields { AddButton, DraftField, NumberField, RemoveButton, read_or_refuse, refuse }
+import ./inputs { AddButton, DraftField, NumberField, RemoveButton, read_or_refuse, refuse }
 
 pub view Girths(wood: Stem) {
   <section class="card entries girths">

@@ -4,7 +4,7 @@ import ../rules/bill { Bill, compare }
 import ../store
 import ../wording { cubic_metres, rupiah }
 import ../words { say }
-import ./fields { NumberField }
+import ./inputs { NumberField }
 
 pub view OfferPanel() {
   live worth = store.log_list.price

@@ -8,7 +8,7 @@ import ../rules/trunk { Trunk }
 import ../store
 import ../wording { rupiah }
 import ../words { say }
-import ./fields { DraftField, read_or_refuse, refuse }
+import ./inputs { DraftField, read_or_refuse, refuse }
 import ./picture { Picture }
 
 pub view TrunkPicker() {

@@ -12,7 +12,7 @@ import ../words { say }
 import ./annotations { DefectLabels, LengthSum, PieceLabels, Ruler }
 import ./best_cuts { BestCuts }
 import ./cutter { Cutter }
-import ./fields { RemoveButton }
+import ./inputs { RemoveButton }
 import ./trunk_picker { name_or_refuse }
 
 pub view Workbench(tree: Trunk) {
