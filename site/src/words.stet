@@ -144,6 +144,30 @@ pub table Say                              | text: Literal? {
   fill_hint                                | `Or set them all to a share of grade A:`
   share_of_best                            | `Share of the grade A price`
   fill                                     | `Fill in`
+
+  // Classes and bands.
+  classes                                  | `Classes of thickness`
+  classes_hint                             | `Each class runs from its own diameter up to the next one.`
+  from_diameter                            | `From a diameter of`
+  name_of_class(number: Int)               | `Name of class {number}`
+  start_of_class(name: Text)               | `Least diameter of {name}`
+  remove_class(name: Text)                 | `Remove class {name}`
+  new_class_name                           | `Name of a new class`
+  new_class_start                          | `Diameter of a new class`
+  add_class                                | `Add this class`
+  class_taken(diameter: Int)               | `Another class already starts at {diameter} cm.`
+  bands                                    | `Lengths that the buyer accepts`
+  bands_hint                               | `For one exact length, make both ends the same.`
+  shortest                                 | `Shortest`
+  longest                                  | `Longest`
+  shortest_of_band(number: Int)            | `Shortest of band {number}`
+  longest_of_band(number: Int)             | `Longest of band {number}`
+  remove_band(lengths: Text)               | `Remove the band {lengths}`
+  new_shortest                             | `Shortest of a new band`
+  new_longest                              | `Longest of a new band`
+  add_band                                 | `Add this band`
+  band_backward                            | `The shortest length can't be more than the longest.`
+  bands_overlap                            | `A length can only be in one band.`
 }
 
 pub Say is translated

@@ -1,7 +1,13 @@
 // The screen on which the buyer's table is typed in.
 import ../store
+import ./bands { Bands }
+import ./classes { Classes }
 import ./price_grid { PriceGrid }
 
 pub view BuyerScreen() {
   <PriceGrid sheet={store.terms.prices}/>
+  <div class="pairs">
+    <Classes sheet={store.terms.prices}/>
+    <Bands sheet={store.terms.prices}/>
+  </div>
 }

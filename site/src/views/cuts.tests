@@ -15,7 +15,8 @@ test "cuts are typed in, moved past each other and removed" {
 
 test "a cut can't go on another, or off the wood" {
   tab = open_sale(plain_sale())
-  enter(tab, each("Place of a new cut", "Place of cut 1"), each("4.05", "0", "6"))
+  field = each("Place of a new cut", "Place of cut 1")
+  for place in ["4.05", "0", "6"] { enter(tab, field, place) }
   expect tab.is_visible("A cut has to be inside the trunk's 6.00 m, where there isn't one already.")
   expect cut_marks(tab) == ["2.00", "4.05"]
 }

@@ -1,0 +1,76 @@
+// The list of the lengths that the buyer accepts, which are the columns of the price table.
+import ../rules/prices { Band, Length, PriceTable }
+import ../store
+import ../wording { band_range }
+import ../words { say }
+import ./inputs { AddButton, DraftField, NumberField, RemoveButton, read_or_refuse, refuse }
+
+pub view Bands(sheet: PriceTable) {
+  <section class="card entries">
+    <h3>{say(:bands)}</h3>
+    <p>{say(:bands_hint)}</p>
+    <div class="entry headings"><span>{say(:shortest)}</span><span>{say(:longest)}</span></div>
+    <ul tabindex="-1">
+      for column, band in sheet.bands key column {
+        <BandEntry sheet={sheet} column={column} band={band}/>
+      }
+    </ul>
+    <NewBand sheet={sheet}/>
+  </section>
+}
+
+fn band_or_refuse(sheet: PriceTable, shortest: Length, longest: Length, column: Size?) -> Band? {
+  if shortest <= longest and not sheet.overlaps(Band { shortest, longest }, except: column) {
+    return Band { shortest, longest }
+  }
+
+  refuse(if shortest > longest { :band_backward } else { :bands_overlap })
+  none
+}
+
+view BandEntry(sheet: PriceTable, column: Size, band: Band) {
+  fn change(shortest: Length, longest: Length) {
+    changed = band_or_refuse(sheet, shortest, longest, column) else return
+    store.change_prices(it => it.change_band(column, changed))
+  }
+
+  // An end that's moved past the other takes it along, so they can be typed in either order.
+  <li class="entry">
+    <NumberField
+      quantity={:length}
+      label={say(:shortest_of_band(column + 1))}
+      number={band.shortest}
+      on.enter={change(value, max(value, band.longest))}
+    />
+    <NumberField
+      quantity={:length}
+      label={say(:longest_of_band(column + 1))}
+      number={band.longest}
+      on.enter={change(min(value, band.shortest), value)}
+    />
+    <RemoveButton
+      label={say(:remove_band(band_range(band)))}
+      on.remove={store.change_prices(it => it.remove_band(column))}
+    />
+  </li>
+}
+
+view NewBand(sheet: PriceTable) {
+  var from = ""
+  var to = ""
+
+  fn submit() {
+    shortest = read_or_refuse(:length, say(:new_shortest), @from) else return
+    longest = read_or_refuse(:length, say(:new_longest), if @to.is_blank() { @from } else { @to })
+      else return
+    band = band_or_refuse(sheet, shortest, longest, none) else return
+    store.change_prices(it => it.add_band(band))
+    (@from, @to) = ("", "")
+  }
+
+  <form class="entry" on.submit={submit()}>
+    <DraftField quantity={:length} label={say(:new_shortest)} text={edit @from}/>
+    <DraftField quantity={:length} label={say(:new_longest)} text={edit @to}/>
+    <AddButton label={say(:add_band)}/>
+  </form>
+}

@@ -1,0 +1,68 @@
+// The list of the buyer's classes of thickness, which are the rows of the price table.
+import ../rules/prices { Class, PriceTable }
+import ../store
+import ../words { say }
+import ./inputs { AddButton, DraftField, NumberField, RemoveButton, read_or_refuse, refuse }
+
+pub view Classes(sheet: PriceTable) {
+  <section class="card entries">
+    <h3>{say(:classes)}</h3>
+    <p>{say(:classes_hint)}</p>
+    <div class="entry headings"><span>{say(:name)}</span><span>{say(:from_diameter)}</span></div>
+    <ul tabindex="-1">
+      for row, class in sheet.classes key row {
+        <ClassEntry sheet={sheet} row={row} class={class}/>
+      }
+    </ul>
+    <NewClass sheet={sheet}/>
+  </section>
+}
+
+// A class that has no name of its own goes by its diameter.
+fn name_for(typed: Str, from: Int) -> Text {
+  if typed.is_blank() { "Ø{from}" } else { typed.trim() }
+}
+
+view ClassEntry(sheet: PriceTable, row: Size, class: Class) {
+  fn change(name: Str, from: Int) {
+    if from != class.from and sheet.has_class_from(from) { return refuse(:class_taken(from)) }
+    store.change_prices(it => it.change_class(row, name_for(name, from), from))
+  }
+
+  <li class="entry">
+    <input
+      aria-label={say(:name_of_class(row + 1))}
+      maxlength="12"
+      value={class.name}
+      on.change={change(value, class.from)}
+    />
+    <NumberField
+      quantity={:diameter}
+      label={say(:start_of_class(class.name))}
+      number={class.from}
+      on.enter={change(class.name, value)}
+    />
+    <RemoveButton
+      label={say(:remove_class(class.name))}
+      on.remove={store.change_prices(it => it.remove_class(row))}
+    />
+  </li>
+}
+
+view NewClass(sheet: PriceTable) {
+  var name = ""
+  var start = ""
+
+  fn submit() {
+    from = read_or_refuse(:diameter, say(:new_class_start), @start) else return
+    if sheet.has_class_from(from) { return refuse(:class_taken(from)) }
+    store.change_prices(it => it.add_class(name_for(@name, from), from))
+    (@name, @start) = ("", "")
+  }
+
+  <form class="entry" on.submit={submit()}>
+    <input aria-label={say(:new_class_name)} maxlength="12" value={edit @name}/>
+    <DraftField quantity={:diameter} label={say(:new_class_start)} text={edit @start}/>
+    <AddButton label={say(:add_class)}/>
+  </form>
+}

@@ -1,0 +1,26 @@
+import test_tabs { css }
+import ../helpers { enter, open_prices, worth }
+
+with test_tabs
+
+test "a new class gets a row in its place, and takes over the logs that reach it" {
+  tab = open_prices()
+  enter(tab, "Diameter of a new class", "25")
+  expect tab.texts(css(".price-grid .class"))
+    == ["Thin 15–24 cm", "Ø25 25–29 cm", "Thick 30 cm and up"]
+  expect worth(tab) == "Rp 900,000"
+  enter(tab, "Ø25, 2.00–2.90 m", "3000000")
+  expect worth(tab) == "Rp 1,194,000"
+  tab.click("Remove class Ø25")
+  expect worth(tab) == "Rp 1,096,000"
+}
+
+test "a class is renamed and moved, but not onto another" {
+  tab = open_prices()
+  enter(tab, "Name of class 2", "A3")
+  enter(tab, "Least diameter of A3", "15")
+  expect tab.is_visible("Another class already starts at 15 cm.")
+  enter(tab, "Least diameter of A3", "32")
+  expect tab.texts(css(".price-grid .class")) == ["Thin 15–31 cm", "A3 32 cm and up"]
+  expect worth(tab) == "Rp 496,000"
+}
