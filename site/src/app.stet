@@ -38,11 +38,13 @@ view Page() {
     <Masthead/>
     <main>
       <OfferPanel/>
-      <tabs.Panel id="screens" class="screen">
-        match @screen {
-          :trunks => <TrunksScreen/>
-          :buyer => <BuyerScreen/>
-        }
+      <tabs.Panel id="screens" class="panel">
+        <div class="screen">
+          match @screen {
+            :trunks => <TrunksScreen/>
+            :buyer => <BuyerScreen/>
+          }
+        </div>
       </tabs.Panel>
     </main>
     <toasts.ToastList/>

@@ -2,7 +2,7 @@
 import locale
 import ./rules/buyer { Refusal }
 import ./rules/prices { Band, Grade, PriceTable }
-import ./rules/rounding { Scaling }
+import ./rules/rounding { Direction, Scaling }
 import ./rules/stem { DefectKind }
 import ./words { say }
 
@@ -57,4 +57,12 @@ pub fn class_range(sheet: PriceTable, row: Size) -> Text {
   from = sheet.classes[row].from
   next = sheet.classes.get(row + 1) else return say(:and_up("{from} cm"))
   if next.from == from + 1 { "{from} cm" } else { "{from}–{next.from - 1} cm" }
+}
+
+pub fn direction_name(direction: Direction) -> Text {
+  say(if direction == :down { :round_down } else { :round_to_nearest })
+}
+
+pub fn volume_step(step: Int) -> Text {
+  "{locale.number(F64(step) / 10_000.0, max_decimals: 4)} m³"
 }

@@ -58,6 +58,9 @@ fn Cell.set_rate(edit self, grade: Grade, rate: Rate?) {
 
 pub fn Band.has(self, length: Int) -> Bool { @shortest <= length <= @longest }
 
+// A band of just 2.05 m, say, gets no logs if lengths are rounded to 10 cm.
+pub fn Band.has_multiple_of(self, step: Length) -> Bool { @has(@longest / step * step) }
+
 pub fn PriceTable.row_for(self, diameter: Int) -> Size? {
   claim (result is none) == @classes.all(class => diameter < class.from)
   claim if result is some(row) {

@@ -16,6 +16,10 @@ pub view Bands(sheet: PriceTable) {
       }
     </ul>
     <NewBand sheet={sheet}/>
+    step = store.terms.scaling.length.step
+    for band in sheet.bands if not band.has_multiple_of(step) key band.shortest {
+      <div class="alert warning">{say(:band_unreachable(band_range(band), step))}</div>
+    }
   </section>
 }
 

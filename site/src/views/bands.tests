@@ -32,3 +32,12 @@ test "a band is moved up by typing its shortest length first" {
   enter(tab, "Longest of band 2", "4")
   expect tab.value("Thick, 3.00–4.00 m") == "6,000,000"
 }
+
+test "a band that no rounded length can fall in gets a warning" {
+  tab = open_prices()
+  enter(tab, "Shortest of a new band", "3.05")
+  warning = "No log can count as 3.05 m, since lengths are rounded to 10 cm."
+  expect tab.is_visible(warning)
+  tab.type("Length: step to round to", "5 cm")
+  expect tab.count(css(".alert.warning")) == 0
+}

@@ -1,6 +1,7 @@
 // The screen on which the buyer's table is typed in.
 import ../store
 import ./bands { Bands }
+import ./buyer_rules { DefectGrades, Measuring }
 import ./classes { Classes }
 import ./price_grid { PriceGrid }
 
@@ -9,5 +10,7 @@ pub view BuyerScreen() {
   <div class="pairs">
     <Classes sheet={store.terms.prices}/>
     <Bands sheet={store.terms.prices}/>
+    <Measuring terms={store.terms}/>
+    <DefectGrades grading={store.terms.grading}/>
   </div>
 }

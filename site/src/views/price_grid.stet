@@ -46,7 +46,7 @@ fn class_rows(sheet: PriceTable) -> List<ClassRow> {
 // A band's column is named by its position.
 fn columns(sheet: PriceTable) -> List<data_table.Column> {
   var found: List<data_table.Column> = [
-    data_table.column("position", say(:thickness), sortable: false),
+    data_table.column("class", say(:thickness), sortable: false, has_data: false),
   ]
   for column, band in sheet.bands {
     found.push(data_table.column("{column}", band_range(band), sortable: false, has_data: false))
