@@ -10,7 +10,7 @@
   --blade: light-dark(#c2331b, #ff8a6b);
 }
 
-html, body { background: var(--paper) }
+@media screen { html, body { background: var(--paper) } }
 
 /* The better the grade, the richer the wood. */
 [data-grade=a] { --wood: #c47a26; --on-wood: #1f1002 }

@@ -13,3 +13,9 @@ h1 img { width: 2rem; height: 2rem }
   .screens { order: 1; width: 100%; margin: 0 }
   .screens :global([role=tab]) { flex: 1; justify-content: center }
 }
+
+@media print {
+  .app { padding: 0 }
+  main, .screen { display: block }
+  .masthead { display: none }
+}

@@ -6,13 +6,14 @@ import widgets/toasts
 import widgets/tooltips
 import ./store
 import ./views/buyer_screen { BuyerScreen }
+import ./views/log_list { LogListScreen }
 import ./views/offer { OfferPanel }
 import ./views/trunks_screen { TrunksScreen }
-import ./words { say }
+import ./words { Say, say }
 
 const config = site.Config { base: "./" }
 
-type Screen = trunks | buyer
+type Screen = trunks | buyer | log_list
 type Command = undo | redo
 
 var screen = Screen.trunks
@@ -43,6 +44,7 @@ view Page() {
           match @screen {
             :trunks => <TrunksScreen/>
             :buyer => <BuyerScreen/>
+            :log_list => <LogListScreen/>
           }
         </div>
       </tabs.Panel>
@@ -64,16 +66,9 @@ view Masthead() {
       on.select={@screen = value}
     >
       view label(choice) {
-        match choice {
-          :trunks => {
-            <Icon name={icons.ruler}/>
-            {say(:trunks)}
-          }
-          :buyer => {
-            <Icon name={icons.table_2}/>
-            {say(:buyer_screen)}
-          }
-        }
+        (icon, name) = tab_for(choice)
+        <Icon name={icon}/>
+        {say(name)}
       }
     </tabs.Tabs>
     <div class="actions">
@@ -97,4 +92,12 @@ view Masthead() {
       </button>
     </div>
   </header>
+}
+
+fn tab_for(choice: Screen) -> (icons.Drawing, Say) {
+  match choice {
+    :trunks => (icons.ruler, :trunks)
+    :buyer => (icons.table_2, :buyer_screen)
+    :log_list => (icons.list_ordered, :log_list)
+  }
 }

@@ -183,6 +183,17 @@ pub table Say                                | text: Literal? {
   kerf                                       | `Width of a saw cut`
   grading                                    | `What a defect does to the grade`
   grading_hint                               | `A log with no bend or rot is grade A.`
+
+  // The printed list.
+  log_list                                   | `Log list`
+  log_list_title                             | `Teak log list`
+  print                                      | `Print`
+  grower                                     | `Grower`
+  buyer                                      | `Buyer`
+  total_of(logs: Int, volume: Text)          | `{logs, plural, one {# log} other {# logs}}, {volume}`
+  where_to_cut                               | `Where to cut`
+  cut_at(places: Text)                       | `Cut at {places} m from the butt.`
+  not_cut                                    | `This trunk isn't cut.`
 }
 
 pub Say is translated

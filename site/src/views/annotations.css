@@ -22,6 +22,9 @@
 @container (width < 80px) { .price, .class { display: none } }
 @container (width < 36px) { .waste { display: none } }
 
+.over { position: absolute; top: 52%; translate: -50% -50% }
+.over .log-number { background: #fff; color: #1f1002 }
+
 .defect-labels li {
   display: flex;
   justify-content: center;

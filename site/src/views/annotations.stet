@@ -16,9 +16,8 @@ pub view PieceLabels(wood: Stem, pieces: [Piece], terms: Buyer, first_number: In
         style.width="{percent_along(piece.length(), wood)}%"
       >
         if piece.verdict is :log(log) {
-          number = first_number + pieces[..index].count(it => it.is_log())
           <div class="heading">
-            <span class="log-number" data-grade={log.grade.name}>{number}</span>
+            <LogNumber pieces={pieces} index={index} first_number={first_number}/>
             <span class="class">
               " {terms.prices.classes[log.row].name} · {grade_name(log.grade)}"
             </span>
@@ -34,6 +33,22 @@ pub view PieceLabels(wood: Stem, pieces: [Piece], terms: Buyer, first_number: In
       </li>
     }
   </ol>
+}
+
+// Just the numbers, to lay over a small picture.
+pub view LogNumbers(wood: Stem, pieces: [Piece], first_number: Int) {
+  for index, piece in pieces key index {
+    <span class="over" style.left="{percent_along((piece.from + piece.to) / 2, wood)}%">
+      <LogNumber pieces={pieces} index={index} first_number={first_number}/>
+    </span>
+  }
+}
+
+view LogNumber(pieces: [Piece], index: Size, first_number: Int) {
+  if pieces.get(index)?.verdict is some(:log(log)) {
+    number = first_number + pieces[..index].count(it => it.is_log())
+    <span class="log-number" data-grade={log.grade.name}>{number}</span>
+  }
 }
 
 pub view DefectLabels(wood: Stem) {

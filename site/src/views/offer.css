@@ -35,3 +35,5 @@ footer button { border-color: transparent; background: #a9e5b4; color: #0e2b1c }
   .bar { grid-column: 1 / -1; height: 4px }
   footer { flex-direction: column; align-items: stretch; min-height: 6.9rem; margin-top: 0.3rem; font-size: 0.9rem }
 }
+
+@media print { .offer { display: none } }

@@ -1,0 +1,122 @@
+// The numbered list of logs, as a sheet of paper to take to the buyer.
+import icons { Icon }
+import locale
+import ../rules/buyer { Buyer }
+import ../rules/pieces { saw, tally }
+import ../rules/stem { DefectKind }
+import ../rules/trunk { Trunk }
+import ../store
+import ../wording {
+  cubic_metres, defect_name, direction_name, grade_name, in_metres, rupiah, volume_step,
+}
+import ../words { say }
+import ./annotations { LengthSum, LogNumbers }
+import ./log_table { LogTable, log_row }
+import ./offer { verdict }
+import ./picture { Picture }
+
+pub view LogListScreen() {
+  var today = locale.local_date(Clock.now())
+
+  live trunks = store.shown.trunks
+  live rows = store.log_list.lines.map(line => log_row(line, @trunks[line.tree].name, store.terms))
+
+  <article class="card sheet">
+    <header>
+      <h2>{say(:log_list_title)}</h2>
+      if @today is some(day) { <time>{locale.date(day, :long)}</time> }
+      <button class="primary" on.click={Window.print()}>
+        <Icon name={icons.printer}/>
+        {say(:print)}
+      </button>
+    </header>
+    <Parties/>
+    <LogTable rows={@rows} label={say(:log_list)} shows_trunk/>
+    <Totals/>
+    if not @trunks.is_empty() { <h3>{say(:where_to_cut)}</h3> }
+    for position, tree in @trunks key position {
+      <CuttingPlan tree={tree} first_number={store.log_list.first_number(position)}/>
+    }
+    <SmallPrint terms={store.terms}/>
+  </article>
+}
+
+view Parties() {
+  <div class="parties">
+    <label>
+      {say(:grower)}
+      <input
+        maxlength="60"
+        value={store.saved.grower_name}
+        on.change={store.change(it => it.grower_name = copy value)}
+      />
+    </label>
+    <label>
+      {say(:buyer)}
+      <input
+        maxlength="60"
+        value={store.saved.buyer_name}
+        on.change={store.change(it => it.buyer_name = copy value)}
+      />
+    </label>
+  </div>
+}
+
+view Totals() {
+  logs = store.log_list
+
+  <div class="totals">
+    <dl>
+      <dt>{say(:total_of(logs.lines.size, cubic_metres(logs.volume(), store.terms.scaling)))}</dt>
+      <dd>{rupiah(logs.price)}</dd>
+      if store.saved.offer is some(amount) {
+        <dt>{say(:offer)}</dt>
+        <dd>{rupiah(amount)}</dd>
+      }
+    </dl>
+    if store.saved.offer is not none { <p>{verdict(store.saved.offer, logs)}</p> }
+  </div>
+}
+
+view CuttingPlan(tree: Trunk, first_number: Int) {
+  live sawn = saw(tree, store.terms)
+  live sums = tally(tree, store.terms)
+  live places = tree.cuts.map(cut => in_metres(cut)).join(" · ")
+
+  <div class="plan">
+    <h4>{tree.name} " " <span>{rupiah(@sums.price)}</span></h4>
+    <div class="drawing">
+      <Picture wood={tree.wood} pieces={@sawn} role="img" aria-label={say(:picture_of(tree.name))}/>
+      <LogNumbers wood={tree.wood} pieces={@sawn} first_number={first_number}/>
+    </div>
+    <p class="places">
+      {say(if tree.cuts.is_empty() { :not_cut } else { :cut_at(@places) })}
+    </p>
+    <LengthSum sums={@sums} wood={tree.wood}/>
+  </div>
+}
+
+// The rules that the figures came from, so that the buyer can say if one isn't his.
+view SmallPrint(terms: Buyer) {
+  scaling = terms.scaling
+  grades =
+    DefectKind.all.map(kind => "{defect_name(kind)}: {grade_name(terms.grading.grade_with(kind))}")
+
+  <footer class="small-print">
+    <p>{say(:measuring_hint)}</p>
+    <ul>
+      <li>
+        "{say(:diameter)}: {direction_name(scaling.diameter.direction)} {scaling.diameter.step} cm"
+      </li>
+      <li>"{say(:length)}: {direction_name(scaling.length.direction)} {scaling.length.step} cm"</li>
+      <li>
+        "{say(:volume)}: {direction_name(scaling.volume.direction)} {volume_step(scaling.volume.step)}"
+      </li>
+      <li>"{say(:bark)}: {scaling.bark} cm"</li>
+      <li>"{say(:kerf)}: {terms.kerf} cm"</li>
+    </ul>
+    <ul>
+      for grade in grades { <li>{grade}</li> }
+    </ul>
+  </footer>
+}

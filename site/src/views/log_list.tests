@@ -1,0 +1,87 @@
+import test_tabs { BrowserTab, css }
+import ../helpers { enter, open_sale, plain_sale, table_rows }
+import ../rules/fixtures { plain_stem }
+import ../rules/sale { Sale }
+
+with test_tabs
+
+// The second trunk has waste at the butt, so its one log is its second piece.
+fn open_list() -> BrowserTab {
+  var two = Sale { ..plain_sale(), offer: 1_500_000 }
+  two.trunks.push(Trunk("Second", plain_stem()))
+  two.trunks[1].set_cuts([50, 251])
+  tab = open_sale(two)
+  tab.click("Log list")
+  tab
+}
+
+test "every log is listed once with its number, and the total is set against the offer" {
+  tab = open_list()
+  expect table_rows(tab) == [
+    "1 Jati 0.00–2.00 2.00 2.00 31 Thick A 0.150 6,000,000 900,000",
+    "2 Jati 2.01–4.05 2.04 2.00 25 Thin A 0.098 2,000,000 196,000",
+    "3 Second 0.51–2.51 2.00 2.00 30 Thick A 0.141 6,000,000 846,000",
+  ]
+
+  expect tab.texts(css(".totals dt, .totals dd, .totals p")) == [
+    "3 logs, 0.389 m³",
+    "Rp 1,942,000",
+    "The offer",
+    "Rp 1,500,000",
+    "The offer is Rp 442,000 short. It pays 77% of what these logs are worth.",
+  ]
+}
+
+test "each trunk's plan says where to cut, and accounts for its whole length" {
+  tab = open_list()
+  expect tab.texts(css(".plan h4")) == ["Jati Rp 1,096,000", "Second Rp 846,000"]
+  expect tab.texts(css(".plan .log-number")) == ["1", "2", "3"]
+  expect tab.texts(css(".plan .places")).last() == "Cut at 0.50 · 2.51 m from the butt."
+  expect tab.texts(css(".plan .length-sum")).last()
+    == "2.00 m of logs + 0.02 m of saw cuts + 3.98 m of waste = 6.00 m"
+}
+
+test "the small print gives the buyer's rules" {
+  expect open_list().texts(css(".small-print li")) == [
+    "Diameter: down to 1 cm",
+    "Length: down to 10 cm",
+    "Volume: down to 0.001 m³",
+    "Bark taken off the diameter: 0 cm",
+    "Width of a saw cut: 1 cm",
+    "Slight bend: Grade B",
+    "Sharp bend: Grade C",
+    "Surface rot: Grade C",
+    "Heart rot: Rejected",
+  ]
+}
+
+test "on paper there's the list with its names, and none of the controls" {
+  tab = open_list()
+  enter(tab, "Grower", "Bu Sri")
+  expect tab.is_visible("Print") and tab.is_visible(css(".offer")) and tab.is_visible("Undo")
+  expect not tab.overflows_horizontally(css(".log-table"))
+  tab.resize(700, 1000)
+  tab.set_printing(true)
+  expect not (tab.is_visible("Print") or tab.is_visible(css(".offer")) or tab.is_visible("Undo"))
+  expect table_rows(tab).size == 3 and tab.value("Grower") == "Bu Sri"
+  expect not tab.overflows_horizontally(css("html, .log-table"))
+}
+
+test "a long list is printed whole" {
+  var many = plain_sale()
+  for number in 2..=60 {
+    many.trunks.push(copy many.trunks[0])
+    many.trunks[number - 1].name = "Jati {number}"
+  }
+
+  tab = open_sale(many)
+  tab.click("Log list")
+  tab.set_printing(true)
+  expect tab.count(css(".log-table .log-number")) == 120
+}
+
+test "a sale with no logs says so" {
+  tab = open_sale(Sale { ..plain_sale(), trunks: [] })
+  tab.click("Log list")
+  expect tab.is_visible("No piece has a price yet.")
+}
