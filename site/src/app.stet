@@ -7,6 +7,7 @@ import widgets/tooltips
 import ./store
 import ./views/buyer_screen { BuyerScreen }
 import ./views/log_list { LogListScreen }
+import ./views/new_sale { ExampleNotice, NewSaleButton }
 import ./views/offer { OfferPanel }
 import ./views/trunks_screen { TrunksScreen }
 import ./words { Say, say }
@@ -38,6 +39,7 @@ view Page() {
   <div class="app" on.keydown={press_key(event)}>
     <Masthead/>
     <main>
+      <ExampleNotice/>
       <OfferPanel/>
       <tabs.Panel id="screens" class="panel">
         <div class="screen">
@@ -90,6 +92,7 @@ view Masthead() {
       >
         <Icon name={icons.redo_2}/>
       </button>
+      <NewSaleButton on.start={@screen = :trunks}/>
     </div>
   </header>
 }

@@ -194,6 +194,15 @@ pub table Say                                | text: Literal? {
   where_to_cut                               | `Where to cut`
   cut_at(places: Text)                       | `Cut at {places} m from the butt.`
   not_cut                                    | `This trunk isn't cut.`
+
+  // Starting over.
+  new_sale                                   | `New sale`
+  new_sale_hint                              | `This clears the trunks and the offer. Undo brings them back, until you leave the page.`
+  with_new_buyer                             | `With a blank price table`
+  with_same_buyer                            | `With the same buyer's table`
+  with_example                               | `With the example`
+  example_notice                             | `This sale has made-up prices, as an example.`
+  start_own_sale                             | `Start my own sale`
 }
 
 pub Say is translated

@@ -1,11 +1,11 @@
 // The sale that a first visitor sees. Its trees and its prices are made up.
 import ./buyer { Buyer }
-import ./prices { Band, PriceTable }
+import ./prices { Band, Grade, PriceTable, Rate }
 import ./sale { Sale }
 import ./stem { Defect, Girth, Measurement, Place, Stem }
 import ./trunk { Trunk }
 
-pub const example_prices = price_table()
+const example_prices = price_table()
 
 // The trunks are cut every two metres, as a buyer's crew might do without thinking about it.
 pub fn example_sale() -> Sale {
@@ -45,6 +45,17 @@ pub fn blank_prices() -> PriceTable {
   }
 
   table
+}
+
+// It's easy to type over grade A and forget the others, so one untouched grade is enough.
+pub fn has_example_prices(sheet: PriceTable) -> Bool {
+  [Grade.a, Grade.b, Grade.c].any(
+    grade => rates_for(sheet, grade) == rates_for(example_prices, grade)
+  )
+}
+
+fn rates_for(sheet: PriceTable, grade: Grade) -> List<Rate> {
+  sheet.classes.flat_map(class => class.cells.filter_map(cell => cell.rate(grade)))
 }
 
 fn price_table() -> PriceTable {

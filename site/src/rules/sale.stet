@@ -21,6 +21,8 @@ pub data Sale {
 
 pub Sale is Json
 
+pub fn Sale.with_same_buyer(self) -> Sale { Sale { ..self, offer: none, trunks: [] } }
+
 pub fn Sale.has_trunk_named(self, name: Str) -> Bool { @trunks.any(tree => tree.name == name) }
 
 // Gives a name such as "Trunk 4" that no trunk has yet.

@@ -1,0 +1,46 @@
+import test_tabs { css, open_tab }
+import ../helpers { enter, open_sale, plain_sale, worth }
+
+with test_tabs
+
+const notice = css(".notice")
+
+test "her own sale starts with no trunks, no offer and none of the made-up prices" {
+  tab = open_tab("/")
+  expect tab.is_visible(notice)
+  tab.click("Log list")
+  tab.click("Start my own sale")
+  tab.click("With a blank price table")
+  expect tab.is_visible("No trunks yet") and tab.value("The offer") == ""
+  expect not tab.is_visible(notice)
+  tab.click("Buyer's table")
+  expect tab.value("A3, 2.00–2.90 m") == ""
+  tab.click("Undo")
+  expect worth(tab) == "Rp 3,247,125"
+}
+
+test "the next sale to the same buyer keeps his table" {
+  tab = open_sale(Sale { ..plain_sale(), offer: 1000 })
+  tab.click("New sale")
+  tab.click("With the same buyer's table")
+  expect tab.is_visible("No trunks yet") and tab.value("The offer") == ""
+  tab.click("Buyer's table")
+  expect tab.value("Thick, 2.00–2.90 m") == "6,000,000"
+}
+
+test "the notice stays while a whole grade still has the example's prices" {
+  tab = open_tab("/")
+  tab.click("Buyer's table")
+  enter(tab, "A3, 2.00–2.90 m", "6100000")
+  expect tab.is_visible(notice)
+}
+
+test "Cancel changes nothing, and the example can be brought back" {
+  tab = open_sale(plain_sale())
+  tab.click("New sale")
+  tab.click("Cancel")
+  expect worth(tab) == "Rp 1,096,000"
+  tab.click("New sale")
+  tab.click("With the example")
+  expect worth(tab) == "Rp 3,247,125"
+}
