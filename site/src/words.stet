@@ -94,11 +94,12 @@ pub table Say                                | text: Literal? {
   // Proposals.
   best_cuts_at                               | `Best cuts at steps of`
   best_cuts_picture                          | `Drawing of the best cuts`
+  searching                                  | `Searching…`
   use_these_cuts                             | `Use these cuts`
   best_gains(price: Text, gain: Text)        | `{price}, which is {gain} more than your cuts.`
   already_best                               | `Your cuts are as good as any at these steps.`
   better_than_steps(price: Text)             | `Your cuts beat the best at these steps, which would fetch {price}.`
-  nothing_sells                              | `No log from this trunk has a price in the buyer's table.`
+  nothing_sells                              | `No cuts at these steps give a log that the buyer has a price for.`
 
   // The offer.
   offer_against_logs                         | `The offer against the logs`

@@ -7,7 +7,7 @@ import ./pieces { piece_between, worth }
 import ./stem { Place, Stem }
 import ./trunk { are_cuts_of }
 
-pub type CutStep = Int where 5 <= it <= 100
+pub type CutStep = Int where 1 <= it <= 100
 
 // A way to saw the wood from the butt up to `top`.
 data Plan { cuts: List<Place>, top: Place, price: Int }

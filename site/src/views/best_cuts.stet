@@ -1,20 +1,21 @@
 // The proposal for the trunk on the workbench, drawn to the same scale so the two can be compared.
 import icons { Icon }
 import ../proposals
-import ../rules/pieces { saw }
+import ../rules/pieces { saw, tally }
 import ../rules/trunk { Trunk }
 import ../store
 import ../wording { in_metres, rupiah }
 import ../words { say }
 import ./picture { Picture, percent_along }
 
-const steps = [5, 10, 25, 50]
+const steps = [1, 5, 10, 25, 50]
 
-pub view BestCuts(best: Trunk, own_price: Int) {
-  live sawn = saw(best, store.terms)
-  live price = @sawn.sum(piece => piece.price())
+// `best` is none while the search is still going.
+pub view BestCuts(best: Trunk?, own_price: Int) {
+  live price = best.map(tree => tally(tree, store.terms).price)
+  live is_better = @price is some(price) and price > own_price
 
-  <section class="best-cuts" class.better={@price > own_price}>
+  <section class="best-cuts" class.better={@is_better}>
     <header>
       <label>
         <strong>{say(:best_cuts_at)}</strong>
@@ -23,27 +24,33 @@ pub view BestCuts(best: Trunk, own_price: Int) {
         </select>
       </label>
       <p class="outcome">{outcome(@price, own_price)}</p>
-      <button
-        class="primary"
-        disabled={@price <= own_price}
-        on.click={proposals.use_for_selected()}
-      >
+      <button class="primary" disabled={not @is_better} on.click={proposals.use_for_selected()}>
         <Icon name={icons.sparkles}/>
         {say(:use_these_cuts)}
       </button>
     </header>
     <div class="drawing">
-      <Picture wood={best.wood} pieces={@sawn} role="img" aria-label={say(:best_cuts_picture)}/>
-      <ol>
-        for index, cut in best.cuts key index {
-          <li style.left="{percent_along(cut, best.wood)}%">{in_metres(cut)}</li>
-        }
-      </ol>
+      if best is some(tree) { <Proposal tree={tree}/> }
     </div>
   </section>
 }
 
-fn outcome(best_price: Int, own_price: Int) -> Text {
+view Proposal(tree: Trunk) {
+  <Picture
+    wood={tree.wood}
+    pieces={saw(tree, store.terms)}
+    role="img"
+    aria-label={say(:best_cuts_picture)}
+  />
+  <ol>
+    for cut in tree.cuts {
+      <li style.left="{percent_along(cut, tree.wood)}%">{in_metres(cut)}</li>
+    }
+  </ol>
+}
+
+fn outcome(found: Int?, own_price: Int) -> Text {
+  best_price = found else return say(:searching)
   if best_price > own_price {
     return say(:best_gains(rupiah(best_price), rupiah(best_price - own_price)))
   }

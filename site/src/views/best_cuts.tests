@@ -1,7 +1,7 @@
-import test_tabs { css }
+import test_tabs { css, wait }
 import ../helpers { cut_marks, enter, open_sale, plain_sale }
 import ../rules/buyer { Buyer }
-import ../rules/prices { PriceTable }
+import ../rules/prices { Band, PriceTable }
 import ../rules/sale { Sale }
 
 with test_tabs
@@ -40,5 +40,30 @@ test "her own cuts between the steps can't be swapped for worse ones" {
 
 test "with no prices, nothing is proposed" {
   tab = open_sale(Sale { ..plain_sale(), terms: Buyer { prices: PriceTable() } })
-  expect tab.texts(finding) == ["No log from this trunk has a price in the buyer's table."]
+  expect tab.texts(finding) == ["No cuts at these steps give a log that the buyer has a price for."]
+}
+
+test "a buyer who wants exactly 2 m gets logs of exactly 2 m, at steps of a centimetre" {
+  var strict = Sale { ..plain_sale(), step: 1 }
+  strict.terms.scaling.length.step = 1
+  strict.terms.prices.change_band(1, Band { shortest: 200, longest: 200 })
+  strict.terms.prices.remove_band(0)
+  tab = open_sale(strict)
+  wait(1s)
+  tab.click("Use these cuts")
+  expect tab.texts(css(".length-sum"))
+    == ["4.00 m of logs + 0.02 m of saw cuts + 1.98 m of waste = 6.00 m"]
+}
+
+test "a long search says so, and never shows an answer for the old prices" {
+  tab = open_sale(Sale { ..plain_sale(), step: 1 })
+  wait(1s)
+  expect tab.has_text(finding, "more than your cuts")
+  tab.click("Buyer's table")
+  enter(tab, "Thick, 2.00–2.90 m", "")
+  expect tab.texts(css(".offer .best strong")) == ["Searching…"]
+  tab.click("Trunks")
+  expect tab.texts(finding) == ["Searching…"] and tab.is_disabled("Use these cuts")
+  wait(1s)
+  expect tab.is_enabled("Use these cuts")
 }

@@ -12,7 +12,8 @@ pub view OfferPanel() {
   live offer = store.saved.offer
 
   // The three bars share a scale.
-  live highest = max(max(@best, @offer else 0), 1)
+  live highest = max(max(@best else @worth, @offer else 0), 1)
+  live gain = (@best else @worth) - @worth
 
   <section class="offer" aria-label={say(:offer_against_logs)}>
     <div class="figure asked">
@@ -41,15 +42,17 @@ pub view OfferPanel() {
     </div>
     <div class="figure best">
       <span>{say(:worth_at_best)}</span>
-      <strong>{rupiah(@best)}</strong>
-      <Bar amount={@best} highest={@highest}/>
+      <strong>
+        if @best is some(best) { {rupiah(best)} } else { {say(:searching)} }
+      </strong>
+      <Bar amount={@best else 0} highest={@highest}/>
     </div>
     <footer>
       <p>
         <b>{verdict(@offer, store.log_list)}</b>
-        if @best > @worth { " {say(:better_cuts_add(rupiah(@best - @worth)))}" }
+        if @gain > 0 { " {say(:better_cuts_add(rupiah(@gain)))}" }
       </p>
-      if @best > @worth {
+      if @gain > 0 {
         <button class="small" on.click={proposals.use_for_all()}>{say(:use_all_best_cuts)}</button>
       }
     </footer>
