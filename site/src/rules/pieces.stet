@@ -85,3 +85,19 @@ pub fn tally(tree: Trunk, terms: Buyer) -> Tally {
 
   sums
 }
+
+pub data Choice { at: Place, price: Int }
+
+// What the two pieces between a pair of marks would fetch, for each step that could divide them.
+pub fn payoffs(wood: Stem, terms: Buyer, below: Place, above: Place, step: Size) -> List<Choice> {
+  require step > 0 and above <= wood.length()
+
+  var choices = List<Choice>()
+  for at in (below / step + 1) * step..above by step {
+    lower = piece_between(wood, terms, below, at)
+    upper = piece_between(wood, terms, at, above)
+    choices.push(Choice { at, price: lower.price() + upper.price() })
+  }
+
+  choices
+}

@@ -30,3 +30,8 @@ test "cuts that are closer than the saw is wide don't take the same wood twice" 
   expect spans(tree, wide_saw) == [(0, 200), (202, 202), (207, 599), (600, 600)]
   expect tally(tree, wide_saw).sawdust == 2 + 5 + 1
 }
+
+test "a cut's payoff is the price of the pieces on both sides of it" {
+  found = payoffs(plain_stem(), plain_buyer(), 0, 400, 100).map(it => (Int(it.at), it.price))
+  expect found == [(100, 384_000 + 284_000), (200, 900_000), (300, 0)]
+}

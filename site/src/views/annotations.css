@@ -25,6 +25,22 @@
 .over { position: absolute; top: 52%; translate: -50% -50% }
 .over .log-number { background: #fff; color: #1f1002 }
 
+.tape {
+  position: absolute;
+  top: 52.5%;
+  translate: -50% -50%;
+  rotate: -90deg;
+  padding: 0 0.3rem;
+  border: 1px solid #4a2a1066;
+  border-radius: 2px;
+  background: #fff6d8;
+  color: #3d2008;
+  font-size: 0.68rem;
+  line-height: 1.25;
+  white-space: nowrap;
+  pointer-events: none;
+}
+
 .defect-labels li {
   display: flex;
   justify-content: center;

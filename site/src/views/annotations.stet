@@ -1,4 +1,5 @@
 // The rows of labels that run above and below the picture of a trunk, lined up with it.
+import locale
 import ../rules/buyer { Buyer }
 import ../rules/outline
 import ../rules/pieces { Piece, Tally }
@@ -66,6 +67,15 @@ pub view DefectLabels(wood: Stem) {
       </li>
     }
   </ul>
+}
+
+// The girths, each where it was measured.
+pub view Tapes(wood: Stem) {
+  for measured in wood.measurements key measured.at {
+    <span class="tape" style.left="{percent_along(measured.at, wood)}%">
+      "{locale.number(F64(measured.girth) / 10.0)} cm"
+    </span>
+  }
 }
 
 pub view Ruler(wood: Stem) {

@@ -7,6 +7,8 @@ import ../rules/trunk { Trunk }
 import ../store
 import ../wording { in_metres, metres }
 import ../words { say }
+import ./annotations { Tapes }
+import ./payoff { Payoff }
 import ./picture { Picture, percent_along }
 
 // `tool` is what a press on the wood does.
@@ -15,6 +17,13 @@ pub view Cutter(tree: Trunk, pieces: [Piece], step: CutStep, tool: Aim) {
 
   // A press on a cut mark is heard there first, and then here, where its position is known.
   var pressed_cut: Size? = none
+  var focused_cut: Size? = none
+
+  live watched_cut = if store.drag?.aim is some(:move_cut(index)) {
+    some(index)
+  } else {
+    @focused_cut
+  }
 
   fn position(pointer: PointerEvent) -> F64 { pointer.x / pointer.width * F64(tree.wood.length()) }
 
@@ -38,18 +47,30 @@ pub view Cutter(tree: Trunk, pieces: [Piece], step: CutStep, tool: Aim) {
     on.pointerleave={@hovered = none}
   >
     <Picture wood={tree.wood} pieces={pieces} role="img" aria-label={say(:picture_of(tree.name))}/>
+    <Tapes wood={tree.wood}/>
+    if @watched_cut is some(index) and index < tree.cuts.size {
+      (below, above) = tree.neighbours(index)
+      <Payoff wood={tree.wood} below={below} above={above} step={step}/>
+    }
     if @hovered is some(place) and tool == :add_cut and store.drag is none and tree.can_cut(place) {
       <div class="guide" style.left="{percent_along(place, tree.wood)}%">
         <span>"+ {in_metres(place)}"</span>
       </div>
     }
     for index, cut in tree.cuts key index {
-      <CutMark tree={tree} index={index} cut={cut} step={step} on.press={@pressed_cut = index}/>
+      <CutMark
+        tree={tree}
+        index={index}
+        cut={cut}
+        step={step}
+        on.press={@pressed_cut = index}
+        on.watch={@focused_cut = if value { index } else { none }}
+      />
     }
   </div>
 }
 
-view CutMark(tree: Trunk, index: Size, cut: Int, step: CutStep, on.press) {
+view CutMark(tree: Trunk, index: Size, cut: Int, step: CutStep, on.press, on.watch: Bool) {
   fn remove() { store.change_trunk(it => it.remove_cut(index)) }
 
   // An arrow goes to the next step, or with Shift by a single centimetre.
@@ -79,6 +100,8 @@ view CutMark(tree: Trunk, index: Size, cut: Int, step: CutStep, on.press) {
       aria-valuetext={metres(cut)}
       on.pointerdown={on.press()}
       on.keydown={press_key(event)}
+      on.focus={on.watch(true)}
+      on.blur={on.watch(false)}
     >
       <span>{in_metres(cut)}</span>
     </div>

@@ -1,5 +1,6 @@
 import test_tabs { BrowserTab, css, open_tab }
 import ../helpers { cut_marks, open_sale, plain_sale }
+import ../rules/sale { Sale }
 
 with test_tabs
 
@@ -111,4 +112,18 @@ test "another tab's change ends a drag here, and can't be undone from here" {
   tab.pointer_up()
   expect cut_marks(tab) == ["4.05"] and cut_marks(other) == ["4.05"]
   expect tab.is_disabled("Undo")
+}
+
+test "the bars under a cut are highest where it pays best" {
+  tab = open_sale(Sale { ..plain_sale(), step: 50 })
+  expect tab.count(css(".payoff")) == 0
+  tab.focus("Cut 1")
+
+  // At 2.5 m the two logs fetch Rp 1,129,000, and at 2 m they fetch Rp 1,096,000.
+  expect tab.attribute(css(".payoff .peak"), "x") == "225"
+}
+
+test "each girth is shown where it was measured" {
+  tab = open_sale(plain_sale())
+  expect tab.texts(css(".tape")) == ["120 cm", "60 cm"]
 }
