@@ -111,6 +111,7 @@ pub table Say                                | text: Literal? {
   offer_short(gap: Text, percent: Int)       | `The offer is {gap} short. It pays {percent}% of what these logs are worth.`
   offer_exact                                | `The offer is just what these logs are worth.`
   offer_over(gap: Text)                      | `The offer is {gap} more than these logs are worth.`
+  unpriced(pieces: Int)                      | `{pieces, plural, one {# piece has} other {# pieces have}} no price in the table.`
   better_cuts_add(gain: Text)                | `Better cuts would add {gain}.`
   use_all_best_cuts                          | `Use the best cuts on every trunk`
 

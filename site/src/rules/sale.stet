@@ -1,7 +1,7 @@
 // Everything that the grower has entered for one sale. This is what the browser saves.
 import json { Json }
 import ./buyer { Buyer }
-import ./pieces { tally }
+import ./pieces { saw, tally }
 import ./proposal { CutStep, best_cuts }
 import ./stem { Stem }
 import ./trunk { Trunk }
@@ -22,6 +22,11 @@ pub data Sale {
 pub Sale is Json
 
 pub fn Sale.with_same_buyer(self) -> Sale { Sale { ..self, offer: none, trunks: [] } }
+
+// Pieces that the buyer might take, but whose box in the price table is blank.
+pub fn Sale.unpriced_pieces(self) -> Int {
+  @trunks.sum(tree => saw(tree, @terms).count(piece => piece.verdict == :waste(:no_price)))
+}
 
 pub fn Sale.has_trunk_named(self, name: Str) -> Bool { @trunks.any(tree => tree.name == name) }
 

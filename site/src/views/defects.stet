@@ -6,7 +6,7 @@ import ../words { say }
 import ./inputs { AddButton, DraftField, NumberField, RemoveButton, read_or_refuse, refuse }
 
 pub view Defects(wood: Stem) {
-  <section class="card entries defects" style.--fields="1.5fr 1fr 1fr">
+  <section class="card entries defects">
     <h3>{say(:defects)}</h3>
     <p>{say(:defects_hint)}</p>
     <div class="entry headings">

@@ -74,7 +74,7 @@ view Totals() {
         <dd>{rupiah(amount)}</dd>
       }
     </dl>
-    if store.saved.offer is not none { <p>{verdict(store.saved.offer, logs)}</p> }
+    if store.saved.offer is not none { <p>{verdict()}</p> }
   </div>
 }
 

@@ -4,13 +4,20 @@
 .log-table :global(:is(th, td)) { width: auto; min-width: 0; padding-inline: 0.5rem }
 .log-table :global(th) { vertical-align: bottom; white-space: normal }
 
-/* On a phone the other figures scroll under the price. */
-@media screen and (width < 60rem) {
-  .log-table :global(:is(th, td):last-child) {
-    position: sticky;
-    right: 0;
-    background: var(--card);
-    box-shadow: -6px 0 6px -6px var(--input);
+/* The diameter, the class and the grade are short, and read better in the middle. */
+.log-table :global(:is(th, td):nth-last-child(n + 4):nth-last-child(-n + 6)) { text-align: center }
+
+@media screen and (width < 56rem) {
+  .log-table :global(:is(th, td)) { padding-inline: 0.2rem; font-size: 0.78rem; white-space: normal }
+}
+
+/* A phone leaves out the price per cubic metre, and the columns between the number and the paid
+   length, which the drawings also give. */
+@media screen and (width < 44rem) {
+  .log-table { width: auto; max-width: none; margin-inline: -0.75rem }
+  .log-table :global(:is(th, td)) { font-size: 0.72rem }
+  .log-table :global(:is(th, td):is(:nth-last-child(2), :nth-last-child(n + 8)):not(:first-child)) {
+    display: none;
   }
 }
 

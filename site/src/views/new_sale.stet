@@ -41,7 +41,7 @@ pub view NewSaleButton(on.start) {
 pub view ExampleNotice() {
   if has_example_prices(store.terms.prices) {
     <p class="notice">
-      <span>{say(:example_notice)}</span>
+      "{say(:example_notice)} "
       <button class="link" on.click={@is_asking = true}>{say(:start_own_sale)}</button>
     </p>
   }

@@ -33,7 +33,7 @@ footer button { border-color: transparent; background: #a9e5b4; color: #0e2b1c }
   .figure > span { line-height: 1.2 }
   .figure strong, .figure :global(input), .figure :global(.unit) { font-size: 1.15rem; text-align: end }
   .bar { grid-column: 1 / -1; height: 4px }
-  footer { flex-direction: column; align-items: stretch; min-height: 6.9rem; margin-top: 0.3rem; font-size: 0.9rem }
+  footer { flex-direction: column; align-items: stretch; min-height: 5.25rem; margin-top: 0.3rem; font-size: 0.9rem }
 }
 
 @media print { .offer { display: none } }

@@ -49,7 +49,7 @@ pub view OfferPanel() {
     </div>
     <footer>
       <p>
-        <b>{verdict(@offer, store.log_list)}</b>
+        <b>{verdict()}</b>
         if @gain > 0 { " {say(:better_cuts_add(rupiah(@gain)))}" }
       </p>
       if @gain > 0 {
@@ -65,7 +65,14 @@ view Bar(amount: Int, highest: Int) {
   </div>
 }
 
-pub fn verdict(offer: Int?, logs: Bill) -> Text {
+// A price that hasn't been typed in yet makes any offer look better, so that's pointed out too.
+pub fn verdict() -> Text {
+  unpriced = store.shown.unpriced_pieces()
+  said = comparison(store.saved.offer, store.log_list)
+  if unpriced == 0 { said } else { "{said} {say(:unpriced(unpriced))}" }
+}
+
+fn comparison(offer: Int?, logs: Bill) -> Text {
   if logs.lines.is_empty() { return say(:no_logs_to_compare) }
   amount = offer else return say(:no_offer)
   say(match compare(amount, logs.price) {

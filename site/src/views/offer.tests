@@ -41,3 +41,14 @@ test "one press recuts every trunk, and one Undo puts them all back" {
   tab.click("Undo")
   expect figures(tab) == before
 }
+
+test "an offer that only looks good because a price is missing comes with a warning" {
+  var gappy = Sale { ..plain_sale(), offer: 500_000 }
+  gappy.terms.prices.set_rate(1, 1, :a, none)
+  tab = open_sale(gappy)
+  warned =
+    "The offer is Rp 304,000 more than these logs are worth. 1 piece has no price in the table."
+  expect conclusion(tab) == warned
+  tab.click("Log list")
+  expect tab.texts(css(".totals p")) == [warned]
+}

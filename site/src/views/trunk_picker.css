@@ -1,4 +1,4 @@
-.picker { display: flex; gap: 0.6rem; overflow-x: auto; margin: -3px; padding: 3px }
+.picker { display: flex; gap: 0.6rem; overflow-x: auto; margin: -3px; padding: 3px; scroll-padding-right: 7.6rem }
 
 .tile {
   --picture-height: 2.1rem;
@@ -20,14 +20,20 @@
 .name { grid-area: 1 / 1; overflow: hidden; font-weight: 650; text-overflow: ellipsis; white-space: nowrap }
 .price { grid-area: 1 / 2; font-size: 0.85rem; font-variant-numeric: tabular-nums }
 
+/* It stays in reach however many trunks there are. */
 .add {
+  position: sticky;
+  right: 0;
   display: flex;
-  flex-basis: 10rem;
+  flex-flow: column;
+  flex-basis: 7rem;
   align-items: center;
   justify-content: center;
   min-height: 4.25rem;
   border: 1.5px dashed var(--input);
-  background: none;
+  background: var(--paper);
+  box-shadow: 0 0 0 0.3rem var(--paper);
+  text-align: center;
   color: var(--primary-text);
   font-weight: 600;
 }

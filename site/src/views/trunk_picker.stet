@@ -30,6 +30,7 @@ view TrunkTile(tree: Trunk, position: Size) {
   live sawn = saw(tree, store.terms)
 
   <button
+    id="tile-{position}"
     class="plain tile"
     aria-pressed={position == store.selected}
     on.click={store.select(position)}
@@ -61,6 +62,7 @@ view NewTrunk(on.close) {
     top_girth = read_or_refuse(:girth, say(:top_girth), @top) else return
     store.change(it => it.trunks.push(Trunk(new_name, Stem(cm, butt_girth, top_girth))))
     store.select(store.saved.trunks.size - 1)
+    Window.scroll_into_view("tile-{store.selected}")
     on.close()
   }
 
