@@ -9,7 +9,11 @@ h1 img { width: 2rem; height: 2rem }
 .screens { margin: 0 0 0 1rem; border: 0; box-shadow: none }
 
 @media (width < 60rem) {
-  h1 { font-size: 1.15rem }
+  .masthead { column-gap: 0 }
+  h1 { gap: 0.4rem; font-size: 1.05rem }
+  h1 img { width: 1.5rem; height: 1.5rem }
+  .actions { gap: 0 }
+  .actions > :global(:is(a, button)) { padding-inline: 0.4rem }
   .screens { order: 1; width: 100%; margin: 0 }
   .screens :global([role=tab]) { flex: 1; justify-content: center }
 }

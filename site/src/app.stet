@@ -1,4 +1,5 @@
 import icons { Icon }
+import locale
 import site
 import widgets/shortcuts
 import widgets/tabs
@@ -93,6 +94,7 @@ view Masthead() {
         <Icon name={icons.redo_2}/>
       </button>
       <NewSaleButton on.start={@screen = :trunks}/>
+      <LanguageLink/>
     </div>
   </header>
 }
@@ -102,5 +104,16 @@ fn tab_for(choice: Screen) -> (icons.Drawing, Say) {
     :trunks => (icons.ruler, :trunks)
     :buyer => (icons.table_2, :buyer_screen)
     :log_list => (icons.list_ordered, :log_list)
+  }
+}
+
+// A plain host picks the language by the file's name, and Stet's own server by the query.
+view LanguageLink() {
+  if locale.language() == "id" {
+    <a class="button ghost" href="./index.html?lang=en" lang="en" aria-label="English">"EN"</a>
+  } else {
+    <a class="button ghost" href="./index.id.html?lang=id" lang="id" aria-label="Bahasa Indonesia">
+      "ID"
+    </a>
   }
 }

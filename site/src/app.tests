@@ -1,4 +1,5 @@
 import test_tabs { css, open_tab }
+import ./helpers { cut_marks, enter, open_sale, plain_sale, worth }
 
 test "the example's first trunk is drawn with its logs and its waste" with test_tabs {
   tab = open_tab("/")
@@ -14,4 +15,15 @@ test "no screen is wider than a phone or a tablet" with test_tabs {
     tab.click(name)
     expect not tab.overflows_horizontally(css("html, .log-table"))
   }
+}
+
+test "in Indonesian it's the same sale, with Indonesian numbers" with test_tabs {
+  tab = open_sale(plain_sale())
+  tab.click("Bahasa Indonesia")
+  expect worth(tab) == "Rp 1.096.000" and cut_marks(tab) == ["2,00", "4,05"]
+  enter(tab, "Tawaran borongan", "900.000")
+  expect tab.value("Tawaran borongan") == "900.000" and tab.value("Panjang batang") == "6,00"
+  expect tab.is_visible("Tawaran kurang Rp 196.000, hanya 82% dari nilai gelondong ini.")
+  tab.click("English")
+  expect tab.value("The offer") == "900,000"
 }

@@ -37,3 +37,9 @@
   color: var(--primary-text);
   font-weight: 600;
 }
+
+@media (width < 30rem) {
+  .tile { --picture-height: 1.5rem; flex-basis: 6.75rem; padding-inline: 0.5rem }
+  .price { grid-area: 3 / 1 / 4 / 3; font-size: 0.78rem }
+  .add { flex-basis: 4.5rem; font-size: 0.8rem; line-height: 1.15; white-space: normal }
+}
