@@ -26,6 +26,12 @@ live commands = [
   shortcuts.Command { id: Command.redo, label: say(:redo), keys: "mod+y" },
 ]
 
+// A drag can't be let go once its trunk is off the screen.
+fn show(next: Screen) {
+  store.cancel_drag()
+  @screen = next
+}
+
 view Page() {
   var listener = shortcuts.Listener()
 
@@ -40,6 +46,9 @@ view Page() {
   <div class="app" on.keydown={press_key(event)}>
     <Masthead/>
     <main>
+      if store.is_unreadable {
+        <p class="alert warning" role="alert">{say(:unreadable)}</p>
+      }
       <ExampleNotice/>
       <OfferPanel/>
       <tabs.Panel id="screens" class="panel">
@@ -66,7 +75,7 @@ view Masthead() {
       aria-label={say(:screens)}
       items={Screen.all}
       selected={@screen}
-      on.select={@screen = value}
+      on.select={show(value)}
     >
       view label(choice) {
         (icon, name) = tab_for(choice)
@@ -93,7 +102,7 @@ view Masthead() {
       >
         <Icon name={icons.redo_2}/>
       </button>
-      <NewSaleButton on.start={@screen = :trunks}/>
+      <NewSaleButton on.start={show(:trunks)}/>
       <LanguageLink/>
     </div>
   </header>

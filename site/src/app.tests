@@ -1,4 +1,4 @@
-import test_tabs { css, open_tab }
+import test_tabs { css, open_blank_tab, open_tab }
 import ./helpers { cut_marks, enter, open_sale, plain_sale, worth }
 
 test "the example's first trunk is drawn with its logs and its waste" with test_tabs {
@@ -26,4 +26,24 @@ test "in Indonesian it's the same sale, with Indonesian numbers" with test_tabs 
   expect tab.is_visible("Tawaran kurang Rp 196.000, hanya 82% dari nilai gelondong ini.")
   tab.click("English")
   expect tab.value("The offer") == "900,000"
+}
+
+test "work goes on when the browser can't save it, and the page says so" with test_tabs {
+  tab = open_sale(plain_sale())
+  tab.set_storage_full(true)
+  tab.click("Remove cut 2")
+  expect cut_marks(tab) == ["2.00"]
+  expect tab.is_visible("Your changes couldn't be saved on this device.")
+}
+
+test "a saved sale that can't be read is reported, and the example is shown" with test_tabs {
+  tab = open_blank_tab()
+  tab.store(:local, "teak-sale", `{"trunks": [`)
+  tab.visit("/")
+  expect tab.is_visible("The sale that was saved here can't be read, so this is the example.")
+}
+
+test "clicking and typing at random breaks nothing" with test_tabs {
+  set_time_limit(120s)
+  open_tab("/").run_random_steps(80)
 }

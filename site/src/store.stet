@@ -18,6 +18,7 @@ pub var drag: Gesture? = none
 live slot = storage.slot("teak-sale", example_sale(), on.outside_change: forget_history())
 
 pub live saved = @slot.value
+pub live is_unreadable = @slot.is_unreadable
 pub live terms = @saved.terms
 pub live can_undo = @history.can_undo()
 pub live can_redo = @history.can_redo()
@@ -90,11 +91,11 @@ fn restore(next: Sale) {
   @slot.set(next)
 }
 
-// A second finger can't take over a drag that's under way.
+// A second finger can't take over a drag that's under way. The same pointer can, since then its
+// release was never heard.
 pub fn begin_drag(aim: Aim, pointer: Int, position: F64) {
-  if @drag is none {
-    @drag = Gesture { aim, pointer, start: position, now: position }
-  }
+  if @drag is some(held) and held.pointer != pointer { return }
+  @drag = Gesture { aim, pointer, start: position, now: position }
 }
 
 pub fn continue_drag(pointer: Int, position: F64) {

@@ -6,6 +6,7 @@ pub table Say                                | text: Literal? {
   undo                                       | `Undo`
   redo                                       | `Redo`
   screens                                    | `Screens`
+  unreadable                                 | `The sale that was saved here can't be read, so this is the example.`
 
   // The picture of a trunk.
   picture_of(name: Text)                     | `Drawing of {name}`

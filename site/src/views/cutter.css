@@ -7,6 +7,10 @@
 .cut:hover, .cut:focus-within { z-index: 1 }
 .grip { position: absolute; inset: 0; cursor: ew-resize; touch-action: none; outline: none }
 
+/* A defect may start right at a cut, so while one is marked, a cut is held only by its label. */
+.marking .cut { pointer-events: none }
+.marking .grip span, .marking .remove { pointer-events: auto }
+
 .grip::before, .guide::before {
   content: "";
   position: absolute;

@@ -1,5 +1,5 @@
 import test_tabs { BrowserTab, css, open_tab }
-import ../helpers { cut_marks, open_sale, plain_sale }
+import ../helpers { cut_marks, open_sale, plain_sale, table_rows, worth }
 import ../rules/sale { Sale }
 
 with test_tabs
@@ -126,4 +126,42 @@ test "the bars under a cut are highest where it pays best" {
 test "each girth is shown where it was measured" {
   tab = open_sale(plain_sale())
   expect tab.texts(css(".tape")) == ["120 cm", "60 cm"]
+}
+
+test "a drag that's left for another screen doesn't get into the log list" {
+  tab = open_sale(plain_sale())
+  hold(tab, 200.0, 281.0)
+  tab.press_in("Trunks", "end")
+  tab.pointer_up()
+  expect table_rows(tab).size == 2 and worth(tab) == "Rp 1,096,000"
+}
+
+test "a finger that scrolls the page over the wood makes no cut, but a tap does" {
+  tab = open_sale(plain_sale())
+  tab.finger_down(drawing, 100.0, 100.0)
+  tab.finger_move(drawing, 100.0, -100.0)
+  tab.finger_up()
+  expect cut_marks(tab) == ["2.00", "4.05"]
+  tab.tap(drawing)
+  expect cut_marks(tab) == ["2.00", "3.00", "4.05"]
+}
+
+test "a second finger doesn't disturb a drag" {
+  tab = open_sale(plain_sale())
+  tab.finger_down("Cut 1", 16.0, 80.0)
+  tab.finger_move(drawing, 250.0, 80.0)
+  tab.finger_down("Cut 2", 16.0, 80.0, finger: 2)
+  tab.finger_move(drawing, 500.0, 80.0, finger: 2)
+  tab.finger_up(finger: 2)
+  tab.finger_up()
+  expect cut_marks(tab) == ["2.50", "4.05"]
+}
+
+test "a defect can be marked starting at a cut" {
+  tab = open_sale(plain_sale())
+  tab.click("Surface rot")
+  hold(tab, 200.0, 300.0)
+  tab.pointer_up()
+  expect cut_marks(tab) == ["2.00", "4.05"]
+  expect tab.value("Start of defect 1") == "2.00" and tab.value("End of defect 1") == "3.00"
 }

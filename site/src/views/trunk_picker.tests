@@ -62,6 +62,10 @@ test "what's half typed for one trunk doesn't follow to the next" {
   tab.type("New girth", "88")
   tab.click(css(".tile", showing: "Kali"))
   expect tab.value("New girth") == ""
+  tab.click(css(".tile", showing: "Sumur"))
+  tab.type("New girth", "88")
+  tab.click("Remove this trunk")
+  expect tab.value("New girth") == ""
 }
 
 test "a double click removes only one cut, or one trunk" {

@@ -14,7 +14,7 @@ pub view TrunksScreen() {
   <TrunkPicker/>
   if store.shown.trunks.get(store.selected) is some(tree) {
     // The key keeps what was half typed for one trunk from being added to another.
-    <div class="trunk" key={store.selected}>
+    <div class="trunk" key={(store.selected, store.saved.trunks.size)}>
       <Workbench tree={tree}/>
       <div class="lists">
         <Girths wood={tree.wood}/>
