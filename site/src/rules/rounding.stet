@@ -39,6 +39,9 @@ pub Scaling is Json
 pub fn Scaling.paid_diameter(self, girth: Size) -> Size {
   require girth <= 10_000
 
+  // A table that rounds down never gives a diameter that the girth couldn't go round.
+  claim if @diameter.direction == :down { result * 31_415 <= girth * 1000 }
+
   // 355/113 is so near to pi that it gives the same millimetre for any girth of a tree.
   over_bark = girth * 113 / 355
   @diameter.apply(max(over_bark - @bark * 10, 0), scale: 10)

@@ -1,6 +1,7 @@
 import test_tabs { BrowserTab, css, open_tab }
 import ../helpers { cut_marks, open_sale, plain_sale, table_rows, worth }
 import ../rules/sale { Sale }
+import ../rules/stem { Defect }
 
 with test_tabs
 
@@ -164,4 +165,29 @@ test "a defect can be marked starting at a cut" {
   tab.pointer_up()
   expect cut_marks(tab) == ["2.00", "4.05"]
   expect tab.value("Start of defect 1") == "2.00" and tab.value("End of defect 1") == "3.00"
+}
+
+// Where each match begins and ends along the trunk, to the nearest 5 cm.
+fn spans(tab: BrowserTab, selector: Str) -> List<(F64, F64)> {
+  whole = tab.bounding_box(css(".cutter"))
+  tab.bounding_boxes(css(selector)).map(box => {
+    from = (box.x - whole.x) / whole.width * 120.0
+    (from.round() * 5.0, (from + box.width / whole.width * 120.0).round() * 5.0)
+  })
+}
+
+fn middles(tab: BrowserTab, selector: Str) -> List<F64> {
+  spans(tab, selector).map(((from, to)) => ((from + to) / 10.0).round() * 5.0)
+}
+
+test "everything is drawn at its own place along the trunk" {
+  var rotten = Sale { ..plain_sale(), step: 50 }
+  rotten.trunks[0].change_wood(it => it.mark(Defect { kind: :heart_rot, from: 520, to: 580 }))
+  tab = open_sale(rotten)
+  sawn: List<(F64, F64)> = [(0.0, 200.0), (200.0, 405.0), (405.0, 600.0)]
+  expect spans(tab, ".cutter .piece") == sawn and spans(tab, ".piece-labels li") == sawn
+  expect middles(tab, ".grip") == [200.0, 405.0] and middles(tab, ".tape") == [0.0, 600.0]
+  expect spans(tab, ".cutter .rot, .defect-labels li") == [(520.0, 580.0), (520.0, 580.0)]
+  expect middles(tab, ".ruler span") == [0.0, 100.0, 200.0, 300.0, 400.0, 500.0, 600.0]
+  expect spans(tab, ".best-cuts .piece") == [(0.0, 250.0), (250.0, 500.0), (500.0, 600.0)]
 }
