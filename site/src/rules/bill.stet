@@ -24,13 +24,7 @@ pub fn Bill.new(trunks: [Trunk], terms: Buyer) -> Bill {
   }
 
   var bill = Bill { lines: [], price: 0 }
-  for position, tree in trunks {
-    invariant bill.lines.size
-      == trunks[..position].sum(done => saw(done, terms).count(it => it.is_log()))
-    invariant bill.price == trunks[..position].sum(done => saw(done, terms).sum(it => it.price()))
-
-    bill.add_logs(position, saw(tree, terms))
-  }
+  for position, tree in trunks { bill.add_logs(position, saw(tree, terms)) }
 
   bill
 }

@@ -29,6 +29,7 @@ pub fn best_cuts(wood: Stem, terms: Buyer, step: CutStep) -> List<Place> {
 
   var plans = List<Plan>()
   for mark in 1..wood.length() {
+    // This is why the search works: each step so far has a plan that nothing beats.
     invariant are_best_below(plans, wood, terms, step, mark)
 
     if mark % step == 0 { plans.push(best_plan(plans, wood, terms, step, mark)) }

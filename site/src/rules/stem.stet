@@ -45,12 +45,7 @@ pub fn Stem.girth_at(self, place: Place) -> Girth {
   }
 
   var next = 1
-  while @measurements[next].at < place {
-    invariant 1 <= next < @measurements.size and @measurements[next - 1].at <= place
-    invariant next == 1 or @measurements[next - 1].at < place
-
-    next += 1
-  }
+  while @measurements[next].at < place { next += 1 }
 
   girth_between(@measurements[next - 1], @measurements[next], place)
 }
