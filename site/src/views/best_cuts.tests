@@ -3,6 +3,7 @@ import ../helpers { cut_marks, enter, open_sale, plain_sale }
 import ../rules/buyer { Buyer }
 import ../rules/prices { Band, PriceTable }
 import ../rules/sale { Sale }
+import ../rules/stem { Stem }
 
 with test_tabs
 
@@ -35,6 +36,7 @@ test "her own cuts between the steps can't be swapped for worse ones" {
   enter(tab, "Place of cut 1", "2.5")
   enter(tab, "Place of cut 2", "4.91")
   expect tab.has_text(finding, "Your cuts beat the best at these steps")
+  expect tab.texts(css(".offer strong")) == ["Rp 1,266,000", "Rp 1,266,000"]
   expect tab.is_disabled("Use these cuts")
 }
 
@@ -66,4 +68,14 @@ test "a long search says so, and never shows an answer for the old prices" {
   expect tab.texts(finding) == ["Searching…"] and tab.is_disabled("Use these cuts")
   wait(1s)
   expect tab.is_enabled("Use these cuts")
+}
+
+test "each trunk has its own proposal, and taking one leaves the others alone" {
+  var two = Sale { ..plain_sale(), step: 50 }
+  two.trunks.push(Trunk("Short", Stem(350, 1200, 850)))
+  tab = open_sale(two)
+  tab.click(css(".tile", showing: "Short"))
+  expect tab.texts(css(".best-cuts li")) == ["2.50"]
+  tab.click("Use these cuts")
+  expect tab.texts(css(".tile .price")) == ["Rp 1,096,000", "Rp 1,056,000"]
 }

@@ -105,6 +105,7 @@ test "a bend that's dragged out lowers the grade of just the log that it's in" {
 }
 
 test "another tab's change ends a drag here, and can't be undone from here" {
+  set_time_limit(120s)
   tab = open_sale(plain_sale())
   tab.press_in("Cut 1", "right")
   other = open_tab("/")

@@ -1,6 +1,7 @@
 import test_tabs { BrowserTab, css }
 import ../helpers { enter, open_sale, plain_sale, table_rows }
 import ../rules/fixtures { plain_stem }
+import ../rules/rounding { Rounding }
 import ../rules/sale { Sale }
 
 with test_tabs
@@ -42,11 +43,16 @@ test "each trunk's plan says where to cut, and accounts for its whole length" {
 }
 
 test "the small print gives the buyer's rules" {
-  expect open_list().texts(css(".small-print li")) == [
-    "Diameter: down to 1 cm",
+  var picky = plain_sale()
+  picky.terms.scaling.diameter = Rounding { direction: :nearest, step: 2 }
+  picky.terms.scaling.bark = 3
+  tab = open_sale(picky)
+  tab.click("Log list")
+  expect tab.texts(css(".small-print li")) == [
+    "Diameter: to the nearest 2 cm",
     "Length: down to 10 cm",
     "Volume: down to 0.001 m³",
-    "Bark taken off the diameter: 0 cm",
+    "Bark taken off the diameter: 3 cm",
     "Width of a saw cut: 1 cm",
     "Slight bend: Grade B",
     "Sharp bend: Grade C",
