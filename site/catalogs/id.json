@@ -35,6 +35,7 @@
   "site/src/words.Say.grade: Grade {letter}": "Mutu {letter}",
   "site/src/words.Say.rejected: Rejected": "Ditolak",
   "site/src/words.Say.waste: Waste": "Sisa",
+  "site/src/words.Say.still_to_cut: Still to cut": "Masih perlu dipotong",
   "site/src/words.Say.slight_bend: Slight bend": "Agak bengkok",
   "site/src/words.Say.sharp_bend: Sharp bend": "Bengkok tajam",
   "site/src/words.Say.surface_rot: Surface rot": "Lapuk luar",
@@ -140,6 +141,8 @@
   "site/src/words.Say.defective: Rejected defect": "Cacat ditolak",
   "site/src/words.Say.no_price: No price": "Tanpa harga",
   "site/src/words.Say.buyer_screen: Buyer's table": "Tabel pembeli",
+  "site/src/words.Say.no_prices_yet: The buyer's table has no prices yet.": "Tabel pembeli belum berisi harga.",
+  "site/src/words.Say.type_prices: Type them in": "Isi harganya",
   "site/src/words.Say.prices_title: Prices per cubic metre": "Harga per meter kubik",
   "site/src/words.Say.prices_hint: Leave a box blank if the buyer doesn't take such logs.": "Kosongkan kotaknya jika pembeli tidak menerima gelondong seperti itu.",
   "site/src/words.Say.thickness: Thin end diameter": "Diameter ujung kecil",

@@ -5,6 +5,7 @@ main, .screen { display: grid; grid-template-columns: minmax(0, 1fr); gap: 1rem 
 h1 { display: flex; align-items: center; gap: 0.6rem; margin: 0; font-size: 1.45rem }
 h1 img { width: 2rem; height: 2rem }
 .actions { display: flex; align-items: center; gap: 0.25rem; margin-inline-start: auto }
+.no-prices { margin: 0 }
 .panel { padding: 0 }
 .screens { margin: 0 0 0 1rem; border: 0; box-shadow: none }
 

@@ -51,6 +51,14 @@ view Page() {
       }
       <ExampleNotice/>
       <OfferPanel/>
+      if store.terms.prices.is_blank() and @screen != :buyer {
+        <p class="alert no-prices">
+          <span>
+            "{say(:no_prices_yet)} "
+            <button class="link" on.click={show(:buyer)}>{say(:type_prices)}</button>
+          </span>
+        </p>
+      }
       <tabs.Panel id="screens" class="panel">
         <div class="screen">
           match @screen {

@@ -13,6 +13,7 @@ pub table Say                                | text: Literal? {
   grade(letter: Text)                        | `Grade {letter}`
   rejected                                   | `Rejected`
   waste                                      | `Waste`
+  still_to_cut                               | `Still to cut`
   slight_bend                                | `Slight bend`
   sharp_bend                                 | `Sharp bend`
   surface_rot                                | `Surface rot`
@@ -138,6 +139,8 @@ pub table Say                                | text: Literal? {
 
   // The price table.
   buyer_screen                               | `Buyer's table`
+  no_prices_yet                              | `The buyer's table has no prices yet.`
+  type_prices                                | `Type them in`
   prices_title                               | `Prices per cubic metre`
   prices_hint                                | `Leave a box blank if the buyer doesn't take such logs.`
   thickness                                  | `Thin end diameter`

@@ -84,6 +84,10 @@ pub fn PriceTable.rate(self, row: Size, column: Size, grade: Grade) -> Rate? {
   cell.rate(grade)
 }
 
+pub fn PriceTable.is_blank(self) -> Bool {
+  @classes.all(class => class.cells.all(cell => cell == Cell {}))
+}
+
 pub fn PriceTable.set_rate(edit self, row: Size, column: Size, grade: Grade, rate: Rate?) {
   if row < @classes.size and column < @bands.size {
     @classes[row].cells[column].set_rate(grade, rate)

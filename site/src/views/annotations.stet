@@ -28,7 +28,9 @@ pub view PieceLabels(wood: Stem, pieces: [Piece], terms: Buyer, first_number: In
           </div>
           <div class="price">{rupiah(log.price)}</div>
         } else if piece.verdict is :waste(why) {
-          <div class="waste">{say(:waste)}</div>
+          <div class="waste">
+            {say(if why == :too_long { :still_to_cut } else { :waste })}
+          </div>
           <div class="sizes">"{metres(piece.length())} · {refusal_reason(why)}"</div>
         }
       </li>

@@ -20,3 +20,9 @@ test "a cut can't go on another, or off the wood" {
   expect tab.is_visible("A cut has to be inside the trunk's 6.00 m, where there isn't one already.")
   expect cut_marks(tab) == ["2.00", "4.05"]
 }
+
+test "a trunk that's too long to sell whole asks to be cut" {
+  tab = open_sale(plain_sale())
+  for _ in 0..2 { tab.click("Remove cut 1") }
+  expect tab.is_visible("Still to cut") and tab.is_visible("6.00 m · Too long")
+}

@@ -13,7 +13,7 @@ test "her own sale starts with no trunks, no offer and none of the made-up price
   tab.click("With a blank price table")
   expect tab.is_visible("No trunks yet") and tab.value("The offer") == ""
   expect not tab.is_visible(notice)
-  tab.click("Buyer's table")
+  tab.click("Type them in")
   expect tab.value("A3, 2.00–2.90 m") == ""
   tab.click("Undo")
   expect worth(tab) == "Rp 3,247,125"

@@ -3,6 +3,7 @@
 
 .piece { fill: var(--wood); stroke: var(--bark); stroke-width: 1.5; transition: fill 0.15s }
 .piece[data-grade=waste] { stroke-dasharray: 3 3; stroke-width: 1 }
+.piece.uncut { fill: #d3b891 }
 .kerf { fill: var(--card); stroke: var(--card); stroke-width: 2.5 }
 
 .light { fill: #fff; opacity: 0.17 }

@@ -19,6 +19,7 @@ pub view Picture(wood: Stem, pieces: [Piece], ...svg) {
       <polygon
         class="piece"
         data-grade={if piece.verdict is :log(log) { log.grade.name } else { "waste" }}
+        class.uncut={piece.verdict == :waste(:too_long)}
         points={outline.strip(wood, piece.from, piece.to)}
       />
     }
