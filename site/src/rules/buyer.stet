@@ -46,6 +46,11 @@ pub fn Verdict.price(self) -> Price {
 }
 
 pub fn Grading.grade_with(self, kind: DefectKind) -> Grade {
+  claim if kind == :slight_bend { result == @slight_bend }
+  claim if kind == :sharp_bend { result == @sharp_bend }
+  claim if kind == :surface_rot { result == @surface_rot }
+  claim if kind == :heart_rot { result == @heart_rot }
+
   match kind {
     :slight_bend => @slight_bend
     :sharp_bend => @sharp_bend
@@ -55,6 +60,10 @@ pub fn Grading.grade_with(self, kind: DefectKind) -> Grade {
 }
 
 pub fn Grading.set(edit self, kind: DefectKind, grade: Grade) {
+  claim every other: DefectKind {
+    @grade_with(other) == if other == kind { grade } else { (old self).grade_with(other) }
+  }
+
   match kind {
     :slight_bend => @slight_bend = grade
     :sharp_bend => @sharp_bend = grade
@@ -62,6 +71,9 @@ pub fn Grading.set(edit self, kind: DefectKind, grade: Grade) {
     :heart_rot => @heart_rot = grade
   }
 }
+
+// `grade` ranks the grades by the order of their declaration.
+claim Int(Grade.a) < Int(Grade.b) < Int(Grade.c) < Int(Grade.rejected)
 
 pub fn Grading.grade(self, wood: Stem, from: Place, to: Place) -> Grade {
   // No defect that shares any wood with the piece is worse than its grade.

@@ -34,6 +34,14 @@ test "the worst defect decides the grade, whichever was marked first" {
   expect grade_of([rot, bend], 0, 200) == :c
 }
 
+test "each kind of defect has its own grade, and choosing one leaves the others" {
+  var chosen = Grading { slight_bend: :a, sharp_bend: :b, surface_rot: :c, heart_rot: :rejected }
+  expect DefectKind.all.map(kind => chosen.grade_with(kind)) == [:a, :b, :c, :rejected]
+  chosen.set(:sharp_bend, :rejected)
+  expect chosen
+    == Grading { slight_bend: :a, sharp_bend: :rejected, surface_rot: :c, heart_rot: :rejected }
+}
+
 test "a defect counts once a centimetre of it is in the log" {
   rot = Defect { kind: :heart_rot, from: 200, to: 250 }
   expect grade_of([rot], 0, 200) == :a

@@ -1,5 +1,5 @@
 import test_tabs { BrowserTab }
-import ../helpers { enter, open_prices, table_rows }
+import ../helpers { enter, open_prices, table_rows, worth }
 
 with test_tabs
 
@@ -44,4 +44,23 @@ test "the buyer decides what a defect does to the grade" {
   tab.type("Start of a new defect", "3")
   enter(tab, "End of a new defect", "3.1")
   expect second_row(tab) == "2 2.01–4.08 2.07 2.00 25 Thin B 0.098 1,000,000 98,000"
+}
+
+test "a grade that's chosen for one kind of defect goes to the logs with just that kind" {
+  kinds = ["Slight bend", "Sharp bend", "Surface rot", "Heart rot"]
+  chosen = each(0..4)
+  tab = open_prices()
+  for kind in kinds { tab.type(kind, "Grade A") }
+  tab.type(kinds[chosen], "Grade B")
+  for index, kind in kinds {
+    expect tab.value(kind) == if index == chosen { "b" } else { "a" }
+  }
+
+  tab.click("Trunks")
+  tab.type("Start of a new defect", "3")
+  enter(tab, "End of a new defect", "3.1")
+  for index, kind in kinds {
+    tab.type("Kind of defect 1", kind)
+    expect worth(tab) == if index == chosen { "Rp 998,000" } else { "Rp 1,096,000" }
+  }
 }
