@@ -6,14 +6,20 @@ pub type Step = Int where 1 <= it <= 100
 
 pub data Rounding { direction: Direction = :down, step: Step }
 
+// Whether this rule rounds the exact size `size / scale` to `paid`. Only one number passes, since a
+// size that's exactly halfway goes up.
+pub spec fn Rounding.gives(self, paid: Int, size: Int, scale: Int) -> Bool {
+  unit = @step * scale
+  paid % @step == 0 and match @direction {
+    :down => size - unit < paid * scale <= size
+    :nearest => -unit < 2 * (paid * scale - size) <= unit
+  }
+}
+
 // Rounds a size that's in finer units than the step, with `scale` of them to one of the step's.
-// A size that's exactly halfway goes up.
 pub fn Rounding.apply(self, size: Size, scale: Int = 1) -> Size {
   require 1 <= scale <= 100 and size <= 1_000_000_000
-  spec unit = @step * scale
-  claim result % @step == 0
-  claim if @direction == :down { size - unit < result * scale <= size }
-  claim if @direction == :nearest { -unit < 2 * (result * scale - size) <= unit }
+  claim @gives(result, size, scale)
 
   whole = @step * scale
   nudge = if @direction == :nearest { whole / 2 } else { 0 }
@@ -39,6 +45,10 @@ pub Scaling is Json
 pub fn Scaling.paid_diameter(self, girth: Size) -> Size {
   require girth <= 10_000
 
+  // It's girth ÷ π less the bark, with π to nine decimals, rounded once by the rule for diameters.
+  spec ten_pi = 31_415_926_536
+  claim @diameter.gives(result, max(girth * 1_000_000_000 - @bark * ten_pi, 0), ten_pi)
+
   // A table that rounds down never gives a diameter that the girth couldn't go round.
   claim if @diameter.direction == :down { result * 31_415 <= girth * 1000 }
 
@@ -49,6 +59,7 @@ pub fn Scaling.paid_diameter(self, girth: Size) -> Size {
 
 pub fn Scaling.paid_length(self, length: Size) -> Size {
   require length <= 4000
+  claim @length.gives(result, length, 1)
 
   @length.apply(length)
 }
@@ -56,6 +67,9 @@ pub fn Scaling.paid_length(self, length: Size) -> Size {
 // A log is paid as a cylinder, by the trade's formula of 0.7854 × diameter² × length.
 pub fn Scaling.paid_volume(self, diameter: Size, length: Size) -> Size {
   require diameter <= 400 and length <= 4100
+
+  // It's rounded once, by the rule for volumes. There are 100 cm³ to the unit.
+  claim @volume.gives(result, 7854 * diameter * diameter * length, 10_000 * 100)
 
   cm3 = 7854 * diameter * diameter * length / 10_000
   @volume.apply(cm3, scale: cm3_per_volume_unit)

@@ -30,3 +30,7 @@ test "2.5 m at 30 cm is 0.176715 m³, which each table rounds its own way" {
   to_hundredths = Scaling { volume: Rounding { direction: :nearest, step: 100 } }
   expect to_hundredths.paid_volume(30, 250) == 1800
 }
+
+test "a large log shows the last digit of 0.7854" {
+  expect Scaling { volume: Rounding { step: 1 } }.paid_volume(100, 400) == 31_416
+}
