@@ -26,6 +26,15 @@ test "the thinner end is the lower one where the trunk swells" {
   expect plain_buyer().diameter(wood, 0, 200) == 38
 }
 
+test "a girth between two measurements is rounded down to the millimetre before the buyer's rounding" {
+  var wood = Stem(400, 1400, 1140)
+  wood.measure(Measurement { at: 200, girth: 1230 })
+
+  // An even taper gives 122.55 cm at 2.10 m, or 39.009 cm across. 122.5 cm is 38.993 cm across.
+  expect wood.girth_at(210) == 1225
+  expect plain_buyer().diameter(wood, 0, 210) == 38
+}
+
 test "the worst defect decides the grade, whichever was marked first" {
   bend = Defect { kind: :slight_bend, from: 50, to: 100 }
   rot = Defect { kind: :surface_rot, from: 150, to: 160 }

@@ -35,13 +35,23 @@ pub fn Stem.new(length: Place, butt: Girth, top: Girth) -> Stem {
   }
 }
 
-pub fn Stem.length(self) -> Place { @measurements[@measurements.size - 1].at }
+pub fn Stem.length(self) -> Place {
+  claim result == @measurements.last()?.at
 
-// Between two measurements, the trunk is taken to taper evenly.
+  @measurements[@measurements.size - 1].at
+}
+
+// Between two measurements, the trunk is taken to taper evenly, and the girth is rounded down to
+// the millimetre.
 pub fn Stem.girth_at(self, place: Place) -> Girth {
   require place <= @length()
   claim every measured in @measurements {
     if measured.at == place { result == measured.girth }
+  }
+
+  claim every above in 1..@measurements.size {
+    (lower, upper) = (@measurements[above - 1], @measurements[above])
+    if lower.at <= place <= upper.at { is_on_taper(result, lower, upper, place) }
   }
 
   var next = 1
@@ -50,11 +60,19 @@ pub fn Stem.girth_at(self, place: Place) -> Girth {
   girth_between(@measurements[next - 1], @measurements[next], place)
 }
 
+// Whether the girth is on the straight line between two measurements, or under a millimetre below.
+spec fn is_on_taper(girth: Int, lower: Measurement, upper: Measurement, place: Place) -> Bool {
+  run = upper.at - lower.at
+  rise = (upper.girth - lower.girth) * (place - lower.at)
+  (girth - lower.girth) * run <= rise < (girth + 1 - lower.girth) * run
+}
+
 fn girth_between(lower: Measurement, upper: Measurement, place: Place) -> Girth {
   require lower.at <= place <= upper.at and lower.at < upper.at
   claim min(lower.girth, upper.girth) <= result <= max(lower.girth, upper.girth)
   claim if place == lower.at { result == lower.girth }
   claim if place == upper.at { result == upper.girth }
+  claim is_on_taper(result, lower, upper, place)
 
   (lower.girth * (upper.at - place) + upper.girth * (place - lower.at)) / (upper.at - lower.at)
 }
