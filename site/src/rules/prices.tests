@@ -56,3 +56,15 @@ test "a lower grade is filled in as a share of the best, and blanks stay blank" 
   expect rates(prices, :b) == [[0, 51], [100, 101]]
   expect rates(prices, :c) == [[0, 0], [0, 0]]
 }
+
+test "a band has a multiple of the step just when one of its lengths is one" {
+  for step in [1, 5, 10, 25, 50] {
+    for shortest in 190..=260 {
+      var is_found = false
+      for longest in shortest..=260 {
+        if longest % step == 0 { is_found = true }
+        expect Band { shortest, longest }.has_multiple_of(step) == is_found
+      }
+    }
+  }
+}
