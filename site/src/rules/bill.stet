@@ -1,5 +1,5 @@
 // The numbered list of all the logs in a sale.
-import ./buyer { Buyer, Log }
+import ./buyer { Buyer, Log, Verdict }
 import ./pieces { Piece, saw }
 import ./stem { Place }
 import ./trunk { Trunk }
@@ -16,6 +16,9 @@ pub fn Bill.new(trunks: [Trunk], terms: Buyer) -> Bill {
   claim result.lines.size == trunks.sum(tree => saw(tree, terms).count(it => it.is_log()))
   claim result.price == trunks.sum(tree => saw(tree, terms).sum(it => it.price()))
 
+  // The lines are just the trunks' logs, each one once and in order.
+  claim result.lines.map(listed) == logs_of_all(trunks, terms)
+
   // Each line is priced as the buyer would price that very wood.
   claim every line in result.lines {
     line.tree < trunks.size
@@ -24,14 +27,38 @@ pub fn Bill.new(trunks: [Trunk], terms: Buyer) -> Bill {
   }
 
   var bill = Bill { lines: [], price: 0 }
-  for position, tree in trunks { bill.add_logs(position, saw(tree, terms)) }
+  for position, tree in trunks {
+    invariant bill.lines.map(listed) == logs_of_all(trunks[..position], terms)
+
+    bill.add_logs(position, saw(tree, terms))
+  }
 
   bill
+}
+
+// A log, as its trunk's position, its two ends and what the buyer makes of it.
+spec data Listed { tree: Int, from: Place, to: Place, verdict: Verdict }
+
+spec fn listed(line: Line) -> Listed {
+  Listed { tree: line.tree, from: line.from, to: line.to, verdict: :log(line.log) }
+}
+
+spec fn logs_among(pieces: [Piece], tree: Int) -> [Listed] {
+  pieces
+    .filter(it => it.is_log())
+    .map(it => Listed { tree, from: it.from, to: it.to, verdict: it.verdict })
+}
+
+spec fn logs_of_all(trunks: [Trunk], terms: Buyer) -> [Listed] {
+  last = trunks.last() else return []
+  position = trunks.size - 1
+  logs_of_all(trunks[..position], terms) + logs_among(saw(last, terms), position)
 }
 
 fn Bill.add_logs(edit self, tree: Size, pieces: [Piece]) {
   claim @lines.size == old @lines.size + pieces.count(it => it.is_log())
   claim @price == old @price + pieces.sum(it => it.price())
+  claim @lines.map(listed) == (old @lines).map(listed) + logs_among(pieces, tree)
   claim every line in @lines {
     (old @lines).has(line)
       or line.tree == tree and any piece in pieces {
@@ -58,7 +85,10 @@ pub type Comparison = short(by: Int, percent: Int) | exact | over(by: Int)
 pub fn compare(offer: Size, worth: Int) -> Comparison {
   require offer <= 1_000_000_000_000 and worth >= 0
   claim match result {
-    :short(by, percent) => by > 0 and offer + by == worth and 0 <= percent < 100
+    :short(by, percent) => by > 0
+      and offer + by == worth
+      and 0 <= percent < 100
+      and percent * worth <= 100 * offer < (percent + 1) * worth
     :exact => offer == worth
     :over(by) => by > 0 and offer - by == worth
   }

@@ -131,6 +131,9 @@ pub fn Buyer.appraise(self, wood: Stem, from: Place, to: Place) -> Verdict {
     }
   }
 
+  // Nor is she given a reason for waste that isn't so.
+  claim if result is :waste(why) { @is_true_reason(why, wood, from, to) }
+
   length = @scaling.paid_length(to - from)
   column = @prices.column_for(length) else return :waste(@length_refusal(length))
   grade = @grading.grade(wood, from, to)
@@ -149,6 +152,25 @@ spec fn Buyer.listed_rate(self, wood: Stem, from: Place, to: Place) -> Rate? {
   row = try @prices.row_for(@diameter(wood, from, to))
   column = try @prices.column_for(@scaling.paid_length(to - from))
   @prices.rate(row, column, @grading.grade(wood, from, to))
+}
+
+spec fn Buyer.is_true_reason(self, why: Refusal, wood: Stem, from: Place, to: Place) -> Bool {
+  require from <= to <= wood.length()
+
+  length = @scaling.paid_length(to - from)
+  is_accepted = @prices.bands.any(it => it.shortest <= length <= it.longest)
+  is_below_one = @prices.bands.any(it => length < it.shortest)
+  is_above_one = @prices.bands.any(it => length > it.longest)
+  is_rejected = @grading.grade(wood, from, to) == :rejected
+  is_too_thin = @prices.classes.all(it => @diameter(wood, from, to) < it.from)
+  match why {
+    :too_short => not is_accepted and is_below_one and not is_above_one
+    :too_long => not is_accepted and is_above_one and not is_below_one
+    :between_lengths => not is_accepted and is_below_one and is_above_one
+    :defective => is_rejected
+    :too_thin => is_too_thin
+    :no_price => @prices.bands.is_empty() or (is_accepted and not is_rejected and not is_too_thin)
+  }
 }
 
 fn Buyer.length_refusal(self, length: Int) -> Refusal {

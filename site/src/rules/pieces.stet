@@ -10,6 +10,15 @@ pub fn Piece.length(self) -> Place { @to - @from }
 pub fn Piece.price(self) -> Int { @verdict.price() }
 pub fn Piece.is_log(self) -> Bool { @verdict is :log(_) }
 
+// The claims about sums all call those three, so this says what they have to mean.
+pub proof fn only_logs_are_paid(piece: Piece) {
+  claim piece.from + piece.length() == piece.to
+  claim match piece.verdict {
+    :log(log) => piece.is_log() and piece.price() == log.price
+    :waste(_) => not piece.is_log() and piece.price() == 0
+  }
+}
+
 // The saw takes its width from above a mark. The butt was cut when the tree was felled, so nothing
 // is lost there.
 pub fn piece_between(wood: Stem, terms: Buyer, mark: Place, next_mark: Place) -> Piece {
