@@ -104,6 +104,16 @@ test "a bend that's dragged out lowers the grade of just the log that it's in" {
   expect ["b", "a", "waste"].all(grade => tab.count(css(".cutter [data-grade={grade}]")) == 1)
 }
 
+test "while rot is being dragged out, no best price is shown for the sound wood" {
+  tab = open_sale(Sale { ..plain_sale(), step: 50 })
+  tab.click("Heart rot")
+  hold(tab, 1.0, 599.0)
+  expect tab.texts(css(".offer strong")) == ["Rp 0", "Searching…"]
+  expect tab.texts(css(".best-cuts .outcome")) == ["Searching…"]
+  tab.pointer_up()
+  expect tab.texts(css(".offer strong")) == ["Rp 0", "Rp 0"]
+}
+
 test "another tab's change ends a drag here, and can't be undone from here" {
   set_time_limit(120s)
   tab = open_sale(plain_sale())

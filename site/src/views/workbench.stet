@@ -44,9 +44,7 @@ pub view Workbench(tree: Trunk) {
       </div>
     </div>
     <LengthSum sums={@sums} wood={tree.wood}/>
-    if proposals.trunks.get(store.selected) is some(best) {
-      <BestCuts best={best} own_price={@sums.price}/>
-    }
+    <BestCuts best={proposals.for_selected} own_price={@sums.price}/>
   </section>
 }
 
