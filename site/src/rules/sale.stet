@@ -21,7 +21,14 @@ pub data Sale {
 
 pub Sale is Json
 
-pub fn Sale.with_same_buyer(self) -> Sale { Sale { ..self, offer: none, trunks: [] } }
+pub fn Sale.with_same_buyer(self) -> Sale {
+  claim result.offer is none and result.trunks.is_empty()
+
+  // Nothing else is lost, so the same wood fetches the same price as it did in the last sale.
+  claim Sale { ..result, offer: @offer, trunks: @trunks } == self
+
+  Sale { ..self, offer: none, trunks: [] }
+}
 
 // Pieces that the buyer might take, but whose box in the price table is blank.
 pub fn Sale.unpriced_pieces(self) -> Int {
@@ -52,6 +59,7 @@ pub fn adopt(edit tree: Trunk, best: Trunk, terms: Buyer) {
   claim tally(tree, terms).price >= tally(old tree, terms).price
   claim if tree.wood == best.wood { tally(tree, terms).price >= tally(best, terms).price }
   claim tree.wood == old tree.wood and tree.name == old tree.name
+  claim tree == old tree or tally(tree, terms).price > tally(old tree, terms).price
 
   if tree.wood == best.wood and tally(best, terms).price > tally(tree, terms).price {
     tree.set_cuts(best.cuts)

@@ -1,5 +1,5 @@
 import test_tabs { css, open_tab }
-import ../helpers { enter, open_sale, plain_sale, worth }
+import ../helpers { enter, fussy_sale, open_sale, plain_sale, stored_sale, worth }
 
 with test_tabs
 
@@ -26,6 +26,13 @@ test "the next sale to the same buyer keeps his table" {
   expect tab.is_visible("No trunks yet") and tab.value("The offer") == ""
   tab.click("Buyer's table")
   expect tab.value("Thick, 2.00–2.90 m") == "6,000,000"
+}
+
+test "the next sale to the same buyer keeps his rounding, his grading and his saw" {
+  tab = open_sale(fussy_sale())
+  tab.click("New sale")
+  tab.click("With the same buyer's table")
+  expect stored_sale(tab) == Sale { terms: fussy_sale().terms }
 }
 
 test "the notice stays while a whole grade still has the example's prices" {
