@@ -25,7 +25,13 @@ pub fn fussy_sale() -> Sale {
     volume: Rounding { direction: :nearest, step: 100 },
   }
 
-  fussy.terms.grading = Grading { slight_bend: :a, sharp_bend: :b, surface_rot: :rejected, heart_rot: :c }
+  fussy.terms.grading = Grading {
+    slight_bend: :a,
+    sharp_bend: :b,
+    surface_rot: :rejected,
+    heart_rot: :c,
+  }
+
   fussy.terms.kerf = 4
   fussy
 }

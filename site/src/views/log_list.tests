@@ -1,5 +1,5 @@
 import test_tabs { BrowserTab, css }
-import ../helpers { enter, open_sale, plain_sale, table_rows }
+import ../helpers { enter, fussy_sale, open_sale, plain_sale, table_rows }
 import ../rules/fixtures { plain_stem }
 import ../rules/rounding { Rounding }
 import ../rules/sale { Sale }
@@ -58,6 +58,32 @@ test "the small print gives the buyer's rules" {
     "Sharp bend: Grade C",
     "Surface rot: Grade C",
     "Heart rot: Rejected",
+  ]
+}
+
+test "the small print gives each size its own direction, and each defect its own grade" {
+  var fussy = fussy_sale()
+  var directions = ["to the nearest"; 3]
+  odd_one = each(0..3)
+  directions[odd_one] = "down to"
+  match odd_one {
+    0 => fussy.terms.scaling.diameter.direction = :down
+    1 => fussy.terms.scaling.length.direction = :down
+    else => fussy.terms.scaling.volume.direction = :down
+  }
+
+  tab = open_sale(fussy)
+  tab.click("Log list")
+  expect tab.texts(css(".small-print li")) == [
+    "Diameter: {directions[0]} 2 cm",
+    "Length: {directions[1]} 5 cm",
+    "Volume: {directions[2]} 0.01 m³",
+    "Bark taken off the diameter: 3 cm",
+    "Width of a saw cut: 4 cm",
+    "Slight bend: Grade A",
+    "Sharp bend: Grade B",
+    "Surface rot: Rejected",
+    "Heart rot: Grade C",
   ]
 }
 
