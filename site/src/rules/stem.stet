@@ -28,6 +28,9 @@ pub Stem is Json
 
 pub fn Stem.new(length: Place, butt: Girth, top: Girth) -> Stem {
   require length > 0
+  claim result.measurements
+    == [Measurement { at: 0, girth: butt }, Measurement { at: length, girth: top }]
+  claim result.defects.is_empty()
 
   Stem {
     measurements: [Measurement { at: 0, girth: butt }, Measurement { at: length, girth: top }],
@@ -79,6 +82,13 @@ fn girth_between(lower: Measurement, upper: Measurement, place: Place) -> Girth 
 
 // Replaces any measurement at the same place. One that's beyond the top makes the trunk longer.
 pub fn Stem.measure(edit self, measurement: Measurement) {
+  claim every it: Measurement {
+    @measurements.has(it)
+      == (it == measurement or (it.at != measurement.at and (old @measurements).has(it)))
+  }
+
+  claim @defects == old @defects
+
   below = @measurements.find_where(it => it.at >= measurement.at) else @measurements.size
   if below < @measurements.size and @measurements[below].at == measurement.at {
     @measurements[below] = measurement
@@ -95,6 +105,17 @@ pub fn Stem.can_move(self, index: Size, to: Place) -> Bool {
 }
 
 pub fn Stem.move_measurement(edit self, index: Size, to: Place) {
+  claim @measurements.size == old @measurements.size
+  claim every other, before in old @measurements {
+    is_moved = other == index and (old self).can_move(index, to)
+    @measurements[other] == if is_moved { Measurement { ..before, at: to } } else { before }
+  }
+
+  // The wood that's left has just the defects that it had.
+  claim every kind: DefectKind {
+    every at in 0..@length() { covers(@defects, kind, at) == covers(old @defects, kind, at) }
+  }
+
   if not @can_move(index, to) { return }
   @measurements[index].at = to
   @defects = clipped(@defects, @measurements[@measurements.size - 1].at)
@@ -104,29 +125,62 @@ pub fn Stem.move_measurement(edit self, index: Size, to: Place) {
 pub fn Stem.can_forget(self, index: Size) -> Bool { 1 <= index < @measurements.size - 1 }
 
 pub fn Stem.forget_measurement(edit self, index: Size) {
+  claim @length() == old @length() and @defects == old @defects
+  claim @measurements
+    == if (old self).can_forget(index) {
+      (old @measurements).without(index)
+    } else {
+      old @measurements
+    }
+
   if @can_forget(index) { _ = @measurements.remove(index) }
 }
 
 // Whatever part of the defect lies beyond the top is left out.
 pub fn Stem.mark(edit self, defect: Defect) {
+  claim @measurements == old @measurements
+  claim every kind: DefectKind {
+    every at in 0..@length() {
+      is_new = kind == defect.kind and defect.from <= at < defect.to
+      covers(@defects, kind, at) == (is_new or covers(old @defects, kind, at))
+    }
+  }
+
   for inside in clipped([defect], @length()) {
     if not @defects.has(inside) { @defects.push(inside) }
   }
 }
 
 pub fn Stem.change_defect(edit self, index: Size, defect: Defect) {
+  claim @measurements == old @measurements and @defects.size == old @defects.size
+  claim every other, before in old @defects {
+    @defects[other] == if other == index and defect.to <= @length() { defect } else { before }
+  }
+
   if index < @defects.size and defect.to <= @length() { @defects[index] = defect }
 }
 
 pub fn Stem.unmark(edit self, index: Size) {
+  claim @measurements == old @measurements
+  claim @defects
+    == if index < old @defects.size { (old @defects).without(index) } else { old @defects }
+
   if index < @defects.size { _ = @defects.remove(index) }
 }
 
 // A defect that ends just where a piece begins isn't in that piece.
 pub fn Defect.reaches_into(self, from: Int, to: Int) -> Bool { @from < to and from < @to }
 
+// Whether the centimetre of wood just above `at` has a defect of this kind.
+spec fn covers(defects: [Defect], kind: DefectKind, at: Int) -> Bool {
+  any defect in defects { defect.kind == kind and defect.from <= at < defect.to }
+}
+
 fn clipped(defects: [Defect], length: Place) -> List<Defect> {
   claim every defect in result { defect.to <= length }
+  claim every kind: DefectKind {
+    every at in 0..length { covers(result, kind, at) == covers(defects, kind, at) }
+  }
 
   var kept = List<Defect>()
   for defect in defects {

@@ -18,6 +18,8 @@ pub fn Trunk.new(name: Str, take wood: Stem) -> Trunk { Trunk { name, wood, cuts
 
 // Cuts that a shorter trunk has no room for are dropped.
 pub fn Trunk.change_wood(edit self, make_change: fn(edit Stem)) {
+  claim every place in 1..@wood.length() { @cuts.has(place) == (old @cuts).has(place) }
+
   var wood = copy @wood
   make_change(edit wood)
   kept = @cuts.find_where(cut => cut >= wood.length()) else @cuts.size
@@ -35,12 +37,20 @@ pub fn Trunk.set_cuts(edit self, take cuts: List<Place>) {
 pub fn Trunk.can_cut(self, at: Int) -> Bool { 0 < at < @wood.length() and not @cuts.has(at) }
 
 pub fn Trunk.add_cut(edit self, at: Int) {
+  claim @wood == old @wood
+  claim every place in 1..@wood.length() {
+    @cuts.has(place) == (place == at or (old @cuts).has(place))
+  }
+
   if not @can_cut(at) { return }
   index = @cuts.find_where(cut => cut > at) else @cuts.size
   @cuts.insert(index, at)
 }
 
 pub fn Trunk.remove_cut(edit self, index: Size) {
+  claim @wood == old @wood
+  claim @cuts == if index < old @cuts.size { (old @cuts).without(index) } else { old @cuts }
+
   if index < @cuts.size { _ = @cuts.remove(index) }
 }
 
@@ -56,6 +66,14 @@ pub fn Trunk.neighbours(self, index: Size) -> (Place, Place) {
 // place between its neighbours, it stays where it is.
 pub fn Trunk.move_cut(edit self, index: Size, to: Int, step: Int = 1) {
   require 1 <= step <= 100
+  claim @wood == old @wood and @cuts.size == old @cuts.size
+  claim every other, cut in old @cuts { other == index or @cuts[other] == cut }
+
+  // It goes just where it's sent, if that's a step between its neighbours.
+  claim if index < @cuts.size and to % step == 0 {
+    (lower, upper) = (old self).neighbours(index)
+    if lower < to < upper { @cuts[index] == to }
+  }
 
   if index >= @cuts.size { return }
   (below, above) = @neighbours(index)
