@@ -5,6 +5,7 @@ import ./rules/buyer { Grading }
 import ./rules/fixtures { plain_buyer, plain_stem }
 import ./rules/rounding { Rounding, Scaling }
 import ./rules/sale { Sale }
+import ./rules/stem { Defect, Measurement, Stem }
 import ./rules/trunk { Trunk }
 
 // One plain trunk, cut at 2.00 m and 4.05 m. It gives logs of Rp 900,000 and Rp 196,000.
@@ -65,4 +66,31 @@ pub fn worth(tab: BrowserTab) -> Text { tab.texts(css(".offer .marked strong")).
 // The sale as the browser has it saved.
 pub fn stored_sale(tab: BrowserTab) -> Sale? {
   json.try_decode<Sale>(try tab.stored(:local, "teak-sale"))
+}
+
+// The middle trunk is 8 m long, and has three inner girths, three defects and three cuts. So an edit
+// that goes to the first or the last of anything gives a different sale.
+fn three_trunks() -> Sale {
+  var wood = Stem(800, 1400, 900)
+  for (at, girth) in [(200, 1233), (400, 1140), (600, 1000)] { wood.measure(Measurement { at, girth }) }
+  wood.mark(Defect { kind: :slight_bend, from: 10, to: 20 })
+  wood.mark(Defect { kind: :sharp_bend, from: 310, to: 320 })
+  wood.mark(Defect { kind: :surface_rot, from: 710, to: 720 })
+  var tree = Trunk("Middle", wood)
+  tree.set_cuts([200, 400, 600])
+  Sale { ..plain_sale(), step: 25, trunks: [plain_sale().trunks[0], tree, Trunk("Last", plain_stem())] }
+}
+
+pub fn open_middle_trunk() -> BrowserTab {
+  tab = open_sale(three_trunks())
+  tab.click(css(".tile", showing: "Middle"))
+  tab
+}
+
+// The middle trunk as it's saved. The test fails if anything else in the sale has changed.
+pub fn middle_trunk(tab: BrowserTab) -> Trunk {
+  var saved = stored_sale(tab) else panic("the sale is saved")
+  tree = replace(edit saved.trunks[1], three_trunks().trunks[1])
+  expect saved == three_trunks()
+  tree
 }

@@ -1,5 +1,5 @@
 import test_tabs
-import ../helpers { cut_marks, enter, open_sale, plain_sale }
+import ../helpers { cut_marks, enter, middle_trunk, open_middle_trunk, open_sale, plain_sale }
 
 with test_tabs
 
@@ -25,4 +25,12 @@ test "a trunk that's too long to sell whole asks to be cut" {
   tab = open_sale(plain_sale())
   for _ in 0..2 { tab.click("Remove cut 1") }
   expect tab.is_visible("Still to cut") and tab.is_visible("6.00 m · Too long")
+}
+
+test "a cut is moved and removed in its own row of its own trunk" {
+  tab = open_middle_trunk()
+  enter(tab, "Place of cut 2", "4.13")
+  expect middle_trunk(tab).cuts == [200, 413, 600]
+  tab.click("Remove cut 2")
+  expect middle_trunk(tab).cuts == [200, 600]
 }

@@ -1,5 +1,7 @@
 import test_tabs { BrowserTab, css, open_tab }
-import ../helpers { cut_marks, open_sale, plain_sale, table_rows, worth }
+import ../helpers {
+  cut_marks, middle_trunk, open_middle_trunk, open_sale, plain_sale, table_rows, worth,
+}
 import ../rules/sale { Sale }
 import ../rules/stem { Defect }
 
@@ -8,9 +10,9 @@ with test_tabs
 const drawing = css(".cutter svg.picture")
 
 // Points at a place along the trunk, given in centimetres.
-fn point(tab: BrowserTab, place: F64) {
+fn point(tab: BrowserTab, place: F64, length: F64 = 600.0) {
   box = tab.bounding_box(css(".cutter"))
-  tab.point_at(css(".cutter"), place / 600.0 * box.width, box.height / 2.0)
+  tab.point_at(css(".cutter"), place / length * box.width, box.height / 2.0)
 }
 
 fn hold(tab: BrowserTab, from: F64, to: F64) {
@@ -42,6 +44,18 @@ test "dragging a cut updates each log's class, volume and price before it's let 
   expect cut_marks(tab) == ["2.80", "4.05"]
   expect tab.texts(css(".length-sum"))
     == ["4.04 m of logs + 0.02 m of saw cuts + 1.94 m of waste = 6.00 m"]
+}
+
+test "a drag and the keys move the chosen trunk's cut, by its own scale and the chosen step" {
+  tab = open_middle_trunk()
+  point(tab, 400.0, length: 800.0)
+  tab.pointer_down()
+  point(tab, 521.0, length: 800.0)
+  tab.pointer_up()
+  expect middle_trunk(tab).cuts == [200, 525, 600]
+  tab.press_in("Cut 2", "right")
+  tab.press("shift+right")
+  expect middle_trunk(tab).cuts == [200, 551, 600]
 }
 
 test "a whole drag is one step to undo and redo" {

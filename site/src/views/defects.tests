@@ -1,5 +1,5 @@
 import test_tabs { BrowserTab, css }
-import ../helpers { enter, open_sale, plain_sale }
+import ../helpers { enter, middle_trunk, open_middle_trunk, open_sale, plain_sale }
 
 with test_tabs
 
@@ -31,4 +31,18 @@ test "a defect that's backward, empty or beyond the top is refused" {
   add_defect(tab, "Heart rot", from, to)
   expect tab.is_visible("A defect has to end after it starts, and within the trunk's 6.00 m.")
   expect tab.is_disabled("Undo")
+}
+
+fn marked(tab: BrowserTab) -> List<Text> {
+  middle_trunk(tab).wood.defects.map(it => "{it.kind.name} {it.from}–{it.to}")
+}
+
+test "a defect is changed and removed in its own row of its own trunk" {
+  tab = open_middle_trunk()
+  enter(tab, "Start of defect 2", "2.9")
+  enter(tab, "End of defect 2", "3.4")
+  tab.type("Kind of defect 2", "Heart rot")
+  expect marked(tab) == ["slight_bend 10–20", "heart_rot 290–340", "surface_rot 710–720"]
+  tab.click("Remove defect 2")
+  expect marked(tab) == ["slight_bend 10–20", "surface_rot 710–720"]
 }

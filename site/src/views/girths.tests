@@ -1,5 +1,5 @@
 import test_tabs { css }
-import ../helpers { cut_marks, open_sale, plain_sale, enter }
+import ../helpers { cut_marks, enter, middle_trunk, open_middle_trunk, open_sale, plain_sale }
 
 with test_tabs
 
@@ -46,4 +46,16 @@ test "a measurement can't be moved past another" {
   enter(tab, "Length of the trunk", "2.5")
   expect tab.is_visible("A measurement has to stay between the ones above and below it.")
   expect tab.value("Length of the trunk") == "6.00"
+}
+
+test "a girth is corrected, moved and removed in its own row of its own trunk" {
+  tab = open_middle_trunk()
+  expect tab.value("Girth at 2.00 m") == "123.3"
+  enter(tab, "Girth at 4.00 m", "110.7")
+  enter(tab, "Place of girth 3", "4.5")
+  expect middle_trunk(tab).wood.measurements.map(it => (Int(it.at), Int(it.girth)))
+    == [(0, 1400), (200, 1233), (450, 1107), (600, 1000), (800, 900)]
+  expect tab.texts(css(".tape")) == ["140 cm", "123.3 cm", "110.7 cm", "100 cm", "90 cm"]
+  tab.click("Remove the girth at 4.50 m")
+  expect middle_trunk(tab).wood.measurements.map(it => Int(it.at)) == [0, 200, 600, 800]
 }

@@ -1,5 +1,5 @@
 import test_tabs { BrowserTab, css, open_tab, role }
-import ../helpers { cut_marks, enter, open_sale, plain_sale }
+import ../helpers { cut_marks, enter, middle_trunk, open_middle_trunk, open_sale, plain_sale }
 
 with test_tabs
 
@@ -19,6 +19,7 @@ test "a new trunk comes onto the workbench, and each tile shows its own price" {
   // It's 31 cm across at the top, so 0.188 m³ at 6 million.
   expect tiles(tab) == ["Jati", "Rp 1,096,000", "Trunk 2", "Rp 1,128,000"]
   expect tab.value("Name of the trunk") == "Trunk 2" and cut_marks(tab).is_empty()
+  expect tab.value("Girth at 0.00 m") == "110" and tab.value("Girth at 2.50 m") == "100"
   tab.click(css(".tile", showing: "Jati"))
   expect cut_marks(tab) == ["2.00", "4.05"]
 }
@@ -47,6 +48,14 @@ test "removing the last trunk leaves a hint, and Undo brings it back" {
   expect tab.is_visible("No trunks yet")
   tab.click("Undo")
   expect tiles(tab) == ["Jati", "Rp 1,096,000"]
+}
+
+test "the trunk that's renamed or removed is the one on the workbench" {
+  tab = open_middle_trunk()
+  enter(tab, "Name of the trunk", "Tengah")
+  expect middle_trunk(tab).name == "Tengah"
+  tab.click("Remove this trunk")
+  expect tab.texts(css(".tile .name")) == ["Jati", "Last"]
 }
 
 test "Undo goes to the trunk that it changes" {
