@@ -41,3 +41,12 @@ test "a band that no rounded length can fall in gets a warning" {
   tab.type("Length: step to round to", "5 cm")
   expect tab.count(css(".alert.warning")) == 0
 }
+
+test "the band that's changed or removed is the one in that row" {
+  tab = open_prices()
+  enter(tab, "Longest of band 1", "1.7")
+  expect tab.texts(css(".price-grid thead th"))[1..] == ["1.00–1.70 m", "2.00–2.90 m"]
+  tab.click("Remove the band 1.00–1.70 m")
+  expect tab.texts(css(".price-grid thead th"))[1..] == ["2.00–2.90 m"]
+  expect worth(tab) == "Rp 1,096,000"
+}

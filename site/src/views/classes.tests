@@ -24,3 +24,12 @@ test "a class is renamed and moved, but not onto another" {
   expect tab.texts(css(".price-grid .class")) == ["Thin 15–31 cm", "A3 32 cm and up"]
   expect worth(tab) == "Rp 496,000"
 }
+
+test "the class that's changed or removed is the one in that row" {
+  tab = open_prices()
+  enter(tab, "Least diameter of Thin", "29")
+  expect tab.texts(css(".price-grid .class")) == ["Thin 29 cm", "Thick 30 cm and up"]
+  tab.click("Remove class Thin")
+  expect tab.texts(css(".price-grid .class")) == ["Thick 30 cm and up"]
+  expect worth(tab) == "Rp 900,000"
+}

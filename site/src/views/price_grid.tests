@@ -1,5 +1,6 @@
 import test_tabs { css }
-import ../helpers { enter, open_prices, worth }
+import ../helpers { enter, open_prices, stored_sale, worth }
+import ../rules/prices { Cell }
 
 with test_tabs
 
@@ -41,4 +42,15 @@ test "a lower grade is filled in from grade A" {
   enter(tab, "Share of the grade A price", "40")
   expect tab.value("Thick, 2.00–2.90 m") == "2,400,000"
   expect tab.value("Thin, 1.00–1.50 m") == "400,000"
+}
+
+test "a price that's typed or filled in under one grade leaves the other grades alone" {
+  tab = open_prices()
+  tab.click("Grade C")
+  enter(tab, "Thick, 1.00–1.50 m", "700000")
+  tab.click("Grade B")
+  expect tab.value("Thick, 1.00–1.50 m") == "2,000,000"
+  enter(tab, "Share of the grade A price", "80")
+  expect stored_sale(tab).map(it => it.terms.prices.classes[1].cells)
+    == [Cell { a: 4_000_000, b: 3_200_000, c: 700_000 }, Cell { a: 6_000_000, b: 4_800_000 }]
 }
