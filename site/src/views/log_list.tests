@@ -1,8 +1,10 @@
 import test_tabs { BrowserTab, css }
-import ../helpers { enter, fussy_sale, open_sale, plain_sale, table_rows }
+import ../helpers { enter, fussy_sale, open_sale, plain_sale, stored_sale, table_rows }
 import ../rules/fixtures { plain_stem }
+import ../rules/prices { Band }
 import ../rules/rounding { Rounding }
 import ../rules/sale { Sale }
+import ../rules/stem { Stem }
 
 with test_tabs
 
@@ -40,6 +42,50 @@ test "each trunk's plan says where to cut, and accounts for its whole length" {
   expect tab.texts(css(".plan .places")).last() == "Cut at 0.50 · 2.51 m from the butt."
   expect tab.texts(css(".plan .length-sum")).last()
     == "2.00 m of logs + 0.02 m of saw cuts + 3.98 m of waste = 6.00 m"
+}
+
+test "a trunk with one cut or none has a plan too, with its own length" {
+  var few = Sale {
+    ..plain_sale(),
+    trunks: [Trunk("Once", plain_stem()), Trunk("Whole", Stem(250, 1100, 1000))],
+  }
+
+  few.trunks[0].add_cut(200)
+  tab = open_sale(few)
+  tab.click("Log list")
+  expect tab.texts(css(".plan .places"))
+    == ["Cut at 2.00 m from the butt.", "This trunk isn't cut."]
+  expect tab.texts(css(".plan .length-sum")) == [
+    "2.00 m of logs + 0.01 m of saw cuts + 3.99 m of waste = 6.00 m",
+    "2.50 m of logs + 0.00 m of saw cuts + 0.00 m of waste = 2.50 m",
+  ]
+}
+
+test "the grower's name and the buyer's are each saved as their own" {
+  tab = open_list()
+  enter(tab, "Grower", "Bu Sri")
+  enter(tab, "Buyer", "Pak Joko")
+  expect stored_sale(tab)?.grower_name == "Bu Sri" and stored_sale(tab)?.buyer_name == "Pak Joko"
+}
+
+test "the largest logs at the highest price are still exact to the rupiah" {
+  giant = Stem(4000, 10_000, 10_000)
+  var huge = Sale { ..plain_sale(), offer: 1_000_000_000_000, step: 50, trunks: [] }
+  for name in ["One", "Two", "Three", "Four"] { huge.trunks.push(Trunk(name, giant)) }
+  huge.terms.prices.change_band(1, Band { shortest: 200, longest: 4000 })
+  huge.terms.prices.set_rate(1, 1, :a, 999_999_999)
+  huge.terms.scaling.volume.step = 1
+  tab = open_sale(huge)
+  tab.click("Log list")
+
+  // 0.7854 × 3.18² × 40 is 317.69116 m³.
+  expect table_rows(tab)[0]
+    == "1 One 0.00–40.00 40.00 40.00 318 Thick A 317.6911 999,999,999 317,691,099,682"
+  expect tab.texts(css(".totals dd, .totals p")) == [
+    "Rp 1,270,764,398,728",
+    "Rp 1,000,000,000,000",
+    "The offer is Rp 270,764,398,728 short. It pays 78% of what these logs are worth.",
+  ]
 }
 
 test "the small print gives the buyer's rules" {

@@ -1,5 +1,7 @@
 import test_tabs { css }
 import ../helpers { enter, open_sale, plain_sale, table_rows }
+import ../rules/stem { Defect, Stem }
+import ../rules/trunk { Trunk }
 
 with test_tabs
 
@@ -12,6 +14,35 @@ test "each piece shows the figures behind its price, or why it has none" {
     "3 4.06–5.50 1.44 1.40 20 Thin A 0.043 1,000,000 43,000",
     "Waste 5.51–6.00 0.49 Too short",
   ]
+}
+
+test "every grade and every reason for waste is shown, and waste takes no number" {
+  // The girth falls by 7.5 cm each metre.
+  var wood = Stem(1200, 1200, 300)
+  wood.mark(Defect { kind: :slight_bend, from: 300, to: 310 })
+  wood.mark(Defect { kind: :sharp_bend, from: 500, to: 510 })
+  wood.mark(Defect { kind: :heart_rot, from: 600, to: 610 })
+  wood.mark(Defect { kind: :slight_bend, from: 900, to: 910 })
+  var mixed = plain_sale()
+  mixed.trunks = [Trunk("Mixed", wood)]
+  mixed.trunks[0].set_cuts([50, 251, 452, 553, 654, 825, 926, 1099])
+  mixed.terms.prices.fill_from_best(:c, 25)
+  mixed.terms.prices.set_rate(0, 0, :b, none)
+  mixed.terms.scaling.volume.step = 1
+  tab = open_sale(mixed)
+  expect table_rows(tab) == [
+    "Waste 0.00–0.50 0.50 Too short",
+    "1 0.51–2.51 2.00 2.00 32 Thick A 0.1608 6,000,000 964,800",
+    "2 2.52–4.52 2.00 2.00 27 Thin B 0.1145 1,000,000 114,500",
+    "3 4.53–5.53 1.00 1.00 24 Thin C 0.0452 250,000 11,300",
+    "Waste 5.54–6.54 1.00 Rejected defect",
+    "Waste 6.55–8.25 1.70 Unwanted length",
+    "Waste 8.26–9.26 1.00 No price",
+    "Waste 9.27–10.99 1.72 Unwanted length",
+    "Waste 11.00–12.00 1.00 Too thin",
+  ]
+
+  expect tab.texts(css(".piece-labels .log-number")) == ["1", "2", "3"]
 }
 
 test "a later trunk's logs carry on from the numbers of the one before" {

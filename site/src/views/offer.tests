@@ -52,3 +52,12 @@ test "an offer that only looks good because a price is missing comes with a warn
   tab.click("Log list")
   expect tab.texts(css(".totals p")) == [warned]
 }
+
+test "the warning counts every piece that has no price, on every trunk" {
+  var gappy = Sale { ..plain_sale(), offer: 500_000 }
+  gappy.terms.prices.set_rate(0, 0, :a, none)
+  gappy.trunks.push(copy gappy.trunks[0])
+  gappy.trunks[0].set_cuts([200, 301, 402, 503])
+  gappy.trunks[1].set_cuts([200, 301])
+  expect conclusion(open_sale(gappy)).ends_with(" 4 pieces have no price in the table.")
+}
