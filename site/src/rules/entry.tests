@@ -1,3 +1,5 @@
+import ./sale { Offer }
+
 test "metres are read with either decimal mark" {
   expect Quantity.place.read(each("2.5", "2,5", " 2.50 ", "02,50")) == 250
   expect Quantity.place.read(".05") == 5
@@ -25,4 +27,15 @@ test "rupiah that might have decimals are refused" {
 test "any place reads back as it's written" (cm: u16) {
   expect Quantity.place.read("{cm / 100}.{(cm % 100).zero_pad(2)}")
     == if cm <= 4000 { some(Int(cm)) } else { none }
+}
+
+test "any girth reads back as it's written" {
+  for mm in 0..=10_001 {
+    expect Quantity.girth.read("{mm / 10},{mm % 10}")
+      == if mm is 100..=10_000 { some(mm) } else { none }
+  }
+}
+
+test "any offer reads back with either mark between its thousands" (amount: Offer) {
+  expect Quantity.offer.read(amount.with_commas().replace(",", each(",", ".", ""))) == amount
 }
