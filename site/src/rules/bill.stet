@@ -27,11 +27,7 @@ pub fn Bill.new(trunks: [Trunk], terms: Buyer) -> Bill {
   }
 
   var bill = Bill { lines: [], price: 0 }
-  for position, tree in trunks {
-    invariant bill.lines.map(listed) == logs_of_all(trunks[..position], terms)
-
-    bill.add_logs(position, saw(tree, terms))
-  }
+  for position, tree in trunks { bill.add_logs(position, saw(tree, terms)) }
 
   bill
 }

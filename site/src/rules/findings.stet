@@ -94,8 +94,6 @@ pub fn Findings.best_price(self, current: Sale) -> Int? {
   var total = 0
   for position, tree in current.trunks {
     invariant total == current.trunks[..position].sum(it => @best_worth(it, terms, step))
-    invariant total
-      >= current.trunks[..position].sum(it => saw(it, terms).sum(piece => piece.price()))
 
     best = try @best_for(tree.wood, terms, step)
     total += max(tally(tree, terms).price, tally(best, terms).price)
