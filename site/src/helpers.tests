@@ -68,17 +68,24 @@ pub fn stored_sale(tab: BrowserTab) -> Sale? {
   json.try_decode<Sale>(try tab.stored(:local, "teak-sale"))
 }
 
-// The middle trunk is 8 m long, and has three inner girths, three defects and three cuts. So an edit
-// that goes to the first or the last of anything gives a different sale.
+// The middle trunk is 8 m long, and has three inner girths, three defects and three cuts. So an
+// edit that goes to the first or the last of anything gives a different sale.
 fn three_trunks() -> Sale {
   var wood = Stem(800, 1400, 900)
-  for (at, girth) in [(200, 1233), (400, 1140), (600, 1000)] { wood.measure(Measurement { at, girth }) }
+  for (at, girth) in [(200, 1233), (400, 1140), (600, 1000)] {
+    wood.measure(Measurement { at, girth })
+  }
+
   wood.mark(Defect { kind: :slight_bend, from: 10, to: 20 })
   wood.mark(Defect { kind: :sharp_bend, from: 310, to: 320 })
   wood.mark(Defect { kind: :surface_rot, from: 710, to: 720 })
   var tree = Trunk("Middle", wood)
   tree.set_cuts([200, 400, 600])
-  Sale { ..plain_sale(), step: 25, trunks: [plain_sale().trunks[0], tree, Trunk("Last", plain_stem())] }
+  Sale {
+    ..plain_sale(),
+    step: 25,
+    trunks: [plain_sale().trunks[0], tree, Trunk("Last", plain_stem())],
+  }
 }
 
 pub fn open_middle_trunk() -> BrowserTab {

@@ -1,6 +1,8 @@
 import ./fixtures { plain_buyer, plain_stem }
 
 fn sawn_at(cuts: [Place]) -> Trunk {
+  require are_cuts_of(cuts, plain_stem().length())
+
   var tree = Trunk("Test", plain_stem())
   tree.set_cuts(cuts)
   tree

@@ -8,6 +8,8 @@ type Decimetres = Int where 1 <= it <= 45
 data Flaw { kind: DefectKind, from: Decimetres, length: Decimetres }
 
 fn sawn(wood: Stem, cuts: [Place]) -> Trunk {
+  require are_cuts_of(cuts, wood.length())
+
   var tree = Trunk("Test", wood)
   tree.set_cuts(cuts)
   tree
