@@ -28,6 +28,16 @@ test "in Indonesian it's the same sale, with Indonesian numbers" with test_tabs 
   expect tab.value("The offer") == "900,000"
 }
 
+test "the keys undo and redo, and an entry that changes nothing is no step" with test_tabs {
+  tab = open_sale(plain_sale())
+  tab.press_in("Cut 1", "right")
+  enter(tab, "Girth at 0.00 m", "120,0")
+  tab.press_in("Cut 1", "ctrl+z")
+  expect cut_marks(tab) == ["2.00", "4.05"] and tab.is_disabled("Undo")
+  tab.press(each("ctrl+y", "ctrl+shift+z"))
+  expect cut_marks(tab) == ["2.10", "4.05"]
+}
+
 test "work goes on when the browser can't save it, and the page says so" with test_tabs {
   tab = open_sale(plain_sale())
   tab.set_storage_full(true)
