@@ -55,7 +55,7 @@ pub fn Findings.best_for(self, wood: Stem, terms: Buyer, step: CutStep) -> read 
 // The trunk with the proposed cuts, unless its own are as good or its search hasn't ended.
 pub fn Findings.recut(self, take tree: Trunk, terms: Buyer, step: CutStep) -> Trunk {
   claim result.wood == tree.wood and result.name == tree.name
-  claim tally(result, terms).price >= tally(tree, terms).price
+  claim result == tree or tally(result, terms).price > tally(tree, terms).price
   claim saw(result, terms).sum(it => it.price()) == @best_worth(tree, terms, step)
   claim result.cuts == tree.cuts or are_at_steps(result.cuts, tree.wood.length(), step)
   claim if @are_for(terms, step) and @has(tree.wood) { is_unbeaten(result, terms, step) }
