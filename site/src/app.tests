@@ -1,4 +1,4 @@
-import test_tabs { css, open_blank_tab, open_tab }
+import test_tabs { css, open_tab }
 import ./helpers { cut_marks, enter, open_sale, plain_sale, worth }
 
 test "the example's first trunk is drawn with its logs and its waste" with test_tabs {
@@ -47,9 +47,9 @@ test "work goes on when the browser can't save it, and the page says so" with te
 }
 
 test "a saved sale that can't be read is reported, and the example is shown" with test_tabs {
-  tab = open_blank_tab()
-  tab.store(:local, "teak-sale", `{"trunks": [`)
-  tab.visit("/")
+  tab = open_tab("/")
+  tab.store(each(:unsent, :local), "teak-sale", `{"trunks": [`)
+  tab.reload()
   expect tab.is_visible("The sale that was saved here can't be read, so this is the example.")
 }
 

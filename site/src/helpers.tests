@@ -1,6 +1,6 @@
 // Steps that several page tests share.
 import json
-import test_tabs { BrowserTab, css, open_blank_tab }
+import test_tabs { BrowserTab, css, open_tab }
 import ./rules/buyer { Grading }
 import ./rules/fixtures { plain_buyer, plain_stem }
 import ./rules/rounding { Rounding, Scaling }
@@ -38,9 +38,8 @@ pub fn fussy_sale() -> Sale {
 }
 
 pub fn open_sale(saved: Sale) -> BrowserTab {
-  tab = open_blank_tab()
-  tab.store(:local, "teak-sale", json.encode(saved))
-  tab.visit("/")
+  tab = open_tab("/")
+  tab.store(:unsent, "teak-sale", json.encode(saved))
   tab
 }
 
@@ -65,7 +64,7 @@ pub fn worth(tab: BrowserTab) -> Text { tab.texts(css(".offer .marked strong")).
 
 // The sale as the browser has it saved.
 pub fn stored_sale(tab: BrowserTab) -> Sale? {
-  json.try_decode<Sale>(try tab.stored(:local, "teak-sale"))
+  json.try_decode<Sale>(try tab.stored(:unsent, "teak-sale"))
 }
 
 // The middle trunk is 8 m long, and has three inner girths, three defects and three cuts. So an

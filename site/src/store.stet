@@ -15,10 +15,16 @@ var chosen: Size = 0
 // A drag isn't saved until it's let go, so one that's interrupted leaves no trace.
 pub var drag: Gesture? = none
 
-live slot = storage.slot("teak-sale", example_sale(), on.outside_change: forget_history())
+// In any area but :unsent, a browser that's killed loses up to a minute of changes.
+live slot =
+  storage.slot("teak-sale", example_sale(), area: :unsent, on.outside_change: forget_history())
 
-pub live saved = @slot.value
-pub live is_unreadable = @slot.is_unreadable
+// Earlier versions of the page saved the sale here. It stands in until the first change.
+live older_slot = storage.slot("teak-sale", example_sale())
+live is_unsaved = @slot.found is none and not @slot.is_unreadable
+
+pub live saved = if @is_unsaved { @older_slot.value } else { @slot.value }
+pub live is_unreadable = if @is_unsaved { @older_slot.is_unreadable } else { @slot.is_unreadable }
 pub live terms = @saved.terms
 pub live can_undo = @history.can_undo()
 pub live can_redo = @history.can_redo()
