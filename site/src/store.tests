@@ -1,6 +1,7 @@
 import json
 import test_tabs { open_blank_tab }
-import ./helpers { enter, open_sale, plain_sale, stored_sale, worth }
+import ./helpers { cut_marks, enter, open_sale, plain_sale, stored_sale, worth }
+import ./rules/fixtures { plain_stem }
 
 with test_tabs
 
@@ -20,4 +21,19 @@ test "a sale that an earlier version saved is carried on" {
   tab.reload()
   expect tab.value("The offer") == "1,000"
   expect stored_sale(tab) == Sale { ..plain_sale(), offer: 1000 }
+}
+
+test "a tab that has missed another's work doesn't save over it" {
+  tab = open_sale(plain_sale())
+  tab.press_in("Cut 1", "right")
+  tab.press_in("Cut 2", "right")
+  tab.click("Undo")
+  var newer = plain_sale()
+  newer.trunks.insert(0, Trunk("Newer", plain_stem()))
+  tab.store(:unsent, "teak-sale", json.encode(newer), is_heard: false)
+  tab.click(each("Remove this trunk", "Undo", "Redo"))
+  expect stored_sale(tab) == newer
+  expect tab.value("Name of the trunk") == "Newer" and cut_marks(tab).is_empty()
+  expect tab.is_disabled("Undo") and tab.is_disabled("Redo")
+  expect tab.is_visible("The sale was changed in another tab, so your last change wasn't made.")
 }
