@@ -31,6 +31,7 @@
   "site/src/words.Say.redo: Redo": "Ulangi",
   "site/src/words.Say.screens: Screens": "Halaman",
   "site/src/words.Say.unreadable: The sale that was saved here can't be read, so this is the example.": "Penjualan yang tersimpan di sini tidak terbaca, jadi yang tampil adalah contoh.",
+  "site/src/words.Say.changed_elsewhere: The sale was changed in another tab, so your last change wasn't made.": "Penjualan ini diubah di tab lain, jadi perubahan terakhir Anda tidak diterapkan.",
   "site/src/words.Say.picture_of: Drawing of {name}": "Gambar {name}",
   "site/src/words.Say.grade: Grade {letter}": "Mutu {letter}",
   "site/src/words.Say.rejected: Rejected": "Ditolak",

@@ -1,6 +1,7 @@
 // The sale that's being worked on, with its saving and its Undo. Every change comes through here.
 import storage
 import extra/undo
+import widgets/toasts
 import ./rules/bill { Bill }
 import ./rules/example { example_sale }
 import ./rules/gesture { Aim, Gesture }
@@ -8,6 +9,7 @@ import ./rules/prices { PriceTable }
 import ./rules/sale { Sale }
 import ./rules/stem { Stem }
 import ./rules/trunk { Trunk }
+import ./words { say }
 
 var history = undo.History<Sale>.new(max_steps: 200)
 var chosen: Size = 0
@@ -57,7 +59,14 @@ pub fn change(make_change: fn(edit Sale)) {
   make_change(edit next)
   if next == @saved { return }
   @history.record(@saved)
-  @slot.set(next)
+  save(next)
+}
+
+// An edit of a sale that's out of date is dropped, since its trunk or its row may have moved.
+fn save(next: Sale) {
+  seen = copy @saved
+  @slot.read_again()
+  if @saved == seen { @slot.set(next) } else { toasts.show(say(:changed_elsewhere), kind: :error) }
 }
 
 pub fn change_trunk(make_change: fn(edit Trunk)) {
@@ -94,7 +103,7 @@ fn restore(next: Sale) {
   }
 
   select(if changed.has(@selected) { @selected } else { changed.first() else @selected })
-  @slot.set(next)
+  save(next)
 }
 
 // A second finger can't take over a drag that's under way. The same pointer can, since then its

@@ -37,3 +37,14 @@ test "a tab that has missed another's work doesn't save over it" {
   expect tab.is_disabled("Undo") and tab.is_disabled("Redo")
   expect tab.is_visible("The sale was changed in another tab, so your last change wasn't made.")
 }
+
+test "changes that couldn't be saved build up, and are all saved once there's room" {
+  tab = open_sale(plain_sale())
+  tab.set_storage_full(true)
+  tab.click("Remove cut 2")
+  enter(tab, "The offer", "1000")
+  tab.set_storage_full(false)
+  enter(tab, "Place of a new cut", "5")
+  tab.reload()
+  expect cut_marks(tab) == ["2.00", "5.00"] and tab.value("The offer") == "1,000"
+}

@@ -7,6 +7,7 @@ pub table Say                                | text: Literal? {
   redo                                       | `Redo`
   screens                                    | `Screens`
   unreadable                                 | `The sale that was saved here can't be read, so this is the example.`
+  changed_elsewhere                          | `The sale was changed in another tab, so your last change wasn't made.`
 
   // The picture of a trunk.
   picture_of(name: Text)                     | `Drawing of {name}`
