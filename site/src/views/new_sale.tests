@@ -42,6 +42,15 @@ test "the notice stays while a whole grade still has the example's prices" {
   expect tab.is_visible(notice)
 }
 
+test "the printed list still says that its prices are made up after a length is removed" {
+  tab = open_tab("/")
+  tab.click("Buyer's table")
+  tab.click("Remove the band 1.00–1.90 m")
+  tab.click("Log list")
+  tab.set_printing(true)
+  expect tab.texts(notice) == ["This sale has made-up prices, as an example."]
+}
+
 test "Cancel changes nothing, and the example can be brought back" {
   tab = open_sale(plain_sale())
   tab.click("New sale")
