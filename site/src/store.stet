@@ -77,7 +77,7 @@ pub fn change_trunk(make_change: fn(edit Trunk)) {
 pub fn change_wood(make_change: fn(edit Stem)) { change_trunk(it => it.change_wood(make_change)) }
 
 pub fn change_prices(make_change: fn(edit PriceTable)) {
-  change(it => make_change(edit it.terms.prices))
+  change(it => it.change_prices(make_change))
 }
 
 pub fn select(position: Size) {

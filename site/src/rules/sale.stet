@@ -1,7 +1,9 @@
 // Everything that the grower has entered for one sale. This is what the browser saves.
 import json { Json }
 import ./buyer { Buyer }
+import ./example { has_example_prices }
 import ./pieces { saw, tally }
+import ./prices { PriceTable }
 import ./proposal { CutStep, best_cuts }
 import ./stem { Stem }
 import ./trunk { Trunk }
@@ -28,6 +30,15 @@ pub fn Sale.with_same_buyer(self) -> Sale {
   claim Sale { ..result, offer: @offer, trunks: @trunks } == self
 
   Sale { ..self, offer: none, trunks: [] }
+}
+
+pub fn Sale.has_made_up_prices(self) -> Bool { has_example_prices(@terms.prices) }
+
+pub fn Sale.change_prices(edit self, make_change: fn(edit PriceTable)) {
+  // No edit of the table passes the example's prices off as the buyer's.
+  claim if (old self).has_made_up_prices() { @has_made_up_prices() }
+
+  make_change(edit @terms.prices)
 }
 
 // Pieces that the buyer might take, but whose box in the price table is blank.

@@ -2,7 +2,7 @@
 import icons { Icon }
 import widgets/dialog
 import ../rules/buyer { Buyer }
-import ../rules/example { blank_prices, example_sale, has_example_prices }
+import ../rules/example { blank_prices, example_sale }
 import ../rules/sale { Sale }
 import ../store
 import ../words { say }
@@ -39,7 +39,7 @@ pub view NewSaleButton(on.start) {
 
 // This is printed too, so that a made-up price can't be mistaken for the buyer's.
 pub view ExampleNotice() {
-  if has_example_prices(store.terms.prices) {
+  if store.saved.has_made_up_prices() {
     <p class="notice">
       "{say(:example_notice)} "
       <button class="link" on.click={@is_asking = true}>{say(:start_own_sale)}</button>
