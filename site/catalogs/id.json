@@ -204,6 +204,7 @@
   "site/src/words.Say.with_example: With the example": "Dengan contoh",
   "site/src/words.Say.example_notice: This sale has made-up prices, as an example.": "Harga dalam penjualan ini hanya contoh rekaan.",
   "site/src/words.Say.start_own_sale: Start my own sale": "Mulai penjualan saya",
+  "site/src/words.Say.prices_replaced: I've replaced them all": "Semuanya sudah saya ganti",
   "document: Teak Log Sale Tally": "Hitung Jual Jati",
   "text: Your changes couldn't be saved on this device.": "Perubahan Anda tidak dapat disimpan di perangkat ini.",
   "text: A change wasn't kept, because its item has been closed, replaced or removed.": "Satu perubahan tidak disimpan, karena isinya sudah ditutup, diganti, atau dihapus.",

@@ -210,6 +210,7 @@ pub table Say                                | text: Literal? {
   with_example                               | `With the example`
   example_notice                             | `This sale has made-up prices, as an example.`
   start_own_sale                             | `Start my own sale`
+  prices_replaced                            | `I've replaced them all`
 }
 
 pub Say is translated

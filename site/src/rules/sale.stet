@@ -19,6 +19,9 @@ pub data Sale {
   terms: Buyer,
   trunks: List<Trunk> = [],
   step: CutStep = 10,
+
+  // Only she can say when the last made-up price has gone, since a real one may be the same.
+  is_table_from_example: Bool = false,
 }
 
 pub Sale is Json
@@ -32,13 +35,23 @@ pub fn Sale.with_same_buyer(self) -> Sale {
   Sale { ..self, offer: none, trunks: [] }
 }
 
-pub fn Sale.has_made_up_prices(self) -> Bool { has_example_prices(@terms.prices) }
+pub fn Sale.has_made_up_prices(self) -> Bool {
+  @is_table_from_example or has_example_prices(@terms.prices)
+}
 
 pub fn Sale.change_prices(edit self, make_change: fn(edit PriceTable)) {
   // No edit of the table passes the example's prices off as the buyer's.
   claim if (old self).has_made_up_prices() { @has_made_up_prices() }
 
+  // And a table of her own isn't marked as the example's by being edited.
+  claim if @is_table_from_example { (old self).has_made_up_prices() }
+
+  is_made_up = @has_made_up_prices()
+  before = copy @terms.prices
   make_change(edit @terms.prices)
+
+  // An edit that changes nothing mustn't become a step to undo.
+  if @terms.prices != before { @is_table_from_example = is_made_up }
 }
 
 // Pieces that the buyer might take, but whose box in the price table is blank.

@@ -2,6 +2,7 @@
 
 .notice { margin: -0.25rem 0; color: var(--muted-foreground); font-size: 0.9rem }
 .notice button { font-size: inherit; font-weight: 600 }
+.notice button + button { margin-inline-start: 1rem }
 
 @media print {
   .notice { margin-bottom: 0.75rem; color: inherit; font-weight: 700 }

@@ -2,7 +2,7 @@
 import icons { Icon }
 import widgets/dialog
 import ../rules/buyer { Buyer }
-import ../rules/example { blank_prices, example_sale }
+import ../rules/example { blank_prices, example_sale, has_example_prices }
 import ../rules/sale { Sale }
 import ../store
 import ../words { say }
@@ -43,6 +43,11 @@ pub view ExampleNotice() {
     <p class="notice">
       "{say(:example_notice)} "
       <button class="link" on.click={@is_asking = true}>{say(:start_own_sale)}</button>
+      if not has_example_prices(store.terms.prices) {
+        <button class="link" on.click={store.change(it => it.is_table_from_example = false)}>
+          {say(:prices_replaced)}
+        </button>
+      }
     </p>
   }
 }

@@ -1,4 +1,4 @@
-import test_tabs { css, open_tab }
+import test_tabs { css, open_tab, role }
 import ../helpers { enter, fussy_sale, open_sale, plain_sale, stored_sale, worth }
 
 with test_tabs
@@ -39,7 +39,24 @@ test "the notice stays while a whole grade still has the example's prices" {
   tab = open_tab("/")
   tab.click("Buyer's table")
   enter(tab, "A3, 2.00–2.90 m", "6100000")
+  expect tab.is_visible(notice) and not tab.is_visible("I've replaced them all")
+}
+
+test "the notice outlasts edits of every grade, until she says that the prices are the buyer's" {
+  tab = open_tab("/")
+  tab.click("Buyer's table")
+  enter(tab, "A3, 2.00–2.90 m", "6100000")
+  for (grade, share) in [("Grade B", "75"), ("Grade C", "45")] {
+    tab.click(role(:tab, grade))
+    enter(tab, "Share of the grade A price", share)
+  }
+
+  tab.reload()
   expect tab.is_visible(notice)
+  tab.click("I've replaced them all")
+  tab.click("Buyer's table")
+  enter(tab, "A3, 2.00–2.90 m", "6200000")
+  expect not tab.is_visible(notice)
 }
 
 test "the printed list still says that its prices are made up after a length is removed" {
