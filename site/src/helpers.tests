@@ -51,6 +51,13 @@ pub fn enter(tab: BrowserTab, field: Str, text: Str) {
   tab.press("enter")
 }
 
+// Clicks where the target is now, even if the press then moves it.
+pub fn press_where(tab: BrowserTab, target: Str) {
+  tab.hover(target)
+  tab.pointer_down()
+  tab.pointer_up()
+}
+
 pub fn table_rows(tab: BrowserTab) -> List<Text> { tab.texts(css(".log-table tbody tr")) }
 
 pub fn open_prices() -> BrowserTab {

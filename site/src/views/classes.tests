@@ -33,3 +33,10 @@ test "the class that's changed or removed is the one in that row" {
   expect tab.texts(css(".price-grid .class")) == ["Thick 30 cm and up"]
   expect worth(tab) == "Rp 900,000"
 }
+
+test "a class that's moved past another is still the one that's being edited" {
+  tab = open_prices()
+  tab.type("Least diameter of Thin", "40")
+  for key in ["shift+tab", "X", "enter"] { tab.press(key) }
+  expect tab.texts(css(".price-grid .class")) == ["Thick 30–39 cm", "X 40 cm and up"]
+}

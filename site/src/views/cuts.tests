@@ -1,5 +1,7 @@
 import test_tabs
-import ../helpers { cut_marks, enter, middle_trunk, open_middle_trunk, open_sale, plain_sale }
+import ../helpers {
+  cut_marks, enter, middle_trunk, open_middle_trunk, open_sale, plain_sale, press_where,
+}
 
 with test_tabs
 
@@ -33,4 +35,12 @@ test "a cut is moved and removed in its own row of its own trunk" {
   expect middle_trunk(tab).cuts == [200, 413, 600]
   tab.click("Remove cut 2")
   expect middle_trunk(tab).cuts == [200, 600]
+}
+
+test "a cut that's typed past another doesn't take the press that was meant for that one" {
+  tab = open_sale(plain_sale())
+  tab.resize(1280, 1700)
+  tab.type("Place of cut 1", "5")
+  press_where(tab, "Remove cut 2")
+  expect cut_marks(tab).has("5.00")
 }
