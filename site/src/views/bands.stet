@@ -4,6 +4,9 @@ import ../store
 import ../wording { band_range }
 import ../words { say }
 import ./inputs { AddButton, DraftField, NumberField, RemoveButton, read_or_refuse, refuse }
+import ./row_keys { RowKeys }
+
+var keys = RowKeys()
 
 pub view Bands(sheet: PriceTable) {
   <section class="card entries">
@@ -11,7 +14,7 @@ pub view Bands(sheet: PriceTable) {
     <p>{say(:bands_hint)}</p>
     <div class="entry headings"><span>{say(:shortest)}</span><span>{say(:longest)}</span></div>
     <ul tabindex="-1">
-      for column, band in sheet.bands key column {
+      for column, band in sheet.bands key @keys.of(column) {
         <BandEntry sheet={sheet} column={column} band={band}/>
       }
     </ul>
@@ -36,6 +39,7 @@ view BandEntry(sheet: PriceTable, column: Size, band: Band) {
   fn change(shortest: Length, longest: Length) {
     changed = band_or_refuse(sheet, shortest, longest, column) else return
     store.change_prices(it => it.change_band(column, changed))
+    if store.terms.prices.column_for(shortest) is some(to) { @keys.move(column, to) }
   }
 
   // An end that's moved past the other takes it along, so they can be typed in either order.

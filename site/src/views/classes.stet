@@ -3,6 +3,9 @@ import ../rules/prices { Class, PriceTable }
 import ../store
 import ../words { say }
 import ./inputs { AddButton, DraftField, NumberField, RemoveButton, read_or_refuse, refuse }
+import ./row_keys { RowKeys }
+
+var keys = RowKeys()
 
 pub view Classes(sheet: PriceTable) {
   <section class="card entries">
@@ -10,7 +13,7 @@ pub view Classes(sheet: PriceTable) {
     <p>{say(:classes_hint)}</p>
     <div class="entry headings"><span>{say(:name)}</span><span>{say(:from_diameter)}</span></div>
     <ul tabindex="-1">
-      for row, class in sheet.classes key row {
+      for row, class in sheet.classes key @keys.of(row) {
         <ClassEntry sheet={sheet} row={row} class={class}/>
       }
     </ul>
@@ -27,6 +30,7 @@ view ClassEntry(sheet: PriceTable, row: Size, class: Class) {
   fn change(name: Str, from: Int) {
     if from != class.from and sheet.has_class_from(from) { return refuse(:class_taken(from)) }
     store.change_prices(it => it.change_class(row, name_for(name, from), from))
+    if store.terms.prices.row_for(from) is some(to) { @keys.move(row, to) }
   }
 
   <li class="entry">

@@ -1,9 +1,14 @@
 // The list of a trunk's cuts, for placing one to the centimetre or without a pointer.
+import ../rules/stem { Place }
 import ../rules/trunk { Trunk }
 import ../store
 import ../wording { metres }
 import ../words { say }
 import ./inputs { AddButton, DraftField, NumberField, RemoveButton, read_or_refuse, refuse }
+import ./row_keys { RowKeys }
+
+// The marks on the drawing use these too.
+pub var cut_keys = RowKeys()
 
 pub view Cuts(tree: Trunk) {
   var typed = ""
@@ -21,12 +26,15 @@ pub view Cuts(tree: Trunk) {
   }
 
   // Unlike a dragged cut, a typed one may pass its neighbours.
-  fn move(index: Size, place: Int) {
+  fn move(index: Size, place: Place) {
     if tree.cuts.get(index) == place or not is_free(place) { return }
     store.change_trunk(it => {
       it.remove_cut(index)
       it.add_cut(place)
     })
+
+    to = store.saved.trunks.get(store.selected)?.cuts.find(place) else return
+    @cut_keys.move(index, to)
   }
 
   <section class="card entries cuts" style.--fields="1fr">
@@ -34,7 +42,7 @@ pub view Cuts(tree: Trunk) {
     <p>{say(:cuts_hint)}</p>
     <div class="entry headings"><span>{say(:from_butt)}</span></div>
     <ul tabindex="-1">
-      for index, cut in tree.cuts key index {
+      for index, cut in tree.cuts key @cut_keys.of(index) {
         <li class="entry">
           <NumberField
             quantity={:place}

@@ -8,6 +8,7 @@ import ../store
 import ../wording { in_metres, metres }
 import ../words { say }
 import ./annotations { Tapes }
+import ./cuts
 import ./payoff { Payoff }
 import ./picture { Picture, percent_along }
 
@@ -57,7 +58,7 @@ pub view Cutter(tree: Trunk, pieces: [Piece], step: CutStep, tool: Aim) {
         <span>"+ {in_metres(place)}"</span>
       </div>
     }
-    for index, cut in tree.cuts key index {
+    for index, cut in tree.cuts key cuts.cut_keys.of(index) {
       <CutMark
         tree={tree}
         index={index}

@@ -15,7 +15,8 @@ pub view Defects(wood: Stem) {
       <span>{say(:to)}</span>
     </div>
     <ul tabindex="-1">
-      for index, defect in wood.defects key index {
+      // A shorter trunk can lose a defect, and a press on its row mustn't go to the next one.
+      for index, defect in wood.defects key (index, wood.defects.size) {
         <DefectRow wood={wood} index={index} defect={defect}/>
       }
     </ul>
