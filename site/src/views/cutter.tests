@@ -108,6 +108,14 @@ test "the keys move a cut by a step or a centimetre, and remove it" {
   expect cut_marks(tab) == ["4.10"]
 }
 
+test "the left arrow never moves a cut to the right" {
+  var near_butt = Sale { ..plain_sale(), step: 50 }
+  near_butt.trunks[0].set_cuts([40, 405])
+  tab = open_sale(near_butt)
+  tab.press_in("Cut 1", "left")
+  expect cut_marks(tab) == ["0.40", "4.05"]
+}
+
 test "a bend that's dragged out lowers the grade of just the log that it's in" {
   tab = open_sale(plain_sale())
   tab.click("Slight bend")
