@@ -75,6 +75,12 @@ pub fn Trunk.move_cut(edit self, index: Size, to: Int, step: Int = 1) {
     if lower < to < upper { @cuts[index] == to }
   }
 
+  // It never goes the other way, or farther than it's sent.
+  claim if index < @cuts.size {
+    before = (old @cuts)[index]
+    min(before, to) <= @cuts[index] <= max(before, to)
+  }
+
   if index >= @cuts.size { return }
   (below, above) = @neighbours(index)
   lowest = (below / step + 1) * step
