@@ -63,7 +63,7 @@ pub fn Trunk.neighbours(self, index: Size) -> (Place, Place) {
 }
 
 // The cut stops at the last multiple of `step` before it would meet a neighbour. If there's no such
-// place between its neighbours, it stays where it is.
+// place on its way, it stays where it is.
 pub fn Trunk.move_cut(edit self, index: Size, to: Int, step: Int = 1) {
   require 1 <= step <= 100
   claim @wood == old @wood and @cuts.size == old @cuts.size
@@ -85,5 +85,7 @@ pub fn Trunk.move_cut(edit self, index: Size, to: Int, step: Int = 1) {
   (below, above) = @neighbours(index)
   lowest = (below / step + 1) * step
   highest = (above - 1) / step * step
-  if lowest <= highest { @cuts[index] = to.clamp(lowest, highest) }
+  if lowest > highest { return }
+  (from, stop) = (@cuts[index], to.clamp(lowest, highest))
+  if min(from, to) <= stop <= max(from, to) { @cuts[index] = stop }
 }
