@@ -40,3 +40,10 @@ test "a class that's moved past another is still the one that's being edited" {
   for key in ["shift+tab", "X", "enter"] { tab.press(key) }
   expect tab.texts(css(".price-grid .class")) == ["Thick 30–39 cm", "X 40 cm and up"]
 }
+
+test "a class that goes by its diameter isn't listed under its old one" {
+  tab = open_prices()
+  enter(tab, "Diameter of a new class", "25")
+  enter(tab, "Least diameter of Ø25", "28")
+  expect tab.texts(css(".price-grid .class"))[1] == "Ø28 28–29 cm"
+}
