@@ -47,3 +47,11 @@ test "a class that goes by its diameter isn't listed under its old one" {
   enter(tab, "Least diameter of Ø25", "28")
   expect tab.texts(css(".price-grid .class"))[1] == "Ø28 28–29 cm"
 }
+
+test "a class's name follows its diameter just when she hasn't given it one" {
+  tab = open_prices()
+  (typed, before, after) = each(("", "Ø15", "Ø40"), ("A1", "A1", "A1"), ("Ø16", "Ø16", "Ø16"))
+  enter(tab, "Name of class 1", typed)
+  enter(tab, "Least diameter of {before}", "40")
+  expect tab.texts(css(".price-grid .class")) == ["Thick 30–39 cm", "{after} 40 cm and up"]
+}
