@@ -29,7 +29,8 @@ fn name_for(typed: Str, from: Int) -> Text {
 view ClassEntry(sheet: PriceTable, row: Size, class: Class) {
   fn change(name: Str, from: Int) {
     if from != class.from and sheet.has_class_from(from) { return refuse(:class_taken(from)) }
-    store.change_prices(it => it.change_class(row, name_for(name, from), from))
+    own_name = if name == name_for("", class.from) { "" } else { name }
+    store.change_prices(it => it.change_class(row, name_for(own_name, from), from))
     if store.terms.prices.row_for(from) is some(to) { @keys.move(row, to) }
   }
 
