@@ -66,7 +66,7 @@
   "site/src/words.Say.add_girth: Add this girth": "Tambahkan keliling ini",
   "site/src/words.Say.girths_out_of_order: A measurement has to stay between the ones above and below it.": "Letak ukuran harus tetap di antara ukuran sebelum dan sesudahnya.",
   "site/src/words.Say.defects: Bends and rot": "Bengkok dan busuk",
-  "site/src/words.Say.defects_hint: A log takes the grade of the worst one that it touches.": "Mutu gelondong mengikuti cacat terburuk yang mengenainya.",
+  "site/src/words.Say.defects_hint: A log takes the grade of the worst one that lies in it, even partly.": "Mutu gelondong mengikuti cacat terburuk yang ada di dalamnya, walau hanya sebagian.",
   "site/src/words.Say.kind: Kind": "Jenis",
   "site/src/words.Say.from: From": "Dari",
   "site/src/words.Say.to: To": "Sampai",

@@ -52,7 +52,7 @@ pub table Say                                | text: Literal? {
 
   // Defects.
   defects                                    | `Bends and rot`
-  defects_hint                               | `A log takes the grade of the worst one that it touches.`
+  defects_hint                               | `A log takes the grade of the worst one that lies in it, even partly.`
   kind                                       | `Kind`
   from                                       | `From`
   to                                         | `To`
