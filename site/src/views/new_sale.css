@@ -1,8 +1,7 @@
 .choices { display: grid; gap: 0.5rem; margin-top: 1rem }
 
 .notice { margin: -0.25rem 0; color: var(--muted-foreground); font-size: 0.9rem }
-.notice button { font-size: inherit; font-weight: 600 }
-.notice button + button { margin-inline-start: 1rem }
+.notice button { margin-inline-end: 1rem; font-size: inherit; font-weight: 600 }
 
 @media print {
   .notice { margin-bottom: 0.75rem; color: inherit; font-weight: 700 }
