@@ -69,6 +69,19 @@ pub fn open_prices() -> BrowserTab {
 // What the page says that the logs are worth as they're marked.
 pub fn worth(tab: BrowserTab) -> Text { tab.texts(css(".offer .marked strong")).join("") }
 
+// The sentences that set the offer against the logs, at the top of the screen.
+pub fn said_on_screen(tab: BrowserTab) -> Text { tab.texts(css(".offer p")).join(" ") }
+
+// The sentences under the printed list's total. This leaves the tab on the Trunks screen.
+pub fn said_on_paper(tab: BrowserTab) -> Text {
+  tab.click("Log list")
+  tab.set_printing(true)
+  said = tab.texts(css(".totals p")).join(" ")
+  tab.set_printing(false)
+  tab.click("Trunks")
+  said
+}
+
 // The sale as the browser has it saved.
 pub fn stored_sale(tab: BrowserTab) -> Sale? {
   json.try_decode<Sale>(try tab.stored(:unsent, "teak-sale"))

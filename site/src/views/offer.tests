@@ -1,5 +1,5 @@
 import test_tabs { BrowserTab, css, open_tab }
-import ../helpers { enter, open_sale, plain_sale }
+import ../helpers { enter, open_sale, plain_sale, said_on_paper, said_on_screen }
 import ../rules/sale { Sale }
 
 with test_tabs
@@ -60,4 +60,42 @@ test "the warning counts every piece that has no price, on every trunk" {
   gappy.trunks[0].set_cuts([200, 301, 402, 503])
   gappy.trunks[1].set_cuts([200, 301])
   expect conclusion(open_sale(gappy)).ends_with(" 4 pieces have no price in the table.")
+}
+
+test "the paper says what better cuts would add, until they're taken" {
+  tab = open_tab("/")
+  expect said_on_paper(tab)
+    == "The offer is Rp 752,875 more than these logs are worth. Better cuts would add Rp 2,132,985."
+  tab.click("Use the best cuts on every trunk")
+  expect said_on_paper(tab)
+    == "The offer is Rp 1,380,110 short. It pays 74% of what these logs are worth."
+}
+
+test "wood that's still to cut is added up over the trunks, on the screen and on paper" {
+  tab = open_tab("/")
+  for number in reverse 1..=4 { tab.click("Remove cut {number}") }
+  warned = "The offer is Rp 2,304,025 more than these logs are worth."
+    + " 10.00 m of wood is still to cut, and isn't counted. Better cuts would add Rp 3,684,135."
+  expect figures(tab)[0] == "Rp 1,695,975"
+  expect said_on_paper(tab) == warned
+  expect said_on_screen(tab) == warned
+  tab.click(css(".tile", showing: "Tegalan"))
+  tab.click("Remove cut 3")
+  tab.click("Remove cut 2")
+  expect figures(tab)[0] == "Rp 1,348,725"
+  for said in [said_on_screen(tab), said_on_paper(tab)] {
+    expect said.contains(" 16.09 m of wood is still to cut, and isn't counted.")
+  }
+}
+
+test "with no offer, the paper has the warnings and doesn't ask for one" {
+  tab = open_tab("/")
+  enter(tab, "The offer", "")
+  tab.click("Buyer's table")
+  tab.click("Grade C")
+  enter(tab, "A2, 2.00–2.90 m", "")
+  expect said_on_paper(tab)
+    == "4 pieces have no price in the table. Better cuts would add Rp 2,746,650."
+  tab.click("Log list")
+  expect tab.texts(css(".totals dd")) == ["Rp 2,628,150"]
 }
