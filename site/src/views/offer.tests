@@ -1,6 +1,8 @@
 import test_tabs { BrowserTab, css, open_tab }
 import ../helpers { enter, open_sale, plain_sale, said_on_paper, said_on_screen }
+import ../rules/fixtures { plain_stem }
 import ../rules/sale { Sale }
+import ../rules/trunk { Trunk }
 
 with test_tabs
 
@@ -98,4 +100,51 @@ test "with no offer, the paper has the warnings and doesn't ask for one" {
     == "4 pieces have no price in the table. Better cuts would add Rp 2,746,650."
   tab.click("Log list")
   expect tab.texts(css(".totals dd")) == ["Rp 2,628,150"]
+}
+
+type SomeCut = Int where 1 <= it < 600
+type SomeCuts = List<SomeCut> where it.size <= 3
+type SomeTrunks = List<SomeCuts> where it.size <= 3
+
+fn sale_cut_at(trunks: SomeTrunks) -> Sale {
+  var drawn = Sale { ..plain_sale(), trunks: [] }
+  for position, cuts in trunks {
+    drawn.trunks.push(Trunk("Jati {position}", plain_stem()))
+    for cut in cuts { drawn.trunks[position].add_cut(cut) }
+  }
+
+  drawn
+}
+
+test "the paper says all that the screen does, but never asks for the offer" {
+  set_time_limit(120s)
+  var current = sale_cut_at(each([], [[]], [[250, 491]], [[200, 405], [200]]))
+  current.offer = each(none, some(1_000_000))
+  if each(false, true) { current.terms.prices.set_rate(0, 1, :a, none) }
+  tab = open_sale(current)
+  expect said_on_paper(tab)
+    == said_on_screen(tab).replace("Type in the offer to check it.", "").trim()
+}
+
+test "all the wood that's too long to sell is said to be left out" (trunks: SomeTrunks) {
+  set_time_limit(120s)
+
+  // The longest log is 2.90 m after rounding down to 10 cm, and the saw takes 1 cm.
+  var too_long = 0
+  for cuts in trunks {
+    var from = 0
+    for mark in cuts.map(it => Int(it)).sorted() + [600] {
+      if mark - from >= 300 { too_long += mark - from }
+      from = mark + 1
+    }
+  }
+
+  said = said_on_screen(open_sale(sale_cut_at(trunks)))
+  if too_long == 0 {
+    expect not said.contains("still to cut")
+  } else {
+    expect said.contains(
+      " {too_long / 100}.{(too_long % 100).zero_pad(2)} m of wood is still to cut"
+    )
+  }
 }
