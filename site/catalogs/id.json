@@ -121,6 +121,7 @@
   "site/src/words.Say.offer_exact: The offer is just what these logs are worth.": "Tawaran sama persis dengan nilai gelondong ini.",
   "site/src/words.Say.offer_over: The offer is {gap} more than these logs are worth.": "Tawaran lebih tinggi {gap} daripada nilai gelondong ini.",
   "site/src/words.Say.unpriced: {pieces, plural, one {# piece has} other {# pieces have}} no price in the table.": "{pieces, plural, other {# bagian}} tidak ada harganya di tabel.",
+  "site/src/words.Say.uncut_wood: {length} of wood is still to cut, and isn't counted.": "{length} kayu masih perlu dipotong, dan belum dihitung.",
   "site/src/words.Say.better_cuts_add: Better cuts would add {gain}.": "Potongan yang lebih baik menambah {gain}.",
   "site/src/words.Say.use_all_best_cuts: Use the best cuts on every trunk": "Pakai potongan terbaik di semua batang",
   "site/src/words.Say.pieces: Pieces of this trunk": "Bagian-bagian batang ini",

@@ -115,6 +115,7 @@ pub table Say                                | text: Literal? {
   offer_exact                                | `The offer is just what these logs are worth.`
   offer_over(gap: Text)                      | `The offer is {gap} more than these logs are worth.`
   unpriced(pieces: Int)                      | `{pieces, plural, one {# piece has} other {# pieces have}} no price in the table.`
+  uncut_wood(length: Text)                   | `{length} of wood is still to cut, and isn't counted.`
   better_cuts_add(gain: Text)                | `Better cuts would add {gain}.`
   use_all_best_cuts                          | `Use the best cuts on every trunk`
 

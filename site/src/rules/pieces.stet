@@ -95,6 +95,24 @@ pub fn tally(tree: Trunk, terms: Buyer) -> Tally {
   sums
 }
 
+// The sawn length of the pieces that count for nothing until they're cut shorter.
+pub fn still_to_cut(tree: Trunk, terms: Buyer) -> Int {
+  claim result == saw(tree, terms).filter(it => is_overlong(it, terms)).sum(it => it.length())
+
+  pieces = saw(tree, terms)
+  prove every piece in pieces {
+    (piece.verdict == :waste(:too_long)) == is_overlong(piece, terms)
+  }
+
+  pieces.filter(it => it.verdict == :waste(:too_long)).sum(it => it.length())
+}
+
+// Whether it's longer than every accepted length, once it's rounded the buyer's way.
+spec fn is_overlong(piece: Piece, terms: Buyer) -> Bool {
+  bands = terms.prices.bands
+  not bands.is_empty() and bands.all(it => terms.scaling.paid_length(piece.length()) > it.longest)
+}
+
 pub data Choice { at: Place, price: Int }
 
 // What the two pieces between a pair of marks would fetch, for each step that could divide them.

@@ -2,7 +2,7 @@
 import json { Json }
 import ./buyer { Buyer }
 import ./example { has_example_prices }
-import ./pieces { saw, tally }
+import ./pieces { saw, still_to_cut, tally }
 import ./prices { PriceTable }
 import ./proposal { CutStep, best_cuts }
 import ./stem { Stem }
@@ -58,6 +58,8 @@ pub fn Sale.change_prices(edit self, make_change: fn(edit PriceTable)) {
 pub fn Sale.unpriced_pieces(self) -> Int {
   @trunks.sum(tree => saw(tree, @terms).count(piece => piece.verdict == :waste(:no_price)))
 }
+
+pub fn Sale.uncut_length(self) -> Int { @trunks.sum(tree => still_to_cut(tree, @terms)) }
 
 pub fn Sale.has_trunk_named(self, name: Str) -> Bool { @trunks.any(tree => tree.name == name) }
 

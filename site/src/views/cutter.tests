@@ -70,6 +70,18 @@ test "a whole drag is one step to undo and redo" {
   expect cut_marks(tab) == ["4.00", "4.05"]
 }
 
+test "the trunk stays under the pointer when a drag leaves wood still to cut" {
+  tab = open_tab("/")
+  tab.resize(each(390, 1280), 1400)
+  tab.press_in("Cut 2", "right")
+  before = tab.bounding_box(css(".cutter")).y
+  point(tab, 210.0, length: 1000.0)
+  tab.pointer_down()
+  point(tab, 0.0, length: 1000.0)
+  expect tab.has_text(css(".offer"), "still to cut")
+  expect tab.bounding_box(css(".cutter")).y == before
+}
+
 test "Escape puts a dragged cut back" {
   tab = open_sale(plain_sale())
   hold(tab, 200.0, 300.0)

@@ -1,6 +1,7 @@
 // The numbered list of logs, as a sheet of paper to take to the buyer.
 import icons { Icon }
 import locale
+import ../proposals
 import ../rules/buyer { Buyer }
 import ../rules/pieces { saw, tally }
 import ../rules/stem { DefectKind }
@@ -12,7 +13,7 @@ import ../wording {
 import ../words { say }
 import ./annotations { LengthSum, LogNumbers }
 import ./log_table { LogTable, log_row }
-import ./offer { verdict }
+import ./offer { printed_verdict }
 import ./picture { Picture }
 
 pub view LogListScreen() {
@@ -64,6 +65,7 @@ view Parties() {
 
 view Totals() {
   logs = store.log_list
+  verdict = printed_verdict()
 
   <div class="totals">
     <dl>
@@ -73,8 +75,13 @@ view Totals() {
         <dt>{say(:offer)}</dt>
         <dd>{rupiah(amount)}</dd>
       }
+      // Without this, a list that's printed too soon would read as if no cuts were better.
+      if proposals.best_price is none {
+        <dt>{say(:worth_at_best)}</dt>
+        <dd>{say(:searching)}</dd>
+      }
     </dl>
-    if store.saved.offer is not none { <p>{verdict()}</p> }
+    if not verdict.is_empty() { <p>{verdict}</p> }
   </div>
 }
 

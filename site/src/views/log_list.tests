@@ -31,7 +31,8 @@ test "every log is listed once with its number, and the total is set against the
     "Rp 1,942,000",
     "The offer",
     "Rp 1,500,000",
-    "The offer is Rp 442,000 short. It pays 77% of what these logs are worth.",
+    "The offer is Rp 442,000 short. It pays 77% of what these logs are worth."
+      + " 3.48 m of wood is still to cut, and isn't counted. Better cuts would add Rp 586,000.",
   ]
 }
 

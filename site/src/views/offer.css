@@ -22,9 +22,10 @@
 .marked { color: #f3c46f }
 .best { color: #a9e5b4 }
 
-/* The height is fixed, or the trunk would jump under the pointer as the button comes and goes. */
-footer { grid-column: 1 / -1; display: flex; align-items: center; gap: 0.4rem 1rem; min-height: 2.25rem }
-footer p { flex: 1; margin: 0 }
+/* There's room to spare, or the trunk would jump under the pointer as the button or a warning comes
+   and goes. */
+footer { grid-column: 1 / -1; display: flex; align-items: center; gap: 0.4rem 1rem; min-height: 2.6rem }
+footer p { flex: 1; margin: 0; line-height: 1.3 }
 footer button { border-color: transparent; background: #a9e5b4; color: #0e2b1c }
 
 @media (width < 48rem) {
@@ -33,7 +34,7 @@ footer button { border-color: transparent; background: #a9e5b4; color: #0e2b1c }
   .figure > span { line-height: 1.2 }
   .figure strong, .figure :global(input), .figure :global(.unit) { font-size: 1.15rem; text-align: end }
   .bar { grid-column: 1 / -1; height: 4px }
-  footer { flex-direction: column; align-items: stretch; min-height: 5.25rem; margin-top: 0.3rem; font-size: 0.9rem }
+  footer { flex-direction: column; align-items: stretch; min-height: 6.8rem; margin-top: 0.3rem; font-size: 0.9rem }
 }
 
 @media print { .offer { display: none } }

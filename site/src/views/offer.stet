@@ -1,10 +1,12 @@
 // The lump sum, set against what the logs are worth. It's at the top of every screen.
 import ../proposals
-import ../rules/bill { Bill, compare }
+import ../rules/bill { compare }
 import ../store
-import ../wording { cubic_metres, rupiah }
+import ../wording { cubic_metres, metres, rupiah }
 import ../words { say }
 import ./inputs { NumberField }
+
+live gain = (proposals.best_price else store.log_list.price) - store.log_list.price
 
 pub view OfferPanel() {
   live worth = store.log_list.price
@@ -13,7 +15,6 @@ pub view OfferPanel() {
 
   // The three bars share a scale.
   live highest = max(max(@best else @worth, @offer else 0), 1)
-  live gain = (@best else @worth) - @worth
 
   <section class="offer" aria-label={say(:offer_against_logs)}>
     <div class="figure asked">
@@ -49,8 +50,8 @@ pub view OfferPanel() {
     </div>
     <footer>
       <p>
-        <b>{verdict()}</b>
-        if @gain > 0 { " {say(:better_cuts_add(rupiah(@gain)))}" }
+        <b>{in_turn([comparison() else say(:no_offer), unpriced(), uncut()])}</b>
+        if better_cuts() is some(sentence) { " {sentence}" }
       </p>
       if @gain > 0 {
         <button class="small" on.click={proposals.use_for_all()}>{say(:use_all_best_cuts)}</button>
@@ -65,19 +66,32 @@ view Bar(amount: Int, highest: Int) {
   </div>
 }
 
-// A price that hasn't been typed in yet makes any offer look better, so that's pointed out too.
-pub fn verdict() -> Text {
-  unpriced = store.shown.unpriced_pieces()
-  said = comparison(store.saved.offer, store.log_list)
-  if unpriced == 0 { said } else { "{said} {say(:unpriced(unpriced))}" }
-}
+// The paper says all that the panel does, except that it doesn't ask for an offer.
+pub fn printed_verdict() -> Text { in_turn([comparison(), unpriced(), uncut(), better_cuts()]) }
 
-fn comparison(offer: Int?, logs: Bill) -> Text {
-  if logs.lines.is_empty() { return say(:no_logs_to_compare) }
-  amount = offer else return say(:no_offer)
-  say(match compare(amount, logs.price) {
+fn in_turn(sentences: [Text?]) -> Text { sentences.filter_map(it => it).join(" ") }
+
+// This is none if there are logs, but no offer to set against them.
+fn comparison() -> Text? {
+  if store.log_list.lines.is_empty() { return say(:no_logs_to_compare) }
+  say(match compare(try store.saved.offer, store.log_list.price) {
     :short(by, percent) => :offer_short(rupiah(by), percent)
     :exact => :offer_exact
     :over(by) => :offer_over(rupiah(by))
   })
+}
+
+// Each of the rest points out something that makes an offer look better than it is.
+fn unpriced() -> Text? {
+  pieces = store.shown.unpriced_pieces()
+  if pieces > 0 { say(:unpriced(pieces)) } else { none }
+}
+
+fn uncut() -> Text? {
+  length = store.shown.uncut_length()
+  if length > 0 { say(:uncut_wood(metres(length))) } else { none }
+}
+
+fn better_cuts() -> Text? {
+  if @gain > 0 { say(:better_cuts_add(rupiah(@gain))) } else { none }
 }

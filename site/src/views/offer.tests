@@ -1,4 +1,4 @@
-import test_tabs { BrowserTab, css, open_tab }
+import test_tabs { BrowserTab, css, open_tab, wait }
 import ../helpers { enter, open_sale, plain_sale, said_on_paper, said_on_screen }
 import ../rules/fixtures { plain_stem }
 import ../rules/sale { Sale }
@@ -52,7 +52,7 @@ test "an offer that only looks good because a price is missing comes with a warn
     "The offer is Rp 304,000 more than these logs are worth. 1 piece has no price in the table."
   expect conclusion(tab) == warned
   tab.click("Log list")
-  expect tab.texts(css(".totals p")) == [warned]
+  expect tab.texts(css(".totals p")) == ["{warned} Better cuts would add Rp 792,000."]
 }
 
 test "the warning counts every piece that has no price, on every trunk" {
@@ -100,6 +100,16 @@ test "with no offer, the paper has the warnings and doesn't ask for one" {
     == "4 pieces have no price in the table. Better cuts would add Rp 2,746,650."
   tab.click("Log list")
   expect tab.texts(css(".totals dd")) == ["Rp 2,628,150"]
+}
+
+test "a list that's printed during a long search says that it isn't over" {
+  tab = open_sale(Sale { ..plain_sale(), step: 1 })
+  tab.click("Log list")
+  tab.set_printing(true)
+  expect tab.texts(css(".totals dd")) == ["Rp 1,096,000", "Searching…"]
+  wait(1s)
+  expect tab.texts(css(".totals dd")) == ["Rp 1,096,000"]
+  expect tab.has_text(css(".totals p"), "Better cuts would add")
 }
 
 type SomeCut = Int where 1 <= it < 600
