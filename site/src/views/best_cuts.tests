@@ -1,5 +1,7 @@
-import test_tabs { css, wait }
-import ../helpers { cut_marks, enter, open_sale, plain_sale }
+import test_tabs { BrowserTab, css, open_tab, wait }
+import ../helpers {
+  cut_marks, enter, open_sale, plain_sale, said_on_paper, said_on_screen, stored_sale,
+}
 import ../rules/buyer { Buyer }
 import ../rules/prices { Band, PriceTable }
 import ../rules/sale { Sale }
@@ -78,4 +80,59 @@ test "each trunk has its own proposal, and taking one leaves the others alone" {
   expect tab.texts(css(".best-cuts li")) == ["2.50"]
   tab.click("Use these cuts")
   expect tab.texts(css(".tile .price")) == ["Rp 1,096,000", "Rp 1,056,000"]
+}
+
+const best_figure = css(".offer .best strong")
+
+// The example, on the buyer's screen, with its first bands cut down to one length each.
+fn open_with_exact_lengths(bands: Int) -> BrowserTab {
+  tab = open_tab("/")
+  tab.click("Buyer's table")
+  for number in 1..=bands { enter(tab, "Longest of band {number}", "{number}") }
+  tab
+}
+
+test "a step that misses the buyer's lengths is warned of everywhere, and a finer one is offered" {
+  tab = open_with_exact_lengths(3)
+  tab.type("Length: step to round to", "1 cm")
+  warning = "Steps of 10 cm miss logs of 1.00 m, 2.00 m and 3.00 m, so finer steps may fetch more."
+  expect tab.texts(best_figure) == ["Rp 1,194,000"]
+  expect said_on_paper(tab).ends_with(warning)
+  for name in ["Trunks", "Log list", "Buyer's table"] {
+    tab.click(name)
+    expect said_on_screen(tab).ends_with(warning)
+  }
+
+  before = stored_sale(tab) else panic("the sale is saved")
+  tab.click("Use steps of 1 cm")
+  wait(1s)
+  expect tab.texts(best_figure) == ["Rp 5,265,630"] and not said_on_screen(tab).contains("miss")
+  expect stored_sale(tab) == Sale { ..before, step: 1 }
+  tab.click("Undo")
+  expect stored_sale(tab) == before and said_on_screen(tab).ends_with(warning)
+  tab.type("Width of a saw cut", "0 cm")
+  expect tab.texts(best_figure) == ["Rp 5,265,630"] and not said_on_screen(tab).contains("miss")
+}
+
+test "the step that's offered is no finer than it has to be" {
+  tab = open_with_exact_lengths(3)
+  tab.click("Trunks")
+  tab.type("Best cuts at steps of", "25 cm")
+  expect tab.texts(best_figure) == ["Rp 2,814,750"]
+  tab.click("Use steps of 10 cm")
+  expect tab.texts(best_figure) == ["Rp 5,162,410"]
+}
+
+test "the warning names only the lengths that are missed" {
+  tab = open_with_exact_lengths(1)
+  tab.type("Length: step to round to", "1 cm")
+  expect tab.is_visible("Steps of 10 cm miss logs of 1.00 m, so finer steps may fetch more.")
+}
+
+test "no step misses any of the example's own lengths" {
+  tab = open_tab("/")
+  for step in [1, 5, 10, 25, 50] {
+    tab.type("Best cuts at steps of", "{step} cm")
+    expect not said_on_screen(tab).contains("miss")
+  }
 }
