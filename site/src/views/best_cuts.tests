@@ -2,10 +2,12 @@ import test_tabs { BrowserTab, css, open_tab, wait }
 import ../helpers {
   cut_marks, enter, open_sale, plain_sale, said_on_paper, said_on_screen, stored_sale,
 }
-import ../rules/buyer { Buyer }
+import ../rules/buyer { Buyer, Kerf }
 import ../rules/prices { Band, PriceTable }
+import ../rules/rounding { Direction, Rounding }
 import ../rules/sale { Sale }
 import ../rules/stem { Stem }
+import ../wording { band_range }
 
 with test_tabs
 
@@ -135,4 +137,53 @@ test "no step misses any of the example's own lengths" {
     tab.type("Best cuts at steps of", "{step} cm")
     expect not said_on_screen(tab).contains("miss")
   }
+}
+
+const listed_steps = [50, 25, 10, 5, 1]
+
+type Pick = Int where 0 <= it < 5
+type Near = Int where 0 <= it <= 12
+
+// This tries every number of steps, up to well beyond the test's bands.
+fn can_saw(band: Band, terms: Buyer, step: Int) -> Bool {
+  rule = terms.scaling.length
+  for span in step..=500 by step {
+    sawn = max(span - terms.kerf, 0)
+    over = sawn % rule.step
+    goes_up = rule.direction == :nearest and 2 * over >= rule.step
+    paid = sawn - over + if goes_up { rule.step } else { 0 }
+    if band.shortest <= paid <= band.longest { return true }
+  }
+
+  false
+}
+
+fn slowly_missed(terms: Buyer, step: Int) -> List<Band> {
+  terms.prices.bands.filter(band => can_saw(band, terms, 1) and not can_saw(band, terms, step))
+}
+
+test "the page warns just when its step misses a band, and offers the largest that misses none" (
+  pick: Pick,
+  rounding: Pick,
+  direction: Direction,
+  kerf: Kerf,
+  bands: [(Near, Near); 3],
+) {
+  set_time_limit(120s)
+  var terms = Buyer { prices: PriceTable(), kerf }
+  terms.scaling.length = Rounding { direction, step: listed_steps[rounding] }
+  for position, (offset, width) in bands {
+    shortest = 100 * (position + 1) - offset
+    terms.prices.add_band(Band { shortest, longest: shortest + width })
+  }
+
+  step = listed_steps[pick]
+  tab = open_sale(Sale { terms, step })
+  (said, missed) = (said_on_screen(tab), slowly_missed(terms, step))
+  expect said.contains("Steps of {step} cm miss") == not missed.is_empty()
+  expect terms.prices.bands.filter(band => said.contains(band_range(band))) == missed
+
+  finer = listed_steps.filter(it => it < step and slowly_missed(terms, it).is_empty())
+  expect tab.texts(css(".offer button")).join(" ")
+    == if missed.is_empty() { "" } else { "Use steps of {finer[0]} cm" }
 }
