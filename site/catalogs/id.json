@@ -124,6 +124,9 @@
   "site/src/words.Say.uncut_wood: {length} of wood is still to cut, and isn't counted.": "{length} kayu masih perlu dipotong, dan belum dihitung.",
   "site/src/words.Say.better_cuts_add: Better cuts would add {gain}.": "Potongan yang lebih baik menambah {gain}.",
   "site/src/words.Say.use_all_best_cuts: Use the best cuts on every trunk": "Pakai potongan terbaik di semua batang",
+  "site/src/words.Say.steps_miss: Steps of {step} cm miss logs of {lengths}, so finer steps may fetch more.": "Kelipatan {step} cm melewatkan gelondong {lengths}, jadi kelipatan yang lebih kecil mungkin lebih untung.",
+  "site/src/words.Say.and_last: {others} and {last}": "{others} dan {last}",
+  "site/src/words.Say.use_step: Use steps of {step} cm": "Pakai kelipatan {step} cm",
   "site/src/words.Say.pieces: Pieces of this trunk": "Bagian-bagian batang ini",
   "site/src/words.Say.number_column: No.": "No.",
   "site/src/words.Say.span_column: From–to, m": "Dari–sampai, m",

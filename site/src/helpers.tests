@@ -82,6 +82,8 @@ pub fn said_on_paper(tab: BrowserTab) -> Text {
   said
 }
 
+pub fn as_metres(cm: Int) -> Text { "{cm / 100}.{(cm % 100).zero_pad(2)}" }
+
 // The sale as the browser has it saved.
 pub fn stored_sale(tab: BrowserTab) -> Sale? {
   json.try_decode<Sale>(try tab.stored(:unsent, "teak-sale"))

@@ -53,6 +53,12 @@ pub fn band_range(band: Band) -> Text {
   "{in_metres(band.shortest)}–{metres(band.longest)}"
 }
 
+// Unlike locale.list, this puts no comma before the "and".
+pub fn listing(items: [Text]) -> Text {
+  if items.size < 2 { return items.join("") }
+  say(:and_last(items[..items.size - 1].join(", "), items[items.size - 1]))
+}
+
 pub fn class_range(sheet: PriceTable, row: Size) -> Text {
   from = sheet.classes[row].from
   next = sheet.classes.get(row + 1) else return say(:and_up("{from} cm"))

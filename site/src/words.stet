@@ -118,6 +118,9 @@ pub table Say                                | text: Literal? {
   uncut_wood(length: Text)                   | `{length} of wood is still to cut, and isn't counted.`
   better_cuts_add(gain: Text)                | `Better cuts would add {gain}.`
   use_all_best_cuts                          | `Use the best cuts on every trunk`
+  steps_miss(step: Int, lengths: Text)       | `Steps of {step} cm miss logs of {lengths}, so finer steps may fetch more.`
+  and_last(others: Text, last: Text)         | `{others} and {last}`
+  use_step(step: Int)                        | `Use steps of {step} cm`
 
   // The table of logs.
   pieces                                     | `Pieces of this trunk`

@@ -2,13 +2,12 @@
 import icons { Icon }
 import ../proposals
 import ../rules/pieces { saw, tally }
+import ../rules/steps { cut_steps }
 import ../rules/trunk { Trunk }
 import ../store
 import ../wording { in_metres, rupiah }
 import ../words { say }
 import ./picture { Picture, percent_along }
-
-const steps = [1, 5, 10, 25, 50]
 
 // `best` is none while the search is still going.
 pub view BestCuts(best: Trunk?, own_price: Int) {
@@ -20,7 +19,7 @@ pub view BestCuts(best: Trunk?, own_price: Int) {
       <label>
         <strong>{say(:best_cuts_at)}</strong>
         <select value={store.saved.step} on.change={store.change(it => it.step = value)}>
-          for step in steps { <option value={step}>"{step} cm"</option> }
+          for step in cut_steps { <option value={step}>"{step} cm"</option> }
         </select>
       </label>
       <p class="outcome">{outcome(@price, own_price)}</p>

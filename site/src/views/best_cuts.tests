@@ -1,13 +1,12 @@
 import test_tabs { BrowserTab, css, open_tab, wait }
 import ../helpers {
-  cut_marks, enter, open_sale, plain_sale, said_on_paper, said_on_screen, stored_sale,
+  as_metres, cut_marks, enter, open_sale, plain_sale, said_on_paper, said_on_screen, stored_sale,
 }
 import ../rules/buyer { Buyer, Kerf }
 import ../rules/prices { Band, PriceTable }
 import ../rules/rounding { Direction, Rounding }
 import ../rules/sale { Sale }
 import ../rules/stem { Stem }
-import ../wording { band_range }
 
 with test_tabs
 
@@ -158,6 +157,11 @@ fn can_saw(band: Band, terms: Buyer, step: Int) -> Bool {
   false
 }
 
+fn written(band: Band) -> Text {
+  from = if band.shortest == band.longest { "" } else { "{as_metres(band.shortest)}–" }
+  " {from}{as_metres(band.longest)} m"
+}
+
 fn slowly_missed(terms: Buyer, step: Int) -> List<Band> {
   terms.prices.bands.filter(band => can_saw(band, terms, 1) and not can_saw(band, terms, step))
 }
@@ -181,7 +185,7 @@ test "the page warns just when its step misses a band, and offers the largest th
   tab = open_sale(Sale { terms, step })
   (said, missed) = (said_on_screen(tab), slowly_missed(terms, step))
   expect said.contains("Steps of {step} cm miss") == not missed.is_empty()
-  expect terms.prices.bands.filter(band => said.contains(band_range(band))) == missed
+  expect terms.prices.bands.filter(band => said.contains(written(band))) == missed
 
   finer = listed_steps.filter(it => it < step and slowly_missed(terms, it).is_empty())
   expect tab.texts(css(".offer button")).join(" ")

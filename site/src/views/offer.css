@@ -22,11 +22,16 @@
 .marked { color: #f3c46f }
 .best { color: #a9e5b4 }
 
+footer, .missed { grid-column: 1 / -1; display: flex; align-items: center; gap: 0.4rem 1rem }
+p { flex: 1; margin: 0; line-height: 1.3 }
+
 /* There's room to spare, or the trunk would jump under the pointer as the button or a warning comes
    and goes. */
-footer { grid-column: 1 / -1; display: flex; align-items: center; gap: 0.4rem 1rem; min-height: 2.6rem }
-footer p { flex: 1; margin: 0; line-height: 1.3 }
+footer { min-height: 2.6rem }
 footer button { border-color: transparent; background: #a9e5b4; color: #0e2b1c }
+
+.missed { padding-top: 0.6rem; border-top: 1px solid #ffffff33; color: #f3c46f; font-weight: 700 }
+.missed button { border-color: transparent; background: #f3c46f; color: #1f1002 }
 
 @media (width < 48rem) {
   .offer { grid-template-columns: minmax(0, 1fr); gap: 0.35rem; padding-inline: 0.9rem }
@@ -34,7 +39,8 @@ footer button { border-color: transparent; background: #a9e5b4; color: #0e2b1c }
   .figure > span { line-height: 1.2 }
   .figure strong, .figure :global(input), .figure :global(.unit) { font-size: 1.15rem; text-align: end }
   .bar { grid-column: 1 / -1; height: 4px }
-  footer { flex-direction: column; align-items: stretch; min-height: 6.8rem; margin-top: 0.3rem; font-size: 0.9rem }
+  footer, .missed { flex-direction: column; align-items: stretch; font-size: 0.9rem }
+  footer { min-height: 6.8rem; margin-top: 0.3rem }
 }
 
 @media print { .offer { display: none } }

@@ -1,8 +1,9 @@
 // The lump sum, set against what the logs are worth. It's at the top of every screen.
 import ../proposals
 import ../rules/bill { compare }
+import ../rules/steps { finer_step, missed_bands }
 import ../store
-import ../wording { cubic_metres, metres, rupiah }
+import ../wording { band_range, cubic_metres, listing, metres, rupiah }
 import ../words { say }
 import ./inputs { NumberField }
 
@@ -57,6 +58,16 @@ pub view OfferPanel() {
         <button class="small" on.click={proposals.use_for_all()}>{say(:use_all_best_cuts)}</button>
       }
     </footer>
+    if missed_lengths() is some(sentence) {
+      <div class="missed">
+        <p>{sentence}</p>
+        if finer_step(store.terms, store.saved.step) is some(step) {
+          <button class="small" on.click={store.change(it => it.step = step)}>
+            {say(:use_step(step))}
+          </button>
+        }
+      </div>
+    }
   </section>
 }
 
@@ -67,7 +78,9 @@ view Bar(amount: Int, highest: Int) {
 }
 
 // The paper says all that the panel does, except that it doesn't ask for an offer.
-pub fn printed_verdict() -> Text { in_turn([comparison(), unpriced(), uncut(), better_cuts()]) }
+pub fn printed_verdict() -> Text {
+  in_turn([comparison(), unpriced(), uncut(), better_cuts(), missed_lengths()])
+}
 
 fn in_turn(sentences: [Text?]) -> Text { sentences.filter_map(it => it).join(" ") }
 
@@ -94,4 +107,10 @@ fn uncut() -> Text? {
 
 fn better_cuts() -> Text? {
   if @gain > 0 { say(:better_cuts_add(rupiah(@gain))) } else { none }
+}
+
+fn missed_lengths() -> Text? {
+  missed = missed_bands(store.terms, store.saved.step)
+  if missed.is_empty() { return none }
+  say(:steps_miss(store.saved.step, listing(missed.map(band_range))))
 }

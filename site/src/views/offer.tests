@@ -1,6 +1,7 @@
 import test_tabs { BrowserTab, css, open_tab, wait }
-import ../helpers { enter, open_sale, plain_sale, said_on_paper, said_on_screen }
+import ../helpers { as_metres, enter, open_sale, plain_sale, said_on_paper, said_on_screen }
 import ../rules/fixtures { plain_stem }
+import ../rules/prices { Band }
 import ../rules/sale { Sale }
 import ../rules/trunk { Trunk }
 
@@ -130,7 +131,14 @@ test "the paper says all that the screen does, but never asks for the offer" {
   set_time_limit(120s)
   var current = sale_cut_at(each([], [[]], [[250, 491]], [[200, 405], [200]]))
   current.offer = each(none, some(1_000_000))
-  if each(false, true) { current.terms.prices.set_rate(0, 1, :a, none) }
+  if each(false, true) {
+    current.terms.prices.set_rate(0, 1, :a, none)
+
+    // Steps of 50 cm miss this length.
+    current.terms.prices.change_band(0, Band { shortest: 100, longest: 100 })
+    current.step = 50
+  }
+
   tab = open_sale(current)
   expect said_on_paper(tab)
     == said_on_screen(tab).replace("Type in the offer to check it.", "").trim()
@@ -153,8 +161,6 @@ test "all the wood that's too long to sell is said to be left out" (trunks: Some
   if too_long == 0 {
     expect not said.contains("still to cut")
   } else {
-    expect said.contains(
-      " {too_long / 100}.{(too_long % 100).zero_pad(2)} m of wood is still to cut"
-    )
+    expect said.contains(" {as_metres(too_long)} m of wood is still to cut")
   }
 }
