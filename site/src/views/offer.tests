@@ -1,3 +1,4 @@
+import json
 import test_tabs { BrowserTab, css, open_tab, wait }
 import ../helpers { as_metres, enter, open_sale, plain_sale, said_on_paper, said_on_screen }
 import ../rules/fixtures { plain_stem }
@@ -113,11 +114,7 @@ test "a list that's printed during a long search says that it isn't over" {
   expect tab.has_text(css(".totals p"), "Better cuts would add")
 }
 
-type SomeCut = Int where 1 <= it < 600
-type SomeCuts = List<SomeCut> where it.size <= 3
-type SomeTrunks = List<SomeCuts> where it.size <= 3
-
-fn sale_cut_at(trunks: SomeTrunks) -> Sale {
+fn sale_cut_at(trunks: List<List<Int>>) -> Sale {
   var drawn = Sale { ..plain_sale(), trunks: [] }
   for position, cuts in trunks {
     drawn.trunks.push(Trunk("Jati {position}", plain_stem()))
@@ -144,23 +141,30 @@ test "the paper says all that the screen does, but never asks for the offer" {
     == said_on_screen(tab).replace("Type in the offer to check it.", "").trim()
 }
 
-test "all the wood that's too long to sell is said to be left out" (trunks: SomeTrunks) {
-  set_time_limit(120s)
-
-  // The longest log is 2.90 m after rounding down to 10 cm, and the saw takes 1 cm.
-  var too_long = 0
-  for cuts in trunks {
-    var from = 0
-    for mark in cuts.map(it => Int(it)).sorted() + [600] {
-      if mark - from >= 300 { too_long += mark - from }
-      from = mark + 1
-    }
+// The longest log is 2.90 m after rounding down to 10 cm, and the saw takes 1 cm.
+fn too_long_to_sell(cuts: [Int]) -> Int {
+  var total = 0, from = 0
+  for mark in cuts.sorted() + [600] {
+    if mark - from >= 300 { total += mark - from }
+    from = mark + 1
   }
 
-  said = said_on_screen(open_sale(sale_cut_at(trunks)))
-  if too_long == 0 {
-    expect not said.contains("still to cut")
-  } else {
-    expect said.contains(" {as_metres(too_long)} m of wood is still to cut")
+  total
+}
+
+test "all the wood that's too long to sell is said to be left out" {
+  set_time_limit(120s)
+  var ways: List<List<Int>> = [[]]
+  for place in [1, 298, 299, 300, 301, 599] { ways += ways.map(cuts => cuts + [place]) }
+  tab = open_tab("/")
+  other: List<Int> = each([], [200, 400])
+  for cuts in ways {
+    tab.store(:unsent, "teak-sale", json.encode(sale_cut_at([cuts, other])))
+    too_long = too_long_to_sell(cuts) + too_long_to_sell(other)
+    if too_long == 0 {
+      expect not said_on_screen(tab).contains("still to cut")
+    } else {
+      expect said_on_screen(tab).contains(" {as_metres(too_long)} m of wood is still to cut")
+    }
   }
 }
