@@ -1,4 +1,4 @@
-import test_tabs { css }
+import test_tabs { css, open_tab }
 import ../helpers { cut_marks, enter, middle_trunk, open_middle_trunk, open_sale, plain_sale }
 
 with test_tabs
@@ -58,4 +58,25 @@ test "a girth is corrected, moved and removed in its own row of its own trunk" {
   expect tab.texts(css(".tape")) == ["140 cm", "123.3 cm", "110.7 cm", "100 cm", "90 cm"]
   tab.click("Remove the girth at 4.50 m")
   expect middle_trunk(tab).wood.measurements.map(it => Int(it.at)) == [0, 200, 600, 800]
+}
+
+const sumur_lost = "Sumur lost what was marked beyond its new top. Undo brings it back."
+
+test "a trunk that's made shorter says so once a cut goes" {
+  tab = open_tab("/")
+  enter(tab, "Length of the trunk", "9")
+  expect not tab.is_visible(sumur_lost)
+  enter(tab, "Length of the trunk", "8")
+  expect cut_marks(tab) == ["2.10", "4.20", "6.30"] and tab.is_visible(sumur_lost)
+  tab.click("Undo")
+  expect cut_marks(tab) == ["2.10", "4.20", "6.30", "8.40"]
+}
+
+test "it says so if just the end of a bend goes" {
+  tab = open_tab("/")
+  tab.click("Remove cut 4")
+  tab.click("Remove the girth at 7.00 m")
+  enter(tab, "Length of the trunk", "6.4")
+  expect cut_marks(tab) == ["2.10", "4.20", "6.30"] and tab.value("End of defect 2") == "6.40"
+  expect tab.is_visible(sumur_lost)
 }
