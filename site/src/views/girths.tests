@@ -1,5 +1,10 @@
+import json
 import test_tabs { css, open_tab }
-import ../helpers { cut_marks, enter, middle_trunk, open_middle_trunk, open_sale, plain_sale }
+import ../helpers {
+  cut_marks, enter, middle_trunk, open_middle_trunk, open_sale, plain_sale, stored_sale,
+}
+import ../rules/sale { Sale }
+import ../rules/stem { Defect }
 
 with test_tabs
 
@@ -79,4 +84,36 @@ test "it says so if just the end of a bend goes" {
   enter(tab, "Length of the trunk", "6.4")
   expect cut_marks(tab) == ["2.10", "4.20", "6.30"] and tab.value("End of defect 2") == "6.40"
   expect tab.is_visible(sumur_lost)
+}
+
+const jati_lost = "Jati lost what was marked beyond its new top. Undo brings it back."
+
+test "a new length is said to lose something just when the saved cuts or defects change" {
+  set_time_limit(120s)
+  var marked = plain_sale()
+  marked.trunks[0].set_cuts([200])
+  match each("cut", "defect") {
+    "cut" => marked.trunks[0].add_cut(400)
+    else =>
+      marked.trunks[0].change_wood(it => it.mark(Defect { kind: :heart_rot, from: 300, to: 400 }))
+  }
+
+  tab = open_sale(marked)
+  enter(tab, "Length of the trunk", each("2.99", "3", "3.99", "4", "4.01", "7"))
+  before = marked.trunks[0]
+  after = (stored_sale(tab) else panic("the sale is saved")).trunks[0]
+  expect tab.is_visible(jati_lost)
+    == (after.cuts != before.cuts or after.wood.defects != before.wood.defects)
+}
+
+test "a new length that's dropped for another tab's change is said to lose nothing" {
+  tab = open_sale(plain_sale())
+  tab.store(
+    :unsent,
+    "teak-sale",
+    json.encode(Sale { ..plain_sale(), offer: 1000 }),
+    is_heard: false,
+  )
+  enter(tab, "Length of the trunk", "4")
+  expect cut_marks(tab) == ["2.00", "4.05"] and not tab.is_visible(jati_lost)
 }
