@@ -101,6 +101,7 @@
   "site/src/words.Say.trunk_name_needed: Give the trunk a name that no other trunk has.": "Beri nama yang belum dipakai batang lain.",
   "site/src/words.Say.remove_trunk: Remove this trunk": "Hapus batang ini",
   "site/src/words.Say.trunk_removed: {name} was removed. Undo brings it back.": "{name} dihapus. Tekan Urungkan untuk mengembalikannya.",
+  "site/src/words.Say.lost_beyond_top: {name} lost what was marked beyond its new top. Undo brings it back.": "Tanda pada {name} yang melewati ujung barunya terhapus. Tekan Urungkan untuk mengembalikannya.",
   "site/src/words.Say.no_trunks: No trunks yet": "Belum ada batang",
   "site/src/words.Say.no_trunks_hint: Add a trunk with its length and its girth at each end, and it will be drawn here.": "Tambahkan batang dengan panjang dan keliling kedua ujungnya, lalu gambarnya muncul di sini.",
   "site/src/words.Say.best_cuts_at: Best cuts at steps of": "Potongan terbaik tiap kelipatan",

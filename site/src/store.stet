@@ -74,7 +74,15 @@ pub fn change_trunk(make_change: fn(edit Trunk)) {
   change(it => if position < it.trunks.size { make_change(edit it.trunks[position]) })
 }
 
-pub fn change_wood(make_change: fn(edit Stem)) { change_trunk(it => it.change_wood(make_change)) }
+pub fn change_wood(make_change: fn(edit Stem)) {
+  before = copy @saved.trunks.get(@selected) else return
+  change_trunk(it => it.change_wood(make_change))
+
+  // An edit that was dropped for another tab's has lost nothing, and leaves nothing to undo.
+  if @can_undo and before.is_marked_beyond(@saved.trunks[@selected].wood.length()) {
+    toasts.show(say(:lost_beyond_top(before.name)))
+  }
+}
 
 pub fn change_prices(make_change: fn(edit PriceTable)) {
   change(it => it.change_prices(make_change))

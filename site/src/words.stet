@@ -91,6 +91,7 @@ pub table Say                                | text: Literal? {
   trunk_name_needed                          | `Give the trunk a name that no other trunk has.`
   remove_trunk                               | `Remove this trunk`
   trunk_removed(name: Text)                  | `{name} was removed. Undo brings it back.`
+  lost_beyond_top(name: Text)                | `{name} lost what was marked beyond its new top. Undo brings it back.`
   no_trunks                                  | `No trunks yet`
   no_trunks_hint                             | `Add a trunk with its length and its girth at each end, and it will be drawn here.`
 

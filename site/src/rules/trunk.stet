@@ -27,6 +27,11 @@ pub fn Trunk.change_wood(edit self, make_change: fn(edit Stem)) {
   @wood = wood
 }
 
+// Whether a cut, or any part of a defect, would go if the trunk ended at `top`.
+pub fn Trunk.is_marked_beyond(self, top: Place) -> Bool {
+  @cuts.any(cut => cut >= top) or @wood.defects.any(defect => defect.to > top)
+}
+
 pub fn Trunk.set_cuts(edit self, take cuts: List<Place>) {
   proved require are_cuts_of(cuts, @wood.length())
   claim @cuts == cuts and @wood == old @wood
