@@ -146,6 +146,22 @@ test "on paper there's the list with its names, and none of the controls" {
   expect not tab.overflows_horizontally(css("html, .log-table"))
 }
 
+// A4 is this many pixels wide, inside margins of 2 cm.
+fn print_on_a4(tab: BrowserTab) {
+  tab.resize(642, 970)
+  tab.set_printing(true)
+}
+
+test "a long name is printed whole" {
+  name = "Raden Ayu Siti Nurhaliza Wulandari Kusumaningrum Hadiningrat"
+  tab = open_list()
+  enter(tab, "Grower", name)
+  enter(tab, "Buyer", name)
+  print_on_a4(tab)
+  expect not tab.overflows_horizontally(css("html, .parties *"))
+  expect tab.texts(css(".parties > *")) == ["Grower {name}", "Buyer {name}"]
+}
+
 test "a long list is printed whole" {
   var many = plain_sale()
   for number in 2..=60 {
