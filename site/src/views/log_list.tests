@@ -162,6 +162,23 @@ test "a long name is printed whole" {
   expect tab.texts(css(".parties > *")) == ["Grower {name}", "Buyer {name}"]
 }
 
+test "nothing on paper is cut off, with every name as long as its field allows" {
+  letters = each("WWWWWW", "Wulan ", "Kusuma")
+  var wordy = Sale {
+    ..plain_sale(),
+    grower_name: letters.repeat(10),
+    buyer_name: letters.repeat(10),
+  }
+
+  wordy.trunks[0].name = letters.repeat(5)
+  wordy.terms.prices.change_class(1, letters.repeat(2), 30)
+  tab = open_sale(wordy)
+  tab.click("Log list")
+  print_on_a4(tab)
+  expect not tab.overflows_horizontally(css(".log-table"))
+  expect not tab.overflows_horizontally(css("html, .sheet :is(input, p, td, h4)"))
+}
+
 test "a long list is printed whole" {
   var many = plain_sale()
   for number in 2..=60 {
