@@ -7,6 +7,7 @@ time { color: var(--muted-foreground) }
 
 .parties { display: grid; grid-template-columns: 1fr 1fr; gap: 1.5rem }
 .parties input { border-width: 0 0 1px; border-radius: 0; background: none; box-shadow: none }
+.parties p { display: none; min-height: 2.25rem; margin: 0; padding-block: 0.35rem; border-bottom: 1px solid var(--input); overflow-wrap: anywhere }
 
 .totals { display: grid; justify-content: end; gap: 0.4rem; break-inside: avoid; text-align: end }
 dl { display: grid; grid-template-columns: 1fr auto; align-items: baseline; gap: 0.2rem 2rem; margin: 0 }
@@ -28,6 +29,7 @@ dd { margin: 0; font-size: 1.25rem; font-weight: 700; font-variant-numeric: tabu
   .sheet { display: block; padding: 0; border: 0; border-radius: 0; box-shadow: none; print-color-adjust: exact }
   .sheet > :global(*) { margin-bottom: 0.7rem }
   h3 { break-after: avoid }
-  header button { display: none }
+  header button, .parties input { display: none }
+  .parties p { display: block }
   .drawing { --picture-height: 3.25rem }
 }

@@ -44,22 +44,41 @@ pub view LogListScreen() {
 
 view Parties() {
   <div class="parties">
+    <Party
+      label={say(:grower)}
+      name={store.saved.grower_name}
+      on.change={store.change(it => it.grower_name = copy value)}
+    />
+    <Party
+      label={say(:buyer)}
+      name={store.saved.buyer_name}
+      on.change={store.change(it => it.buyer_name = copy value)}
+    />
+  </div>
+}
+
+// A field can't wrap, so the paper has its text in a paragraph.
+view Party(label: Str, name: Str, on.change: Text) {
+  // She may print from the keyboard before she has left the field.
+  var typed: Text? = none
+
+  fn enter(new_name: Str) {
+    @typed = none
+    on.change(new_name)
+  }
+
+  <div>
     <label>
-      {say(:grower)}
+      {label}
       <input
         maxlength="60"
-        value={store.saved.grower_name}
-        on.change={store.change(it => it.grower_name = copy value)}
+        value={@typed else name}
+        on.input={@typed = value}
+        on.change={enter(value)}
+        on.blur={@typed = none}
       />
     </label>
-    <label>
-      {say(:buyer)}
-      <input
-        maxlength="60"
-        value={store.saved.buyer_name}
-        on.change={store.change(it => it.buyer_name = copy value)}
-      />
-    </label>
+    <p>{@typed else name}</p>
   </div>
 }
 

@@ -67,6 +67,8 @@ test "the grower's name and the buyer's are each saved as their own" {
   enter(tab, "Grower", "Bu Sri")
   enter(tab, "Buyer", "Pak Joko")
   expect stored_sale(tab)?.grower_name == "Bu Sri" and stored_sale(tab)?.buyer_name == "Pak Joko"
+  tab.click("Undo")
+  expect tab.value("Grower") == "Bu Sri" and tab.value("Buyer") == ""
 }
 
 test "the largest logs at the highest price are still exact to the rupiah" {
@@ -142,7 +144,7 @@ test "on paper there's the list with its names, and none of the controls" {
   tab.resize(700, 1000)
   tab.set_printing(true)
   expect not (tab.is_visible("Print") or tab.is_visible(css(".offer")) or tab.is_visible("Undo"))
-  expect table_rows(tab).size == 3 and tab.value("Grower") == "Bu Sri"
+  expect table_rows(tab).size == 3 and tab.texts(css(".parties p")).first() == "Bu Sri"
   expect not tab.overflows_horizontally(css("html, .log-table"))
 }
 
@@ -177,6 +179,15 @@ test "nothing on paper is cut off, with every name as long as its field allows" 
   print_on_a4(tab)
   expect not tab.overflows_horizontally(css(".log-table"))
   expect not tab.overflows_horizontally(css("html, .sheet :is(input, p, td, h4)"))
+}
+
+test "a name that's still being typed is printed, and a blank one has a line to write on" {
+  tab = open_list()
+  tab.type("Grower", "Bu Sri")
+  print_on_a4(tab)
+  expect tab.texts(css(".parties > *")) == ["Grower Bu Sri", "Buyer"]
+  lines = tab.bounding_boxes(css(".parties p"))
+  expect lines.size == 2 and lines.all(line => line.width > 250.0 and line.height > 30.0)
 }
 
 test "a long list is printed whole" {

@@ -23,4 +23,7 @@
 
 @media print {
   .log-table :global(:is(th, td)) { height: auto; padding: 0.1rem 0.3rem; font-size: 0.75rem }
+
+  /* Paper can't scroll, so a trunk's or a class's name breaks before it pushes the prices off. */
+  .log-table :global(td:is(:nth-child(2), :nth-last-child(5))) { min-width: 4.5rem; overflow-wrap: anywhere }
 }
