@@ -22,6 +22,13 @@
 @container (width < 80px) { .price, .class { display: none } }
 @container (width < 36px) { .waste { display: none } }
 
+.proposed-logs { position: relative; height: 4rem; margin-top: 0.5rem; font-size: 0.78rem; line-height: 1rem }
+.proposed-logs div { position: absolute }
+
+/* A line shows whole or not at all. If it's wider than its log, it wraps out of sight. */
+.proposed-logs p { display: flex; flex-wrap: wrap; justify-content: center; height: 1rem; margin: 0; overflow: hidden; white-space: nowrap }
+.proposed-logs p::before { content: ""; width: 2px; height: 1rem }
+
 .over { position: absolute; top: 52%; translate: -50% -50% }
 .over .log-number { background: #fff; color: #1f1002 }
 

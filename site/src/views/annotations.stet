@@ -38,6 +38,24 @@ pub view PieceLabels(wood: Stem, pieces: [Piece], terms: Buyer, first_number: In
   </ol>
 }
 
+// What a proposal's logs would be. They have no numbers, since they aren't on the list yet.
+pub view ProposedLogs(wood: Stem, pieces: [Piece], terms: Buyer) {
+  <div class="proposed-logs">
+    for index, piece in pieces key index {
+      :log(log) = piece.verdict else continue
+      <div
+        style.left="{percent_along(piece.from, wood)}%"
+        style.width="{percent_along(piece.length(), wood)}%"
+      >
+        <p><b>{terms.prices.classes[log.row].name}</b></p>
+        <p><span>{grade_name(log.grade)}</span></p>
+        <p><span>{metres(log.length)}</span></p>
+        <p><b>{rupiah(log.price)}</b></p>
+      </div>
+    }
+  </div>
+}
+
 // Just the numbers, to lay over a small picture.
 pub view LogNumbers(wood: Stem, pieces: [Piece], first_number: Int) {
   for index, piece in pieces key index {

@@ -7,6 +7,7 @@ import ../rules/trunk { Trunk }
 import ../store
 import ../wording { in_metres, rupiah }
 import ../words { say }
+import ./annotations { ProposedLogs }
 import ./picture { Picture, percent_along }
 
 // `best` is none while the search is still going.
@@ -35,12 +36,10 @@ pub view BestCuts(best: Trunk?, own_price: Int) {
 }
 
 view Proposal(tree: Trunk) {
-  <Picture
-    wood={tree.wood}
-    pieces={saw(tree, store.terms)}
-    role="img"
-    aria-label={say(:best_cuts_picture)}
-  />
+  live sawn = saw(tree, store.terms)
+
+  <ProposedLogs wood={tree.wood} pieces={@sawn} terms={store.terms}/>
+  <Picture wood={tree.wood} pieces={@sawn} role="img" aria-label={say(:best_cuts_picture)}/>
   <ol>
     for cut in tree.cuts {
       <li style.left="{percent_along(cut, tree.wood)}%">{in_metres(cut)}</li>

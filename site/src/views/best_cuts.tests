@@ -83,6 +83,37 @@ test "each trunk has its own proposal, and taking one leaves the others alone" {
   expect tab.texts(css(".tile .price")) == ["Rp 1,096,000", "Rp 1,056,000"]
 }
 
+test "the proposal says what each of its logs is, above that log" {
+  tab = open_tab("/")
+  tab.resize(1280, 1000)
+  label = css(".proposed-logs div")
+  expect tab.count(label) == 5 and tab.count(css(".best-cuts .log-number")) == 0
+  expect tab.texts(label)[0] == "A3 Grade A 3.00 m Rp 1,849,600"
+  expect tab.texts(label)[2].starts_with("A2 Grade B 1.00 m")
+
+  // That first log runs from 0.41 to 3.50 m, of 10 m.
+  (drawing, box) = (tab.bounding_box(css(".best-cuts .picture")), tab.bounding_boxes(label)[0])
+  expect (box.x - drawing.x - 0.041 * drawing.width).abs() < 1.0
+  expect (box.width - 0.309 * drawing.width).abs() < 1.0
+}
+
+test "a line of a proposed log's label shows whole or not at all, and a desktop has room for all" {
+  tab = open_tab("/")
+  width = each(360, 1280)
+  tab.resize(width, 1000)
+  var hidden = 0
+  lines = tab.bounding_boxes(css(".proposed-logs p"))
+  for index, words in tab.bounding_boxes(css(".proposed-logs p > *")) {
+    if words.y < lines[index].y + lines[index].height {
+      expect words.width <= lines[index].width
+    } else {
+      hidden += 1
+    }
+  }
+
+  expect (hidden == 0) == (width == 1280) and hidden < lines.size
+}
+
 const best_figure = css(".offer .best strong")
 
 // The example, on the buyer's screen, with its first bands cut down to one length each.
