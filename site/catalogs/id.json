@@ -46,7 +46,7 @@
   "site/src/words.Say.waste_length: {length} of waste": "{length} sisa",
   "site/src/words.Say.tools: What a press on the trunk does": "Yang terjadi saat batang ditekan",
   "site/src/words.Say.cut_tool: Cut": "Potong",
-  "site/src/words.Say.cutting_hint: Drag a red mark to move a cut, or press on the wood to add one. Green bars show where it would pay best.": "Geser tanda merah untuk memindahkan potongan, atau tekan kayunya untuk menambah. Grafik hijau menunjukkan letak yang paling untung.",
+  "site/src/words.Say.cutting_hint: Drag a red mark to move a cut, or press on the wood to add one. While a mark is held or selected, green bars show where it would pay best.": "Geser tanda merah untuk memindahkan potongan, atau tekan kayunya untuk menambah. Selama tanda dipegang atau dipilih, grafik hijau menunjukkan letak yang paling untung.",
   "site/src/words.Say.marking_hint: Drag along the trunk to mark where it is.": "Geser di sepanjang batang untuk menandai letaknya.",
   "site/src/words.Say.cut_number: Cut {number}": "Potongan {number}",
   "site/src/words.Say.take_away_cut: Take away cut {number}": "Buang potongan {number}",

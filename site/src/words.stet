@@ -26,7 +26,7 @@ pub table Say                                | text: Literal? {
   // The workbench.
   tools                                      | `What a press on the trunk does`
   cut_tool                                   | `Cut`
-  cutting_hint                               | `Drag a red mark to move a cut, or press on the wood to add one. Green bars show where it would pay best.`
+  cutting_hint                               | `Drag a red mark to move a cut, or press on the wood to add one. While a mark is held or selected, green bars show where it would pay best.`
   marking_hint                               | `Drag along the trunk to mark where it is.`
   cut_number(number: Int)                    | `Cut {number}`
   take_away_cut(number: Int)                 | `Take away cut {number}`

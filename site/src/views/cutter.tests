@@ -162,6 +162,7 @@ test "another tab's change ends a drag here, and can't be undone from here" {
 
 test "the bars under a cut are highest where it pays best" {
   tab = open_sale(Sale { ..plain_sale(), step: 50 })
+  expect tab.has_text(css(".hint"), "While a mark is held or selected, green bars show")
   expect tab.count(css(".payoff")) == 0
   tab.focus("Cut 1")
 
