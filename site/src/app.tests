@@ -28,6 +28,21 @@ test "in Indonesian it's the same sale, with Indonesian numbers" with test_tabs 
   expect tab.value("The offer") == "900,000"
 }
 
+test "the warnings are in Indonesian too" with test_tabs {
+  tab = open_sale(plain_sale())
+  tab.type("Best cuts at steps of", "25 cm")
+  tab.click("Remove cut 1")
+  tab.click("Buyer's table")
+  enter(tab, "Longest of band 1", "1")
+  enter(tab, "Longest of band 2", "2")
+  tab.click("Bahasa Indonesia")
+  enter(tab, "Panjang batang", "4")
+  expect tab.has_text(css("body"), "Tanda pada Jati yang melewati ujung barunya terhapus.")
+  expect tab.has_text(css(".offer"), "4,00 m kayu masih perlu dipotong, dan belum dihitung.")
+  expect tab.has_text(css(".offer"), "Kelipatan 25 cm melewatkan gelondong 1,00 m dan 2,00 m, jadi")
+  expect tab.is_visible("Pakai kelipatan 10 cm")
+}
+
 test "the keys undo and redo, and an entry that changes nothing is no step" with test_tabs {
   tab = open_sale(plain_sale())
   tab.press_in("Cut 1", "right")
