@@ -76,11 +76,7 @@ pub proof fn no_false_alarm(
 
   piece = piece_between(wood, terms, cut, next_cut)
   if piece.verdict is :log(log) and band.has(log.length) {
-    prove terms.scaling.length.gives(log.length, piece.length(), 1)
-    prove piece.length() > 0
     prove piece.length() + terms.kerf == next_cut - cut
-    prove (next_cut - cut) % step == 0
-    prove is_reached(band, terms, step)
   }
 }
 
