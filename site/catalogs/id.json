@@ -193,6 +193,18 @@
   "site/src/words.Say.kerf: Width of a saw cut": "Lebar irisan gergaji",
   "site/src/words.Say.grading: What a defect does to the grade": "Pengaruh cacat pada mutu",
   "site/src/words.Say.grading_hint: A log with no bend or rot is grade A.": "Gelondong tanpa bengkok atau busuk bermutu A.",
+  "site/src/words.Say.costs: Your costs": "Biaya Anda",
+  "site/src/words.Say.costs_hint: Enter just the costs that the lump sum would spare you.": "Isi hanya biaya yang tidak perlu Anda keluarkan jika menerima tawaran borongan.",
+  "site/src/words.Say.felling: Felling": "Tebang",
+  "site/src/words.Say.sawing: Sawing": "Gergaji",
+  "site/src/words.Say.loading: Loading": "Muat",
+  "site/src/words.Say.hauling: Hauling": "Angkut",
+  "site/src/words.Say.papers: Papers and other costs": "Surat dan biaya lain",
+  "site/src/words.Say.per_trunk: for each trunk": "per batang",
+  "site/src/words.Say.per_cut: for each cut": "per potongan",
+  "site/src/words.Say.per_log: for each log that's sold": "per gelondong yang dijual",
+  "site/src/words.Say.per_cubic_metre: for each m³ that's sold": "per m³ yang dijual",
+  "site/src/words.Say.per_sale: once for the sale": "sekali per penjualan",
   "site/src/words.Say.log_list: Log list": "Daftar kayu",
   "site/src/words.Say.log_list_title: Teak log list": "Daftar gelondong jati",
   "site/src/words.Say.print: Print": "Cetak",

@@ -2,6 +2,8 @@
 import json
 import test_tabs { BrowserTab, css, open_tab }
 import ./rules/buyer { Grading }
+import ./rules/costs { Costs }
+import ./rules/example { example_sale }
 import ./rules/fixtures { plain_buyer, plain_stem }
 import ./rules/rounding { Rounding, Scaling }
 import ./rules/sale { Sale }
@@ -43,6 +45,12 @@ pub fn open_sale(saved: Sale) -> BrowserTab {
   tab
 }
 
+pub fn open_example(rates: Costs) -> BrowserTab {
+  var example = example_sale()
+  example.terms.costs = rates
+  open_sale(example)
+}
+
 // The places of the cut marks, as they're labelled on the drawing.
 pub fn cut_marks(tab: BrowserTab) -> List<Text> { tab.texts(css("[role=slider]")) }
 
@@ -64,6 +72,24 @@ pub fn open_prices() -> BrowserTab {
   tab = open_sale(plain_sale())
   tab.click("Buyer's table")
   tab
+}
+
+pub const cost_labels = ["Felling", "Sawing", "Loading", "Hauling", "Papers and other costs"]
+
+// Each of these leaves the tab on the Trunks screen.
+pub fn enter_cost(tab: BrowserTab, label: Str, text: Str) {
+  tab.click("Buyer's table")
+  enter(tab, label, text)
+  tab.click("Trunks")
+}
+
+pub fn enter_usual_costs(tab: BrowserTab) {
+  tab.click("Buyer's table")
+  for index, text in ["75000", "10.000", "Rp 15,000", "400000", "300000"] {
+    enter(tab, cost_labels[index], text)
+  }
+
+  tab.click("Trunks")
 }
 
 // What the page says that the logs are worth as they're marked.

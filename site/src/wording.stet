@@ -1,6 +1,7 @@
 // Turns the rules' values into text, in the reader's language.
 import locale
 import ./rules/buyer { Refusal }
+import ./rules/costs { CostKind }
 import ./rules/prices { Band, Grade, PriceTable }
 import ./rules/rounding { Direction, Scaling }
 import ./rules/stem { DefectKind }
@@ -41,6 +42,16 @@ pub fn refusal_reason(refusal: Refusal) -> Text {
     :too_thin => :too_thin
     :defective => :defective
     :no_price => :no_price
+  })
+}
+
+pub fn cost_name(kind: CostKind) -> Text {
+  say(match kind {
+    :felling => :felling
+    :sawing => :sawing
+    :loading => :loading
+    :hauling => :hauling
+    :papers => :papers
   })
 }
 

@@ -196,6 +196,20 @@ pub table Say                                | text: Literal? {
   grading                                    | `What a defect does to the grade`
   grading_hint                               | `A log with no bend or rot is grade A.`
 
+  // Costs.
+  costs                                      | `Your costs`
+  costs_hint                                 | `Enter just the costs that the lump sum would spare you.`
+  felling                                    | `Felling`
+  sawing                                     | `Sawing`
+  loading                                    | `Loading`
+  hauling                                    | `Hauling`
+  papers                                     | `Papers and other costs`
+  per_trunk                                  | `for each trunk`
+  per_cut                                    | `for each cut`
+  per_log                                    | `for each log that's sold`
+  per_cubic_metre                            | `for each m³ that's sold`
+  per_sale                                   | `once for the sale`
+
   // The printed list.
   log_list                                   | `Log list`
   log_list_title                             | `Teak log list`

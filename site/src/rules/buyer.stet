@@ -1,5 +1,6 @@
 // What a buyer makes of one piece of a trunk: its grade, its sizes and its price.
 import json { Json }
+import ./costs { Costs }
 import ./prices { Grade, PriceTable, Rate }
 import ./rounding { Scaling, volume_units_per_m3 }
 import ./stem { DefectKind, Place, Stem }
@@ -20,6 +21,9 @@ pub data Buyer {
   scaling: Scaling = Scaling {},
   grading: Grading = Grading {},
   kerf: Kerf = 1,
+
+  // She pays these, but which of them she's spared depends on who is buying.
+  costs: Costs = Costs {},
 }
 
 pub Buyer is Json

@@ -1,5 +1,6 @@
 // Reads the numbers that a person types. Indonesians write 2,5 m and Rp 1.500.000 where others
 // write 2.5 m and Rp 1,500,000, so both are read, and anything that could be either is refused.
+import ./costs { max_cost }
 import ./prices { max_diameter, max_rate }
 import ./sale { max_offer }
 import ./stem { max_girth, max_length, min_girth }
@@ -13,12 +14,13 @@ pub table Quantity | decimals: Int | least: Int | most: Int {
   percent          | 0             | 1          | 100
   rate             | 0             | 1          | max_rate
   offer            | 0             | 1          | max_offer
+  cost             | 0             | 0          | max_cost
 }
 
 pub fn Quantity.read(self, typed: Str) -> Int? {
   claim if result is some(value) { @least <= value <= @most }
 
-  value = try if self is :rate | :offer {
+  value = try if self is :rate | :offer | :cost {
     read_rupiah(typed)
   } else {
     read_decimal(typed, @decimals)

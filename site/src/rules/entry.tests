@@ -39,3 +39,8 @@ test "any girth reads back as it's written" {
 test "any offer reads back with either mark between its thousands" (amount: Offer) {
   expect Quantity.offer.read(amount.with_commas().replace(",", each(",", ".", ""))) == amount
 }
+
+test "a cost is whole rupiah, from nothing to a hundred million" {
+  expect Quantity.cost.read("0") == 0 and Quantity.cost.read("Rp 100.000.000") == 100_000_000
+  expect Quantity.cost.read(each("-5", "abc", "100,000,001", "7.5", "Rp")) is none
+}

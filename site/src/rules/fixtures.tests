@@ -1,5 +1,6 @@
 // A buyer and some trunks whose figures are easy to work out by hand.
 import ./buyer { Buyer }
+import ./costs { Costs }
 import ./prices { Band, PriceTable }
 import ./stem { Stem }
 
@@ -24,3 +25,11 @@ pub fn plain_buyer() -> Buyer {
 
 // It's 6 m long, and loses 10 cm of girth each metre from 120 cm at the butt.
 pub fn plain_stem() -> Stem { Stem(600, 1200, 600) }
+
+pub const usual_costs = Costs {
+  felling: 75_000,
+  sawing: 10_000,
+  loading: 15_000,
+  hauling: 400_000,
+  papers: 300_000,
+}

@@ -3,10 +3,12 @@ import ../store
 import ./bands { Bands }
 import ./buyer_rules { DefectGrades, Measuring }
 import ./classes { Classes }
+import ./cost_fields { CostFields }
 import ./price_grid { PriceGrid }
 
 pub view BuyerScreen() {
   <PriceGrid sheet={store.terms.prices}/>
+  <CostFields rates={store.terms.costs}/>
   <div class="pairs">
     <Classes sheet={store.terms.prices}/>
     <Bands sheet={store.terms.prices}/>

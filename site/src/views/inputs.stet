@@ -9,7 +9,7 @@ table unit(quantity: Quantity) -> Str {
   :place or :length   => "m"
   :girth or :diameter => "cm"
   :percent            => "%"
-  :rate or :offer     => "Rp"
+  :rate or :offer or :cost     => "Rp"
 }
 
 // Only rupiah have their thousands set off, since a girth of "1,000" wouldn't read back.
@@ -19,7 +19,7 @@ fn written(quantity: Quantity, value: Int) -> Text {
     :place | :length => "{value / 100}{mark}{(value % 100).zero_pad(2)}"
     :girth => if value % 10 == 0 { "{value / 10}" } else { "{value / 10}{mark}{value % 10}" }
     :diameter | :percent => "{value}"
-    :rate | :offer => locale.number(value)
+    :rate | :offer | :cost => locale.number(value)
   }
 }
 
@@ -70,7 +70,7 @@ pub view DraftField(quantity: Quantity, label: Str, edit text: Text, ...input) {
 }
 
 view WithUnit(quantity: Quantity, children: view()) {
-  is_money = quantity is :rate | :offer
+  is_money = quantity is :rate | :offer | :cost
 
   <span class="input number-field" class.money={is_money}>
     if is_money { <span class="unit">{unit(quantity)}</span> }
