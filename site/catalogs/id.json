@@ -123,6 +123,7 @@
   "site/src/words.Say.offer_over: The offer is {gap} more than these logs are worth.": "Tawaran lebih tinggi {gap} daripada nilai gelondong ini.",
   "site/src/words.Say.unpriced: {pieces, plural, one {# piece has} other {# pieces have}} no price in the table.": "{pieces, plural, other {# bagian}} tidak ada harganya di tabel.",
   "site/src/words.Say.uncut_wood: {length} of wood is still to cut, and isn't counted.": "{length} kayu masih perlu dipotong, dan belum dihitung.",
+  "site/src/words.Say.left_behind: {logs, plural, one {# log costs more to load and haul than it fetches, and is left behind.} other {# logs cost more to load and haul than they fetch, and are left behind.}}": "{logs, plural, other {# gelondong}} ditinggal, karena biaya muat dan angkutnya melebihi harganya.",
   "site/src/words.Say.better_cuts_add: Better cuts would add {gain}.": "Potongan yang lebih baik menambah {gain}.",
   "site/src/words.Say.use_all_best_cuts: Use the best cuts on every trunk": "Pakai potongan terbaik di semua batang",
   "site/src/words.Say.steps_miss: Steps of {step} cm miss logs of {lengths}, so finer steps may fetch more.": "Kelipatan {step} cm melewatkan gelondong {lengths}, jadi kelipatan yang lebih kecil mungkin lebih untung.",
@@ -140,12 +141,14 @@
   "site/src/words.Say.rate_column: Rp per m³": "Rp per m³",
   "site/src/words.Say.price_column: Price, Rp": "Harga, Rp",
   "site/src/words.Say.no_logs: No piece has a price yet.": "Belum ada bagian yang berharga.",
+  "site/src/words.Say.all_left_behind: No log is worth hauling.": "Tidak ada gelondong yang layak diangkut.",
   "site/src/words.Say.too_short: Too short": "Terlalu pendek",
   "site/src/words.Say.too_long: Too long": "Terlalu panjang",
   "site/src/words.Say.between_lengths: Unwanted length": "Panjang tak laku",
   "site/src/words.Say.too_thin: Too thin": "Terlalu kecil",
   "site/src/words.Say.defective: Rejected defect": "Cacat ditolak",
   "site/src/words.Say.no_price: No price": "Tanpa harga",
+  "site/src/words.Say.not_worth_hauling: Not worth hauling": "Tak layak angkut",
   "site/src/words.Say.buyer_screen: Buyer's table": "Tabel pembeli",
   "site/src/words.Say.no_prices_yet: The buyer's table has no prices yet.": "Tabel pembeli belum berisi harga.",
   "site/src/words.Say.type_prices: Type them in": "Isi harganya",

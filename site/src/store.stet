@@ -37,6 +37,7 @@ pub live selected: Size = min(@chosen, max(@saved.trunks.size - 1, 0))
 // The sale as it would be if the drag were let go now.
 pub live shown = with_drag(@saved, @selected, @drag)
 pub live log_list = Bill(@shown.trunks, @shown.terms)
+pub live logs_left_behind = @shown.logs_left_behind()
 
 fn with_drag(take current: Sale, position: Size, held: Gesture?) -> Sale {
   step = current.step

@@ -42,6 +42,7 @@ pub fn refusal_reason(refusal: Refusal) -> Text {
     :too_thin => :too_thin
     :defective => :defective
     :no_price => :no_price
+    :not_worth_hauling => :not_worth_hauling
   })
 }
 

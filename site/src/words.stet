@@ -117,6 +117,7 @@ pub table Say                                | text: Literal? {
   offer_over(gap: Text)                      | `The offer is {gap} more than these logs are worth.`
   unpriced(pieces: Int)                      | `{pieces, plural, one {# piece has} other {# pieces have}} no price in the table.`
   uncut_wood(length: Text)                   | `{length} of wood is still to cut, and isn't counted.`
+  left_behind(logs: Int)                     | `{logs, plural, one {# log costs more to load and haul than it fetches, and is left behind.} other {# logs cost more to load and haul than they fetch, and are left behind.}}`
   better_cuts_add(gain: Text)                | `Better cuts would add {gain}.`
   use_all_best_cuts                          | `Use the best cuts on every trunk`
   steps_miss(step: Int, lengths: Text)       | `Steps of {step} cm miss logs of {lengths}, so finer steps may fetch more.`
@@ -136,12 +137,14 @@ pub table Say                                | text: Literal? {
   rate_column                                | `Rp per m³`
   price_column                               | `Price, Rp`
   no_logs                                    | `No piece has a price yet.`
+  all_left_behind                            | `No log is worth hauling.`
   too_short                                  | `Too short`
   too_long                                   | `Too long`
   between_lengths                            | `Unwanted length`
   too_thin                                   | `Too thin`
   defective                                  | `Rejected defect`
   no_price                                   | `No price`
+  not_worth_hauling                          | `Not worth hauling`
 
   // The price table.
   buyer_screen                               | `Buyer's table`

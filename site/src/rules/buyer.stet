@@ -42,7 +42,15 @@ pub data Log {
   price: Price,
 }
 
-pub type Refusal = too_short | too_long | between_lengths | too_thin | defective | no_price
+pub type Refusal =
+  | too_short
+  | too_long
+  | between_lengths
+  | too_thin
+  | defective
+  | no_price
+  | not_worth_hauling
+
 pub type Verdict = log(Log) | waste(Refusal)
 
 pub fn Verdict.price(self) -> Price {
@@ -112,8 +120,11 @@ pub fn Buyer.diameter(self, wood: Stem, from: Place, to: Place) -> Size {
 pub fn Buyer.appraise(self, wood: Stem, from: Place, to: Place) -> Verdict {
   require from <= to <= wood.length()
 
-  // A piece is a log just when the table has a price for its sizes and its grade.
-  claim (result is :log(_)) == (@listed_rate(wood, from, to) is not none)
+  // A piece is a log just when the table has a price for its sizes and its grade, and that price
+  // covers its loading and hauling. If it doesn't, the piece is left behind for just that reason.
+  spec margin = @listed_margin(wood, from, to)
+  claim (result is :log(_)) == (margin is some(amount) and amount >= 0)
+  claim (result == :waste(:not_worth_hauling)) == (margin is some(amount) and amount < 0)
   claim if result is :log(log) {
     log.rate == @listed_rate(wood, from, to)
       and log.grade == @grading.grade(wood, from, to)
@@ -135,7 +146,10 @@ pub fn Buyer.appraise(self, wood: Stem, from: Place, to: Place) -> Verdict {
     }
   }
 
-  // Nor is she given a reason for waste that isn't so.
+  // She never pays more to load and haul a log than she gets for it.
+  claim if result is :log(log) { @costs.loading + @costs.hauling_for(log.volume) <= log.price }
+
+  // She's never given a reason for waste that isn't so.
   claim if result is :waste(why) { @is_true_reason(why, wood, from, to) }
 
   length = @scaling.paid_length(to - from)
@@ -147,6 +161,7 @@ pub fn Buyer.appraise(self, wood: Stem, from: Place, to: Place) -> Verdict {
   rate = @prices.rate(row, column, grade) else return :waste(:no_price)
   volume = @scaling.paid_volume(diameter, length)
   price = rate * volume / volume_units_per_m3
+  if price < @costs.loading + @costs.hauling_for(volume) { return :waste(:not_worth_hauling) }
   :log(Log { diameter, length, volume, row, grade, rate, price })
 }
 
@@ -156,6 +171,15 @@ spec fn Buyer.listed_rate(self, wood: Stem, from: Place, to: Place) -> Rate? {
   row = try @prices.row_for(@diameter(wood, from, to))
   column = try @prices.column_for(@scaling.paid_length(to - from))
   @prices.rate(row, column, @grading.grade(wood, from, to))
+}
+
+// The table's price for the piece, less what it would cost to load and haul.
+spec fn Buyer.listed_margin(self, wood: Stem, from: Place, to: Place) -> Int? {
+  require from <= to <= wood.length()
+
+  rate = try @listed_rate(wood, from, to)
+  volume = @scaling.paid_volume(@diameter(wood, from, to), @scaling.paid_length(to - from))
+  rate * volume / 10_000 - @costs.loading - @costs.hauling * volume / 10_000
 }
 
 spec fn Buyer.is_true_reason(self, why: Refusal, wood: Stem, from: Place, to: Place) -> Bool {
@@ -174,6 +198,7 @@ spec fn Buyer.is_true_reason(self, why: Refusal, wood: Stem, from: Place, to: Pl
     :defective => is_rejected
     :too_thin => is_too_thin
     :no_price => @prices.bands.is_empty() or (is_accepted and not is_rejected and not is_too_thin)
+    :not_worth_hauling => @listed_margin(wood, from, to) is some(amount) and amount < 0
   }
 }
 

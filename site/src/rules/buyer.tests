@@ -1,3 +1,4 @@
+import ./costs { max_cost }
 import ./fixtures { plain_buyer, plain_stem }
 import ./stem { Defect, Measurement }
 
@@ -71,4 +72,23 @@ test "each piece that isn't bought says why" {
   expect merchant.appraise(wood, 200, 400) == :waste(:no_price)
   expect merchant.appraise(wood, 700, 900) == :waste(:too_thin)
   expect Buyer { prices: PriceTable() }.appraise(wood, 10, 210) == :waste(:no_price)
+}
+
+test "a log is sold if its price just covers its loading and hauling, and otherwise left behind" {
+  // Hauling its 0.158 m³ comes to Rp 790,000.948, which is rounded down.
+  var terms = Buyer { ..plain_buyer(), costs: Costs { loading: 158_000, hauling: 5_000_006 } }
+  expect terms.appraise(plain_stem(), 0, 219) == plain_buyer().appraise(plain_stem(), 0, 219)
+  terms.costs.loading += 1
+  expect terms.appraise(plain_stem(), 0, 219) == :waste(:not_worth_hauling)
+}
+
+test "no other cost leaves a log behind, and other waste keeps its own reason" {
+  dear = Buyer {
+    ..plain_buyer(),
+    costs: Costs { felling: max_cost, sawing: max_cost, papers: max_cost },
+  }
+
+  expect dear.appraise(plain_stem(), 0, 219).price() == 948_000
+  far = Buyer { ..plain_buyer(), costs: Costs { loading: max_cost } }
+  expect far.appraise(plain_stem(), 0, 90) == :waste(:too_short)
 }

@@ -1,4 +1,6 @@
 // What the grower pays if she sells by the log, and is spared if she takes the lump sum.
+import ./rounding { volume_units_per_m3 }
+
 pub const max_cost = 100_000_000
 
 pub type Cost = Int where 0 <= it <= max_cost
@@ -40,4 +42,11 @@ pub fn Costs.set(edit self, kind: CostKind, rate: Cost) {
     :hauling => @hauling = rate
     :papers => @papers = rate
   }
+}
+
+// What it costs to haul one log of this volume, rounded down to the rupiah.
+pub fn Costs.hauling_for(self, volume: Size) -> Int {
+  claim result * 10_000 <= @hauling * volume < (result + 1) * 10_000
+
+  @hauling * volume / volume_units_per_m3
 }

@@ -59,6 +59,11 @@ pub fn Sale.unpriced_pieces(self) -> Int {
   @trunks.sum(tree => saw(tree, @terms).count(piece => piece.verdict == :waste(:no_price)))
 }
 
+// Logs that the buyer has a price for, but that cost more than that to load and haul.
+pub fn Sale.logs_left_behind(self) -> Int {
+  @trunks.sum(tree => saw(tree, @terms).count(piece => piece.verdict == :waste(:not_worth_hauling)))
+}
+
 pub fn Sale.uncut_length(self) -> Int { @trunks.sum(tree => still_to_cut(tree, @terms)) }
 
 pub fn Sale.has_trunk_named(self, name: Str) -> Bool { @trunks.any(tree => tree.name == name) }

@@ -32,7 +32,7 @@ pub view LogListScreen() {
       </button>
     </header>
     <Parties/>
-    <LogTable rows={@rows} label={say(:log_list)} shows_trunk/>
+    <LogTable rows={@rows} label={say(:log_list)} shows_trunk has_left_behind={store.logs_left_behind > 0}/>
     <Totals/>
     if not @trunks.is_empty() { <h3>{say(:where_to_cut)}</h3> }
     for position, tree in @trunks key position {

@@ -51,7 +51,7 @@ pub view OfferPanel() {
     </div>
     <footer>
       <p>
-        <b>{in_turn([comparison() else say(:no_offer), unpriced(), uncut()])}</b>
+        <b>{in_turn([comparison() else say(:no_offer), unpriced(), uncut(), left_behind()])}</b>
         if better_cuts() is some(sentence) { " {sentence}" }
       </p>
       if @gain > 0 {
@@ -79,14 +79,17 @@ view Bar(amount: Int, highest: Int) {
 
 // The paper says all that the panel does, except that it doesn't ask for an offer.
 pub fn printed_verdict() -> Text {
-  in_turn([comparison(), unpriced(), uncut(), better_cuts(), missed_lengths()])
+  in_turn([comparison(), unpriced(), uncut(), left_behind(), better_cuts(), missed_lengths()])
 }
 
 fn in_turn(sentences: [Text?]) -> Text { sentences.filter_map(it => it).join(" ") }
 
 // This is none if there are logs, but no offer to set against them.
 fn comparison() -> Text? {
-  if store.log_list.lines.is_empty() { return say(:no_logs_to_compare) }
+  if store.log_list.lines.is_empty() and store.logs_left_behind == 0 {
+    return say(:no_logs_to_compare)
+  }
+
   say(match compare(try store.saved.offer, store.log_list.price) {
     :short(by, percent) => :offer_short(rupiah(by), percent)
     :exact => :offer_exact
@@ -94,7 +97,7 @@ fn comparison() -> Text? {
   })
 }
 
-// Each of the rest points out something that makes an offer look better than it is.
+// Each of the rest points out something that lowers the worth, and so makes an offer look better.
 fn unpriced() -> Text? {
   pieces = store.shown.unpriced_pieces()
   if pieces > 0 { say(:unpriced(pieces)) } else { none }
@@ -103,6 +106,10 @@ fn unpriced() -> Text? {
 fn uncut() -> Text? {
   length = store.shown.uncut_length()
   if length > 0 { say(:uncut_wood(metres(length))) } else { none }
+}
+
+fn left_behind() -> Text? {
+  if store.logs_left_behind > 0 { say(:left_behind(store.logs_left_behind)) } else { none }
 }
 
 fn better_cuts() -> Text? {

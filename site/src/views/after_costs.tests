@@ -1,0 +1,44 @@
+// What her costs do to the example, on every screen and on paper.
+import test_tabs { BrowserTab, css }
+import ../helpers { enter_cost, open_example, said_on_paper, said_on_screen, table_rows }
+import ../rules/costs { Costs }
+
+with test_tabs
+
+fn totals(tab: BrowserTab) -> List<Text> { tab.texts(css(".totals dt, .totals dd")) }
+
+test "a log that just pays its way is sold, and a rupiah more leaves it behind" {
+  set_time_limit(120s)
+  tab = open_example(Costs { hauling: 1_200_000 })
+  expect table_rows(tab)[4].ends_with(" 50,400") and not said_on_screen(tab).contains("left behind")
+  tab.click("Log list")
+  expect totals(tab)[..2] == ["11 logs, 1.044 m³", "Rp 3,247,125"]
+
+  enter_cost(tab, "Loading", "1")
+  expect table_rows(tab)[4] == "Waste 8.41–10.00 1.59 Not worth hauling"
+  expect tab.texts(css(".length-sum"))
+    == ["6.27 m of logs + 0.04 m of saw cuts + 3.69 m of waste = 10.00 m"]
+  for said in [said_on_screen(tab), said_on_paper(tab)] {
+    expect said.contains(" 2 logs cost more to load and haul than they fetch, and are left behind.")
+    expect not said.contains("no price")
+  }
+
+  tab.click(css(".tile", showing: "Tegalan"))
+  expect tab.texts(css(".piece-labels .log-number")) == ["4", "5", "6"]
+  expect tab.texts(css(".piece-labels li")).last() == "Waste 1.89 m · Not worth hauling"
+  tab.click("Log list")
+  numbers: List<Text> = ["1", "2", "3", "4", "5", "6", "7", "8", "9"]
+  expect tab.texts(css(".log-table .log-number")) == numbers
+  expect tab.texts(css(".plan .log-number")) == numbers
+  expect totals(tab)[..2] == ["9 logs, 0.962 m³", "Rp 3,148,725"]
+}
+
+test "when every log is left behind, the offer is still checked, and no price is said to be missing" {
+  tab = open_example(Costs { loading: 2_000_000 })
+  said = said_on_screen(tab)
+  expect said.starts_with("The offer is Rp 4,000,000 more than these logs are worth")
+  expect said.contains(" 11 logs cost more to load and haul than they fetch, and are left behind.")
+  tab.click("Log list")
+  expect tab.is_visible("No log is worth hauling.")
+    and not tab.is_visible("No piece has a price yet.")
+}
