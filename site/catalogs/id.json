@@ -208,6 +208,7 @@
   "site/src/words.Say.per_log: for each log that's sold": "per gelondong yang dijual",
   "site/src/words.Say.per_cubic_metre: for each m³ that's sold": "per m³ yang dijual",
   "site/src/words.Say.per_sale: once for the sale": "sekali per penjualan",
+  "site/src/words.Say.after_costs: after costs": "setelah biaya",
   "site/src/words.Say.log_list: Log list": "Daftar kayu",
   "site/src/words.Say.log_list_title: Teak log list": "Daftar gelondong jati",
   "site/src/words.Say.print: Print": "Cetak",

@@ -28,6 +28,7 @@ live is_unsaved = @slot.found is none and not @slot.is_unreadable
 pub live saved = if @is_unsaved { @older_slot.value } else { @slot.value }
 pub live is_unreadable = if @is_unsaved { @older_slot.is_unreadable } else { @slot.is_unreadable }
 pub live terms = @saved.terms
+pub live has_costs = @terms.costs.are_any()
 pub live can_undo = @history.can_undo()
 pub live can_redo = @history.can_redo()
 

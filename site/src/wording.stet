@@ -7,7 +7,9 @@ import ./rules/rounding { Direction, Scaling }
 import ./rules/stem { DefectKind }
 import ./words { say }
 
-pub fn rupiah(amount: Int) -> Text { "Rp {locale.number(amount)}" }
+pub fn rupiah(amount: Int) -> Text {
+  "{if amount < 0 { "−" } else { "" }}Rp {locale.number(amount.abs())}"
+}
 
 pub fn in_metres(cm: Int) -> Text { locale.number(F64(cm) / 100.0, decimals: 2) }
 pub fn metres(cm: Int) -> Text { "{in_metres(cm)} m" }

@@ -212,6 +212,7 @@ pub table Say                                | text: Literal? {
   per_log                                    | `for each log that's sold`
   per_cubic_metre                            | `for each m³ that's sold`
   per_sale                                   | `once for the sale`
+  after_costs                                | `after costs`
 
   // The printed list.
   log_list                                   | `Log list`

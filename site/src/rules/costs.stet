@@ -44,6 +44,8 @@ pub fn Costs.set(edit self, kind: CostKind, rate: Cost) {
   }
 }
 
+pub fn Costs.are_any(self) -> Bool { self != Costs {} }
+
 // What it costs to haul one log of this volume, rounded down to the rupiah.
 pub fn Costs.hauling_for(self, volume: Size) -> Int {
   claim result * 10_000 <= @hauling * volume < (result + 1) * 10_000

@@ -1,5 +1,6 @@
 // The pieces that a trunk falls into when it's sawn at its marks.
 import ./buyer { Buyer, Verdict }
+import ./costs { Costs }
 import ./stem { Place, Stem }
 import ./trunk { Trunk, are_cuts_of }
 
@@ -10,12 +11,27 @@ pub fn Piece.length(self) -> Place { @to - @from }
 pub fn Piece.price(self) -> Int { @verdict.price() }
 pub fn Piece.is_log(self) -> Bool { @verdict is :log(_) }
 
-// The claims about sums all call those three, so this says what they have to mean.
-pub proof fn only_logs_are_paid(piece: Piece) {
+pub fn Piece.hauling(self, rates: Costs) -> Int {
+  if @verdict is :log(log) { rates.hauling_for(log.volume) } else { 0 }
+}
+
+// What the piece leaves her once it's loaded and hauled.
+pub fn Piece.margin(self, rates: Costs) -> Int {
+  if @is_log() { @price() - rates.loading - @hauling(rates) } else { 0 }
+}
+
+// The claims about sums all call those five, so this says what they have to mean.
+pub proof fn only_logs_are_paid(piece: Piece, rates: Costs) {
   claim piece.from + piece.length() == piece.to
   claim match piece.verdict {
     :log(log) => piece.is_log() and piece.price() == log.price
     :waste(_) => not piece.is_log() and piece.price() == 0
+  }
+
+  claim match piece.verdict {
+    :log(log) => piece.hauling(rates) == rates.hauling * log.volume / 10_000
+      and piece.margin(rates) == log.price - rates.loading - piece.hauling(rates)
+    :waste(_) => piece.hauling(rates) == 0 and piece.margin(rates) == 0
   }
 }
 
@@ -71,8 +87,9 @@ pub fn saw(tree: Trunk, terms: Buyer) -> List<Piece> {
   pieces
 }
 
-// Where a trunk's length goes, in centimetres, and what it fetches.
-pub data Tally { logs: Int, sawdust: Int, waste: Int, price: Int }
+// Where a trunk's length goes, in centimetres, what its logs fetch, and what that leaves her
+// after costs.
+pub data Tally { logs: Int, sawdust: Int, waste: Int, price: Int, worth: Int }
 
 pub fn tally(tree: Trunk, terms: Buyer) -> Tally {
   claim result.logs + result.sawdust + result.waste == tree.wood.length()
@@ -80,7 +97,16 @@ pub fn tally(tree: Trunk, terms: Buyer) -> Tally {
   claim result.sawdust == saw(tree, terms).sum(it => it.sawdust)
   claim result.price == saw(tree, terms).sum(it => it.price())
 
-  var sums = Tally { logs: 0, sawdust: 0, waste: 0, price: 0 }
+  // Its worth is that price, less its felling, sawing, loading and hauling.
+  claim result.worth
+    == result.price
+      - terms.costs.felling
+      - terms.costs.sawing * tree.cuts.size
+      - terms.costs.loading * saw(tree, terms).count(it => it.is_log())
+      - saw(tree, terms).sum(it => it.hauling(terms.costs))
+
+  labour = terms.costs.felling + terms.costs.sawing * tree.cuts.size
+  var sums = Tally { logs: 0, sawdust: 0, waste: 0, price: 0, worth: -labour }
   pieces = saw(tree, terms)
   for index, piece in pieces {
     invariant sums.logs == pieces[..index].filter(it => it.is_log()).sum(it => it.length())
@@ -90,6 +116,7 @@ pub fn tally(tree: Trunk, terms: Buyer) -> Tally {
     if piece.is_log() { sums.logs += piece.length() } else { sums.waste += piece.length() }
     sums.sawdust += piece.sawdust
     sums.price += piece.price()
+    sums.worth += piece.margin(terms.costs)
   }
 
   sums

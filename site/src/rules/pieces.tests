@@ -1,4 +1,4 @@
-import ./fixtures { plain_buyer, plain_stem }
+import ./fixtures { plain_buyer, plain_stem, usual_costs }
 
 fn sawn_at(cuts: [Place]) -> Trunk {
   require are_cuts_of(cuts, plain_stem().length())
@@ -18,12 +18,21 @@ test "the saw takes its width from above each mark" {
 
 test "two logs, two cuts and an offcut make up the trunk" {
   // 0.150 m³ at 6 million, 0.098 m³ at 2 million, and 1.94 m that the buyer has no band for.
-  expected = Tally { logs: 404, sawdust: 2, waste: 194, price: 900_000 + 196_000 }
+  expected = Tally { logs: 404, sawdust: 2, waste: 194, price: 900_000 + 196_000, worth: 1_096_000 }
   expect tally(sawn_at([200, 405]), plain_buyer()) == expected
 }
 
 test "a trunk that's too long to sell whole is all waste until it's cut" {
-  expect tally(sawn_at([]), plain_buyer()) == Tally { logs: 0, sawdust: 0, waste: 600, price: 0 }
+  expect tally(sawn_at([]), plain_buyer())
+    == Tally { logs: 0, sawdust: 0, waste: 600, price: 0, worth: 0 }
+}
+
+test "a trunk pays for its felling and every cut, but loads and hauls only the logs that are sold" {
+  terms = Buyer { ..plain_buyer(), costs: usual_costs }
+  sums = tally(sawn_at([200, 405, 450]), terms)
+  expect sums.price == 900_000 + 196_000 + 39_000
+  expect sums.worth == sums.price - 75_000 - 3 * 10_000 - 3 * 15_000 - (60_000 + 39_200 + 15_600)
+  expect tally(sawn_at([]), terms).worth == -75_000
 }
 
 test "cuts that are closer than the saw is wide don't take the same wood twice" {

@@ -2,6 +2,7 @@
 import test_tabs { BrowserTab, css }
 import ../helpers { enter_cost, open_example, said_on_paper, said_on_screen, table_rows }
 import ../rules/costs { Costs }
+import ../rules/fixtures { usual_costs }
 
 with test_tabs
 
@@ -41,4 +42,24 @@ test "when every log is left behind, the offer is still checked, and no price is
   tab.click("Log list")
   expect tab.is_visible("No log is worth hauling.")
     and not tab.is_visible("No piece has a price yet.")
+}
+
+test "each trunk's figure is its worth, and is said to be after costs" {
+  tab = open_example(usual_costs)
+  figures: List<Text> = [
+    "Sumur Rp 1,212,950 after costs",
+    "Tegalan Rp 975,050 after costs",
+    "Kali Rp 151,525 after costs",
+  ]
+
+  expect tab.texts(css(".tile:not(.add)")) == figures
+  tab.click("Log list")
+  expect tab.texts(css(".plan h4")) == figures
+}
+
+test "a trunk that costs more than it fetches has a minus sign" {
+  tab = open_example(Costs { felling: 500_000 })
+  expect tab.texts(css(".tile .price")).last() == "−Rp 99,275"
+  tab.click("Log list")
+  expect tab.texts(css(".plan h4")).last() == "Kali −Rp 99,275 after costs"
 }

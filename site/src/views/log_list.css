@@ -17,6 +17,7 @@ dd { margin: 0; font-size: 1.25rem; font-weight: 700; font-variant-numeric: tabu
 .plan { display: grid; gap: 0 2rem; padding-top: 0.6rem; border-top: 1px solid var(--border); break-inside: avoid }
 .plan h4 { margin: 0 }
 .plan h4 span { float: inline-end }
+.plan h4 small { font-weight: 400 }
 .drawing { --picture-height: 4.25rem; position: relative }
 .places { margin: 0; font-size: 0.9rem }
 

@@ -110,7 +110,13 @@ view CuttingPlan(tree: Trunk, first_number: Int) {
   live places = tree.cuts.map(cut => in_metres(cut)).join(" · ")
 
   <div class="plan">
-    <h4>{tree.name} " " <span>{rupiah(@sums.price)}</span></h4>
+    <h4>
+      "{tree.name} "
+      <span>
+        {rupiah(@sums.worth)}
+        if store.has_costs { " " <small>{say(:after_costs)}</small> }
+      </span>
+    </h4>
     <div class="drawing">
       <Picture wood={tree.wood} pieces={@sawn} role="img" aria-label={say(:picture_of(tree.name))}/>
       <LogNumbers wood={tree.wood} pieces={@sawn} first_number={first_number}/>

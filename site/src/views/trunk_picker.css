@@ -16,9 +16,10 @@
 .tile:hover { border-color: var(--input) }
 .tile[aria-pressed=true] { border-color: var(--primary-text); box-shadow: 0 0 0 1.5px var(--primary-text) }
 
-.tile :global(.picture) { grid-area: 2 / 1 / 3 / 3 }
+.tile :global(.picture) { grid-area: 3 / 1 / 4 / 3 }
 .name { grid-area: 1 / 1; overflow: hidden; font-weight: 650; text-overflow: ellipsis; white-space: nowrap }
 .price { grid-area: 1 / 2; font-size: 0.85rem; font-variant-numeric: tabular-nums }
+.tile small { grid-area: 2 / 1 / 3 / 3; color: var(--muted-foreground); font-size: 0.72rem; line-height: 1.1; text-align: end }
 
 /* It stays in reach however many trunks there are. */
 .add {
@@ -40,6 +41,7 @@
 
 @media (width < 30rem) {
   .tile { --picture-height: 1.5rem; flex-basis: 6.75rem; padding-inline: 0.5rem }
-  .price { grid-area: 3 / 1 / 4 / 3; font-size: 0.78rem }
+  .price { grid-area: 4 / 1 / 5 / 3; font-size: 0.78rem }
+  .tile small { grid-area: 5 / 1 / 6 / 3; text-align: start }
   .add { flex-basis: 4.5rem; font-size: 0.8rem; line-height: 1.15; white-space: normal }
 }

@@ -2,7 +2,7 @@
 import icons { Icon }
 import unicode
 import widgets/dialog
-import ../rules/pieces { saw }
+import ../rules/pieces { saw, tally }
 import ../rules/stem { Stem }
 import ../rules/trunk { Trunk }
 import ../store
@@ -28,6 +28,7 @@ pub view TrunkPicker() {
 
 view TrunkTile(tree: Trunk, position: Size) {
   live sawn = saw(tree, store.terms)
+  live worth = tally(tree, store.terms).worth
 
   <button
     id="tile-{position}"
@@ -37,7 +38,8 @@ view TrunkTile(tree: Trunk, position: Size) {
   >
     <span class="name">{tree.name}</span>
     <Picture wood={tree.wood} pieces={@sawn} aria-hidden="true"/>
-    <span class="price">{rupiah(@sawn.sum(piece => piece.price()))}</span>
+    <span class="price">{rupiah(@worth)}</span>
+    if store.has_costs { <small>{say(:after_costs)}</small> }
   </button>
 }
 
