@@ -215,6 +215,12 @@
   "site/src/words.Say.grower: Grower": "Petani",
   "site/src/words.Say.buyer: Buyer": "Pembeli",
   "site/src/words.Say.total_of: {logs, plural, one {# log} other {# logs}}, {volume}": "{logs, plural, other {# gelondong}}, {volume}",
+  "site/src/words.Say.count_of_trunks: {trunks, plural, one {# trunk} other {# trunks}}": "{trunks, plural, other {# batang}}",
+  "site/src/words.Say.count_of_cuts: {cuts, plural, one {# cut} other {# cuts}}": "{cuts, plural, other {# potongan}}",
+  "site/src/words.Say.count_of_logs: {logs, plural, one {# log} other {# logs}}": "{logs, plural, other {# gelondong}}",
+  "site/src/words.Say.one_sale: 1 sale": "1 penjualan",
+  "site/src/words.Say.rounded_by_log: Rounded down to the rupiah, log by log.": "Dibulatkan ke bawah ke rupiah, per gelondong.",
+  "site/src/words.Say.worth_after_costs: Worth after costs": "Nilai setelah biaya",
   "site/src/words.Say.where_to_cut: Where to cut": "Letak potongan",
   "site/src/words.Say.cut_at: Cut at {places} m from the butt.": "Potong di {places} m dari pangkal.",
   "site/src/words.Say.not_cut: This trunk isn't cut.": "Batang ini tidak dipotong.",

@@ -221,6 +221,12 @@ pub table Say                                | text: Literal? {
   grower                                     | `Grower`
   buyer                                      | `Buyer`
   total_of(logs: Int, volume: Text)          | `{logs, plural, one {# log} other {# logs}}, {volume}`
+  count_of_trunks(trunks: Int)               | `{trunks, plural, one {# trunk} other {# trunks}}`
+  count_of_cuts(cuts: Int)                   | `{cuts, plural, one {# cut} other {# cuts}}`
+  count_of_logs(logs: Int)                   | `{logs, plural, one {# log} other {# logs}}`
+  one_sale                                   | `1 sale`
+  rounded_by_log                             | `Rounded down to the rupiah, log by log.`
+  worth_after_costs                          | `Worth after costs`
   where_to_cut                               | `Where to cut`
   cut_at(places: Text)                       | `Cut at {places} m from the butt.`
   not_cut                                    | `This trunk isn't cut.`

@@ -1,13 +1,21 @@
-// The numbered list of all the logs in a sale.
+// The numbered list of all the logs in a sale, and the costs that come off their total.
 import ./buyer { Buyer, Log, Verdict }
-import ./pieces { Piece, saw }
+import ./costs { Cost, CostKind, Costs }
+import ./pieces { Piece, saw, tally }
 import ./stem { Place }
 import ./trunk { Trunk }
 
 // `tree` is the trunk's position in the sale.
 pub data Line { number: Int, tree: Size, from: Place, to: Place, log: Log }
 
-pub type Bill { pub readonly lines: List<Line>, pub readonly price: Int }
+// `quantity` is a volume for hauling, and a count for the other costs.
+pub data Charge { kind: CostKind, quantity: Int, rate: Cost, amount: Int }
+
+pub type Bill {
+  pub readonly lines: List<Line>,
+  pub readonly price: Int,
+  pub readonly charges: List<Charge>,
+}
   claim @price == @lines.sum(line => line.log.price)
   claim every index, line in @lines { line.number == index + 1 }
 
@@ -26,10 +34,61 @@ pub fn Bill.new(trunks: [Trunk], terms: Buyer) -> Bill {
       and terms.appraise(trunks[line.tree].wood, line.from, line.to) == :log(line.log)
   }
 
-  var bill = Bill { lines: [], price: 0 }
+  // Each cost that isn't 0 has just one line, with its own rate and quantity.
+  claim every kind: CostKind {
+    result.charges.count(it => it.kind == kind) == if terms.costs.rate(kind) == 0 { 0 } else { 1 }
+  }
+
+  claim every charge in result.charges {
+    charge.rate == terms.costs.rate(charge.kind) and is_due(charge, trunks, result.lines)
+  }
+
+  // What they leave is the sum of the trunks' worth, less the papers.
+  claim result.worth() == trunks.sum(tree => tally(tree, terms).worth) - terms.costs.papers
+  claim result.charges.sum(it => it.amount) + result.worth() == result.price
+
+  // So costs never add to the worth, and with none it's the logs' total.
+  claim result.worth() <= result.price
+  claim if not terms.costs.are_any() { result.worth() == result.price }
+
+  var bill = Bill { lines: [], price: 0, charges: [] }
   for position, tree in trunks { bill.add_logs(position, saw(tree, terms)) }
 
+  bill.charges = charges_for(trunks, bill.lines, terms.costs)
   bill
+}
+
+spec fn is_due(charge: Charge, trunks: [Trunk], lines: [Line]) -> Bool {
+  is_multiplied = charge.amount == charge.rate * charge.quantity
+  match charge.kind {
+    :felling => charge.quantity == trunks.size and is_multiplied
+    :sawing => charge.quantity == trunks.sum(tree => tree.cuts.size) and is_multiplied
+    :loading => charge.quantity == lines.size and is_multiplied
+    :hauling => charge.quantity == lines.sum(line => line.log.volume)
+      and charge.amount == lines.sum(line => charge.rate * line.log.volume / 10_000)
+    :papers => charge.quantity == 1 and is_multiplied
+  }
+}
+
+fn charges_for(trunks: [Trunk], lines: [Line], rates: Costs) -> List<Charge> {
+  hauling = Charge {
+    kind: :hauling,
+    quantity: lines.sum(line => line.log.volume),
+    rate: rates.hauling,
+    amount: lines.sum(line => rates.hauling_for(line.log.volume)),
+  }
+
+  [
+    counted(:felling, trunks.size, rates),
+    counted(:sawing, trunks.sum(tree => tree.cuts.size), rates),
+    counted(:loading, lines.size, rates),
+    hauling,
+    counted(:papers, 1, rates),
+  ].filter(it => it.rate > 0)
+}
+
+fn counted(kind: CostKind, quantity: Int, rates: Costs) -> Charge {
+  Charge { kind, quantity, rate: rates.rate(kind), amount: rates.rate(kind) * quantity }
 }
 
 // A log, as its trunk's position, its two ends and what the buyer makes of it.
@@ -68,6 +127,9 @@ fn Bill.add_logs(edit self, tree: Size, pieces: [Piece]) {
     @price += log.price
   }
 }
+
+// What the sale leaves her after costs, which may be less than nothing.
+pub fn Bill.worth(self) -> Int { @price - @charges.sum(it => it.amount) }
 
 pub fn Bill.volume(self) -> Int { @lines.sum(line => line.log.volume) }
 

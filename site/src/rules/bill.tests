@@ -1,4 +1,4 @@
-import ./fixtures { plain_buyer, plain_stem }
+import ./fixtures { plain_buyer, plain_stem, usual_costs }
 import ./trunk { are_cuts_of }
 
 fn sawn_at(cuts: [Place]) -> Trunk {
@@ -16,6 +16,21 @@ test "logs are numbered across the trunks, and waste gets no number" {
   expect [0, 1, 2].map(tree => bill.first_number(tree)) == [1, 3, 3]
   expect bill.volume() == 1500 + 980 + 1410
   expect bill.price == 900_000 + 196_000 + 846_000
+}
+
+test "each cost comes off the logs' total once" {
+  terms = Buyer { ..plain_buyer(), costs: usual_costs }
+  bill = Bill([sawn_at([200, 405]), sawn_at([]), sawn_at([50, 251, 290])], terms)
+  expect bill.charges == [
+    Charge { kind: :felling, quantity: 3, rate: 75_000, amount: 225_000 },
+    Charge { kind: :sawing, quantity: 5, rate: 10_000, amount: 50_000 },
+    Charge { kind: :loading, quantity: 3, rate: 15_000, amount: 45_000 },
+    Charge { kind: :hauling, quantity: 3890, rate: 400_000, amount: 155_600 },
+    Charge { kind: :papers, quantity: 1, rate: 300_000, amount: 300_000 },
+  ]
+
+  expect bill.worth() == 1_942_000 - 775_600
+  expect Bill([], terms).worth() == -300_000
 }
 
 test "a sale with no trunks is worth nothing" { expect Bill([], plain_buyer()).price == 0 }

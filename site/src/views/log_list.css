@@ -12,6 +12,9 @@ time { color: var(--muted-foreground) }
 .totals { display: grid; justify-content: end; gap: 0.4rem; break-inside: avoid; text-align: end }
 dl { display: grid; grid-template-columns: 1fr auto; align-items: baseline; gap: 0.2rem 2rem; margin: 0 }
 dd { margin: 0; font-size: 1.25rem; font-weight: 700; font-variant-numeric: tabular-nums }
+.charge { font-size: 0.9rem; font-weight: 400 }
+.charge span { display: inline-block }
+.charge small { display: block; color: var(--muted-foreground) }
 .totals p { margin: 0; padding-top: 0.4rem; border-top: 3px double var(--foreground); font-weight: 600 }
 
 .plan { display: grid; gap: 0 2rem; padding-top: 0.6rem; border-top: 1px solid var(--border); break-inside: avoid }

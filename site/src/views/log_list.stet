@@ -2,13 +2,14 @@
 import icons { Icon }
 import locale
 import ../proposals
+import ../rules/bill { Charge }
 import ../rules/buyer { Buyer }
 import ../rules/pieces { saw, tally }
 import ../rules/stem { DefectKind }
 import ../rules/trunk { Trunk }
 import ../store
 import ../wording {
-  cubic_metres, defect_name, direction_name, grade_name, in_metres, rupiah, volume_step,
+  cost_name, cubic_metres, defect_name, direction_name, grade_name, in_metres, rupiah, volume_step,
 }
 import ../words { say }
 import ./annotations { LengthSum, LogNumbers }
@@ -32,7 +33,12 @@ pub view LogListScreen() {
       </button>
     </header>
     <Parties/>
-    <LogTable rows={@rows} label={say(:log_list)} shows_trunk has_left_behind={store.logs_left_behind > 0}/>
+    <LogTable
+      rows={@rows}
+      label={say(:log_list)}
+      shows_trunk
+      has_left_behind={store.logs_left_behind > 0}
+    />
     <Totals/>
     if not @trunks.is_empty() { <h3>{say(:where_to_cut)}</h3> }
     for position, tree in @trunks key position {
@@ -90,6 +96,18 @@ view Totals() {
     <dl>
       <dt>{say(:total_of(logs.lines.size, cubic_metres(logs.volume(), store.terms.scaling)))}</dt>
       <dd>{rupiah(logs.price)}</dd>
+      for charge in logs.charges key charge.kind {
+        <dt class="charge">
+          "{cost_name(charge.kind)}, "
+          <span>"{quantity(charge)} × {rupiah(charge.rate)}"</span>
+          if charge.kind == :hauling { <small>{say(:rounded_by_log)}</small> }
+        </dt>
+        <dd class="charge">{rupiah(charge.amount)}</dd>
+      }
+      if store.has_costs {
+        <dt>{say(:worth_after_costs)}</dt>
+        <dd>{rupiah(logs.worth())}</dd>
+      }
       if store.saved.offer is some(amount) {
         <dt>{say(:offer)}</dt>
         <dd>{rupiah(amount)}</dd>
@@ -102,6 +120,16 @@ view Totals() {
     </dl>
     if not verdict.is_empty() { <p>{verdict}</p> }
   </div>
+}
+
+fn quantity(charge: Charge) -> Text {
+  match charge.kind {
+    :felling => say(:count_of_trunks(charge.quantity))
+    :sawing => say(:count_of_cuts(charge.quantity))
+    :loading => say(:count_of_logs(charge.quantity))
+    :hauling => cubic_metres(charge.quantity, store.terms.scaling)
+    :papers => say(:one_sale)
+  }
 }
 
 view CuttingPlan(tree: Trunk, first_number: Int) {
