@@ -112,6 +112,9 @@
   "site/src/words.Say.already_best: Your cuts are as good as any at these steps.": "Potongan Anda sudah sebaik yang terbaik pada kelipatan ini.",
   "site/src/words.Say.better_than_steps: Your cuts beat the best at these steps, which would fetch {price}.": "Potongan Anda mengungguli yang terbaik pada kelipatan ini, yang bernilai {price}.",
   "site/src/words.Say.nothing_sells: No cuts at these steps give a log that the buyer has a price for.": "Pada kelipatan ini tidak ada potongan yang menghasilkan gelondong berharga di tabel pembeli.",
+  "site/src/words.Say.best_gains_after_costs: {worth} after costs, which is {gain} more than your cuts.": "{worth} setelah biaya, lebih tinggi {gain} daripada potongan Anda.",
+  "site/src/words.Say.better_after_costs: Your cuts beat the best at these steps, which would leave {worth} after costs.": "Potongan Anda mengungguli yang terbaik pada kelipatan ini, yang bernilai {worth} setelah biaya.",
+  "site/src/words.Say.nothing_pays: No cuts at these steps would fetch more than they cost to saw, load and haul.": "Pada kelipatan ini tidak ada potongan yang hasilnya melebihi biaya gergaji, muat, dan angkut.",
   "site/src/words.Say.offer_against_logs: The offer against the logs": "Tawaran dibanding nilai gelondong",
   "site/src/words.Say.offer: The offer": "Tawaran borongan",
   "site/src/words.Say.worth_as_marked: {logs, plural, one {Your # log} other {Your # logs}} as marked, {volume}": "{logs, plural, other {# gelondong}} sesuai tanda Anda, {volume}",
@@ -121,6 +124,9 @@
   "site/src/words.Say.offer_short: The offer is {gap} short. It pays {percent}% of what these logs are worth.": "Tawaran kurang {gap}, hanya {percent}% dari nilai gelondong ini.",
   "site/src/words.Say.offer_exact: The offer is just what these logs are worth.": "Tawaran sama persis dengan nilai gelondong ini.",
   "site/src/words.Say.offer_over: The offer is {gap} more than these logs are worth.": "Tawaran lebih tinggi {gap} daripada nilai gelondong ini.",
+  "site/src/words.Say.short_after_costs: The offer is {gap} short. It pays {percent}% of what these logs are worth after costs.": "Tawaran kurang {gap}, hanya {percent}% dari nilai gelondong ini setelah biaya.",
+  "site/src/words.Say.exact_after_costs: The offer is just what these logs are worth after costs.": "Tawaran sama persis dengan nilai gelondong ini setelah biaya.",
+  "site/src/words.Say.over_after_costs: The offer is {gap} more than these logs are worth after costs.": "Tawaran lebih tinggi {gap} daripada nilai gelondong ini setelah biaya.",
   "site/src/words.Say.unpriced: {pieces, plural, one {# piece has} other {# pieces have}} no price in the table.": "{pieces, plural, other {# bagian}} tidak ada harganya di tabel.",
   "site/src/words.Say.uncut_wood: {length} of wood is still to cut, and isn't counted.": "{length} kayu masih perlu dipotong, dan belum dihitung.",
   "site/src/words.Say.left_behind: {logs, plural, one {# log costs more to load and haul than it fetches, and is left behind.} other {# logs cost more to load and haul than they fetch, and are left behind.}}": "{logs, plural, other {# gelondong}} ditinggal, karena biaya muat dan angkutnya melebihi harganya.",

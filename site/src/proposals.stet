@@ -14,7 +14,7 @@ live question = (store.terms, store.saved.step)
 
 // These are none until the search has ended. A defect that's being dragged out changes the wood,
 // and that isn't searched until it's let go.
-pub live best_price = @found.best_price(store.shown)
+pub live best_worth = @found.best_worth(store.shown)
 
 pub live for_selected = if store.shown.trunks.get(store.selected) is some(tree) {
   @found.best_for(tree.wood, store.terms, store.saved.step).map(it => copy it)

@@ -104,6 +104,9 @@ pub table Say                                | text: Literal? {
   already_best                               | `Your cuts are as good as any at these steps.`
   better_than_steps(price: Text)             | `Your cuts beat the best at these steps, which would fetch {price}.`
   nothing_sells                              | `No cuts at these steps give a log that the buyer has a price for.`
+  best_gains_after_costs(worth: Text, gain: Text) | `{worth} after costs, which is {gain} more than your cuts.`
+  better_after_costs(worth: Text)            | `Your cuts beat the best at these steps, which would leave {worth} after costs.`
+  nothing_pays                               | `No cuts at these steps would fetch more than they cost to saw, load and haul.`
 
   // The offer.
   offer_against_logs                         | `The offer against the logs`
@@ -115,6 +118,9 @@ pub table Say                                | text: Literal? {
   offer_short(gap: Text, percent: Int)       | `The offer is {gap} short. It pays {percent}% of what these logs are worth.`
   offer_exact                                | `The offer is just what these logs are worth.`
   offer_over(gap: Text)                      | `The offer is {gap} more than these logs are worth.`
+  short_after_costs(gap: Text, percent: Int) | `The offer is {gap} short. It pays {percent}% of what these logs are worth after costs.`
+  exact_after_costs                          | `The offer is just what these logs are worth after costs.`
+  over_after_costs(gap: Text)                | `The offer is {gap} more than these logs are worth after costs.`
   unpriced(pieces: Int)                      | `{pieces, plural, one {# piece has} other {# pieces have}} no price in the table.`
   uncut_wood(length: Text)                   | `{length} of wood is still to cut, and isn't counted.`
   left_behind(logs: Int)                     | `{logs, plural, one {# log costs more to load and haul than it fetches, and is left behind.} other {# logs cost more to load and haul than they fetch, and are left behind.}}`

@@ -141,7 +141,7 @@ pub fn Bill.first_number(self, tree: Size) -> Int { @lines.count(line => line.tr
 pub type Comparison = short(by: Int, percent: Int) | exact | over(by: Int)
 
 pub fn compare(offer: Size, worth: Int) -> Comparison {
-  require offer <= 1_000_000_000_000 and worth >= 0
+  require offer <= 1_000_000_000_000
   claim match result {
     :short(by, percent) => by > 0
       and offer + by == worth

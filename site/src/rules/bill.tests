@@ -39,3 +39,4 @@ expect compare(750, 1000) == :short(250, 75)
 expect compare(999_999, 1_000_000) == :short(1, 99)
 expect compare(1000, 1000) == :exact
 expect compare(1200, 0) == :over(1200)
+expect compare(1200, -300) == :over(1500)

@@ -8,10 +8,10 @@ pub type CostKind = felling | sawing | loading | hauling | papers
 
 pub data Costs {
   felling: Cost = 0,  // For each trunk.
-  sawing: Cost = 0,  // For each cut.
+  sawing: Cost = 0,   // For each cut.
   loading: Cost = 0,  // For each log that's sold.
   hauling: Cost = 0,  // For each cubic metre that's sold.
-  papers: Cost = 0,  // Once for the sale.
+  papers: Cost = 0,   // Once for the sale.
 }
 
 pub fn Costs.rate(self, kind: CostKind) -> Cost {

@@ -1,7 +1,7 @@
 // The proposals that have been found so far, and what a sale comes to once they're taken.
 import ./bill { Bill }
 import ./buyer { Buyer }
-import ./pieces { saw, tally, worth }
+import ./pieces { tally, worth }
 import ./proposal { CutStep, are_at_steps }
 import ./sale { Sale, adopt, proposed }
 import ./stem { Place, Stem }
@@ -15,7 +15,7 @@ spec fn is_proposal(tree: Trunk, terms: Buyer, step: CutStep) -> Bool {
   are_at_steps(tree.cuts, tree.wood.length(), step) and is_unbeaten(tree, terms, step)
 }
 
-// No cuts at these steps would fetch more than the trunk's own.
+// No cuts at these steps would leave her more than the trunk's own.
 spec fn is_unbeaten(tree: Trunk, terms: Buyer, step: CutStep) -> Bool {
   (wood, top) = (tree.wood, tree.wood.length())
   every other: List<Place> {
@@ -55,8 +55,8 @@ pub fn Findings.best_for(self, wood: Stem, terms: Buyer, step: CutStep) -> read 
 // The trunk with the proposed cuts, unless its own are as good or its search hasn't ended.
 pub fn Findings.recut(self, take tree: Trunk, terms: Buyer, step: CutStep) -> Trunk {
   claim result.wood == tree.wood and result.name == tree.name
-  claim result == tree or tally(result, terms).price > tally(tree, terms).price
-  claim saw(result, terms).sum(it => it.price()) == @best_worth(tree, terms, step)
+  claim result == tree or tally(result, terms).worth > tally(tree, terms).worth
+  claim tally(result, terms).worth == @better_worth(tree, terms, step)
   claim result.cuts == tree.cuts or are_at_steps(result.cuts, tree.wood.length(), step)
   claim if @are_for(terms, step) and @has(tree.wood) { is_unbeaten(result, terms, step) }
 
@@ -68,14 +68,14 @@ pub fn Findings.recut(self, take tree: Trunk, terms: Buyer, step: CutStep) -> Tr
 pub fn Findings.recut_all(self, take before: Sale) -> Sale {
   claim result == Sale { ..before, trunks: result.trunks }
   claim result.trunks == before.trunks.map(tree => @recut(tree, before.terms, before.step))
-  claim result.trunks.sum(tree => saw(tree, before.terms).sum(it => it.price()))
-    == before.trunks.sum(tree => @best_worth(tree, before.terms, before.step))
+  claim result.trunks.sum(tree => tally(tree, before.terms).worth)
+    == before.trunks.sum(tree => @better_worth(tree, before.terms, before.step))
 
   Sale { ..before, trunks: before.trunks.map(tree => @recut(tree, before.terms, before.step)) }
 }
 
-// What the sale would fetch if every proposal that's better than her own cuts were taken.
-pub fn Findings.best_price(self, current: Sale) -> Int? {
+// What the sale would be worth if every proposal that's better than her own cuts were taken.
+pub fn Findings.best_worth(self, current: Sale) -> Int? {
   spec is_ready = every tree in current.trunks {
     @are_for(current.terms, current.step) and @has(tree.wood)
   }
@@ -84,25 +84,25 @@ pub fn Findings.best_price(self, current: Sale) -> Int? {
 
   // It's what the log list comes to, once the best cuts are taken on every trunk.
   claim if result is some(total) {
-    total == Bill(@recut_all(current).trunks, current.terms).price
+    total == Bill(@recut_all(current).trunks, current.terms).worth()
   }
 
   // So it's never less than the list as she has marked it.
-  claim if result is some(total) { total >= Bill(current.trunks, current.terms).price }
+  claim if result is some(total) { total >= Bill(current.trunks, current.terms).worth() }
 
   (terms, step) = (current.terms, current.step)
   var total = 0
   for position, tree in current.trunks {
-    invariant total == current.trunks[..position].sum(it => @best_worth(it, terms, step))
+    invariant total == current.trunks[..position].sum(it => @better_worth(it, terms, step))
 
     best = try @best_for(tree.wood, terms, step)
-    total += max(tally(tree, terms).price, tally(best, terms).price)
+    total += max(tally(tree, terms).worth, tally(best, terms).worth)
   }
 
-  total
+  total - terms.costs.papers
 }
 
-spec fn Findings.best_worth(self, tree: Trunk, terms: Buyer, step: CutStep) -> Int {
+spec fn Findings.better_worth(self, tree: Trunk, terms: Buyer, step: CutStep) -> Int {
   own = worth(tree.wood, terms, tree.cuts, tree.wood.length())
   best = @best_for(tree.wood, terms, step) else return own
   max(own, worth(best.wood, terms, best.cuts, best.wood.length()))

@@ -14,9 +14,9 @@ fn searched(current: Sale) -> Findings {
   known
 }
 
-test "the best price takes each trunk's own cuts or the proposal, whichever fetch more" {
+test "the best worth takes each trunk's own cuts or the proposal, whichever fetch more" {
   known = searched(two_trunks())
-  expect known.best_price(two_trunks()) == 1_238_000 + 1_266_000
+  expect known.best_worth(two_trunks()) == 1_238_000 + 1_266_000
   expect known.recut_all(two_trunks()).trunks.map(tree => tree.cuts) == [[250, 500], [250, 491]]
 }
 
@@ -29,11 +29,11 @@ test "nothing is proposed for other wood, other terms or another step" {
     else => changed.step = 25
   }
 
-  expect known.best_price(changed) is none
+  expect known.best_worth(changed) is none
   expect known.recut_all(changed) == changed
 }
 
 test "a sale with no trunks is worth nothing at its best" {
   bare = Sale { terms: plain_buyer() }
-  expect searched(bare).best_price(bare) == 0
+  expect searched(bare).best_worth(bare) == 0
 }

@@ -52,12 +52,25 @@ pub fn piece_between(wood: Stem, terms: Buyer, mark: Place, next_mark: Place) ->
   }
 }
 
-// What the wood up to `top` fetches when it's sawn at these cuts.
+// What the wood up to `top` leaves her after costs, when it's sawn at these cuts.
 pub spec fn worth(wood: Stem, terms: Buyer, cuts: [Place], top: Place) -> Int {
   require 0 < top <= wood.length() and are_cuts_of(cuts, top)
 
-  last = cuts.last() else return piece_between(wood, terms, 0, top).price()
-  worth(wood, terms, cuts[..cuts.size - 1], last) + piece_between(wood, terms, last, top).price()
+  last = cuts.last() else return worth_uncut(wood, terms, top)
+  worth(wood, terms, cuts[..cuts.size - 1], last) + worth_above(wood, terms, last, top)
+}
+
+// The piece at the butt pays for the felling, and each later one for the cut below it.
+pub fn worth_uncut(wood: Stem, terms: Buyer, top: Place) -> Int {
+  require 0 < top <= wood.length()
+
+  piece_between(wood, terms, 0, top).margin(terms.costs) - terms.costs.felling
+}
+
+pub fn worth_above(wood: Stem, terms: Buyer, cut: Place, top: Place) -> Int {
+  require cut < top <= wood.length()
+
+  piece_between(wood, terms, cut, top).margin(terms.costs) - terms.costs.sawing
 }
 
 pub fn saw(tree: Trunk, terms: Buyer) -> List<Piece> {
@@ -70,14 +83,23 @@ pub fn saw(tree: Trunk, terms: Buyer) -> List<Piece> {
   }
 
   claim result.sum(piece => piece.sawdust + piece.length()) == tree.wood.length()
-  claim result.sum(piece => piece.price()) == worth(tree.wood, terms, tree.cuts, tree.wood.length())
+  claim result.sum(piece => piece.margin(terms.costs))
+    == worth(tree.wood, terms, tree.cuts, tree.wood.length())
+      + terms.costs.felling
+      + terms.costs.sawing * tree.cuts.size
 
   var pieces = List<Piece>(), mark: Place = 0
   for index, cut in tree.cuts {
     invariant pieces.size == index and mark == if index == 0 { 0 } else { tree.cuts[index - 1] }
     invariant pieces.sum(piece => piece.sawdust + piece.length()) == mark
-    invariant pieces.sum(piece => piece.price())
-      == if index == 0 { 0 } else { worth(tree.wood, terms, tree.cuts[..index - 1], mark) }
+    invariant pieces.sum(piece => piece.margin(terms.costs))
+      == if index == 0 {
+        0
+      } else {
+        worth(tree.wood, terms, tree.cuts[..index - 1], mark)
+          + terms.costs.felling
+          + terms.costs.sawing * (index - 1)
+      }
 
     pieces.push(piece_between(tree.wood, terms, mark, cut))
     mark = cut
@@ -104,6 +126,8 @@ pub fn tally(tree: Trunk, terms: Buyer) -> Tally {
       - terms.costs.sawing * tree.cuts.size
       - terms.costs.loading * saw(tree, terms).count(it => it.is_log())
       - saw(tree, terms).sum(it => it.hauling(terms.costs))
+
+  claim result.worth == worth(tree.wood, terms, tree.cuts, tree.wood.length())
 
   labour = terms.costs.felling + terms.costs.sawing * tree.cuts.size
   var sums = Tally { logs: 0, sawdust: 0, waste: 0, price: 0, worth: -labour }
@@ -140,9 +164,10 @@ spec fn is_overlong(piece: Piece, terms: Buyer) -> Bool {
   not bands.is_empty() and bands.all(it => terms.scaling.paid_length(piece.length()) > it.longest)
 }
 
-pub data Choice { at: Place, price: Int }
+pub data Choice { at: Place, margin: Int }
 
-// What the two pieces between a pair of marks would fetch, for each step that could divide them.
+// What the two pieces between a pair of marks would leave her, for each step that could divide
+// them. The felling and the sawing are the same wherever the cut goes.
 pub fn payoffs(wood: Stem, terms: Buyer, below: Place, above: Place, step: Size) -> List<Choice> {
   require step > 0 and above <= wood.length()
 
@@ -150,7 +175,7 @@ pub fn payoffs(wood: Stem, terms: Buyer, below: Place, above: Place, step: Size)
   for at in (below / step + 1) * step..above by step {
     lower = piece_between(wood, terms, below, at)
     upper = piece_between(wood, terms, at, above)
-    choices.push(Choice { at, price: lower.price() + upper.price() })
+    choices.push(Choice { at, margin: lower.margin(terms.costs) + upper.margin(terms.costs) })
   }
 
   choices

@@ -43,6 +43,6 @@ test "cuts that are closer than the saw is wide don't take the same wood twice" 
 }
 
 test "a cut's payoff is the price of the pieces on both sides of it" {
-  found = payoffs(plain_stem(), plain_buyer(), 0, 400, 100).map(it => (Int(it.at), it.price))
+  found = payoffs(plain_stem(), plain_buyer(), 0, 400, 100).map(it => (Int(it.at), it.margin))
   expect found == [(100, 384_000 + 284_000), (200, 900_000), (300, 0)]
 }

@@ -1,16 +1,16 @@
-// Finds the most valuable way to saw a trunk, with every cut at a multiple of a step.
+// Finds the way to saw a trunk that leaves her the most, with every cut at a multiple of a step.
 //
 // The best cuts up to some mark are the best cuts up to an earlier mark, and then one more piece.
 // So the search works up from the butt, and keeps the best plan for each mark that it passes.
 import ./buyer { Buyer }
-import ./pieces { piece_between, worth }
+import ./pieces { worth, worth_above, worth_uncut }
 import ./stem { Place, Stem }
 import ./trunk { are_cuts_of }
 
 pub type CutStep = Int where 1 <= it <= 100
 
 // A way to saw the wood from the butt up to `top`.
-data Plan { cuts: List<Place>, top: Place, price: Int }
+data Plan { cuts: List<Place>, top: Place, worth: Int }
 
 pub spec fn are_at_steps(cuts: [Place], top: Place, step: CutStep) -> Bool {
   are_cuts_of(cuts, top) and every cut in cuts { cut % step == 0 }
@@ -20,7 +20,7 @@ pub fn best_cuts(wood: Stem, terms: Buyer, step: CutStep) -> List<Place> {
   spec top = wood.length()
   claim are_at_steps(result, top, step)
 
-  // No other cuts at these steps would fetch more.
+  // No other cuts at these steps would leave her more after costs.
   claim every other: List<Place> {
     if are_at_steps(other, top, step) {
       worth(wood, terms, other, top) <= worth(wood, terms, result, top)
@@ -38,28 +38,28 @@ pub fn best_cuts(wood: Stem, terms: Buyer, step: CutStep) -> List<Place> {
   best_plan(plans, wood, terms, step, wood.length()).cuts
 }
 
-// Of two plans that fetch the same, the one with less sawing wins.
+// Of two plans that leave her the same, the one with less sawing wins.
 fn best_plan(earlier: [Plan], wood: Stem, terms: Buyer, step: CutStep, top: Place) -> Plan {
   proved require 0 < top <= wood.length() and are_best_below(earlier, wood, terms, step, top)
   claim result.top == top and is_best(result, wood, terms, step)
 
-  var best = Plan { cuts: [], top, price: piece_between(wood, terms, 0, top).price() }
+  var best = Plan { cuts: [], top, worth: worth_uncut(wood, terms, top) }
   for index, plan in earlier {
     invariant best.top == top and is_sound(best, wood, terms, step)
-    invariant best.price >= piece_between(wood, terms, 0, top).price()
+    invariant best.worth >= worth_uncut(wood, terms, top)
     invariant every tried in earlier[..index] {
-      best.price >= tried.price + piece_between(wood, terms, tried.top, top).price()
+      best.worth >= tried.worth + worth_above(wood, terms, tried.top, top)
     }
 
-    price = plan.price + piece_between(wood, terms, plan.top, top).price()
-    if price > best.price or (price == best.price and plan.cuts.size + 1 < best.cuts.size) {
-      best = Plan { cuts: plan.cuts + [plan.top], top, price }
+    total = plan.worth + worth_above(wood, terms, plan.top, top)
+    if total > best.worth or (total == best.worth and plan.cuts.size + 1 < best.cuts.size) {
+      best = Plan { cuts: plan.cuts + [plan.top], top, worth: total }
       prove best.cuts[..plan.cuts.size] == plan.cuts
     }
   }
 
   prove every other: List<Place> {
-    if are_at_steps(other, top, step) { worth(wood, terms, other, top) <= best.price }
+    if are_at_steps(other, top, step) { worth(wood, terms, other, top) <= best.worth }
   } by {
     if are_at_steps(other, top, step) { no_better(other, earlier, wood, terms, step, top) }
   }
@@ -79,7 +79,7 @@ proof fn no_better(
   require 0 < top <= wood.length() and are_at_steps(cuts, top, step)
   require are_best_below(earlier, wood, terms, step, top)
   claim cuts.is_empty() or any plan in earlier {
-    worth(wood, terms, cuts, top) <= plan.price + piece_between(wood, terms, plan.top, top).price()
+    worth(wood, terms, cuts, top) <= plan.worth + worth_above(wood, terms, plan.top, top)
   }
 
   if cuts.last() is some(last) {
@@ -88,16 +88,16 @@ proof fn no_better(
   }
 }
 
-// The plan's cuts are at steps, and its price is what they fetch.
+// The plan's cuts are at steps, and its worth is theirs.
 spec fn is_sound(plan: Plan, wood: Stem, terms: Buyer, step: CutStep) -> Bool {
   0 < plan.top <= wood.length()
     and are_at_steps(plan.cuts, plan.top, step)
-    and plan.price == worth(wood, terms, plan.cuts, plan.top)
+    and plan.worth == worth(wood, terms, plan.cuts, plan.top)
 }
 
 spec fn is_best(plan: Plan, wood: Stem, terms: Buyer, step: CutStep) -> Bool {
   is_sound(plan, wood, terms, step) and every other: List<Place> {
-    if are_at_steps(other, plan.top, step) { worth(wood, terms, other, plan.top) <= plan.price }
+    if are_at_steps(other, plan.top, step) { worth(wood, terms, other, plan.top) <= plan.worth }
   }
 }
 

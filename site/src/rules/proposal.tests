@@ -1,3 +1,4 @@
+import ./costs { Costs }
 import ./fixtures { plain_buyer, plain_stem }
 import ./pieces { saw, tally }
 import ./prices { PriceTable }
@@ -60,6 +61,54 @@ test "trying every set of cuts finds no higher price, nor the same with less saw
 
   proposed = best_cuts(wood, terms, 50)
   expect (tally(sawn(wood, proposed), terms).price, -proposed.size) == best
+}
+
+// These are of the size of a log's price, and coarse enough for ties.
+type Tenths = Int where 0 <= it <= 10
+
+// From the ticket's words, and the prices that the buyer would pay if there were no costs.
+fn slow_worth(wood: Stem, cuts: [Place], rates: Costs) -> Int {
+  var total = -rates.felling - rates.sawing * cuts.size
+  for piece in saw(sawn(wood, cuts), plain_buyer()) {
+    :log(log) = piece.verdict else continue
+    delivery = rates.loading + rates.hauling * log.volume / 10_000
+    if log.price >= delivery { total += log.price - delivery }
+  }
+
+  total
+}
+
+test "with costs, trying every set of cuts finds no higher worth, nor the same with less sawing" (
+  girths: (Girth, Girth, Girth),
+  flaws: List<Flaw>,
+  shares: [Tenths; 4],
+) {
+  set_time_limit(120s)
+  rates = Costs {
+    felling: shares[0] * 100_000,
+    sawing: shares[1] * 20_000,
+    loading: shares[2] * 50_000,
+    hauling: shares[3] * 500_000,
+  }
+
+  (wood, terms) = (flawed_stem(girths, flaws), Buyer { ..plain_buyer(), costs: rates })
+  var ways: List<List<Place>> = [[]]
+  for place in 50..473 by 50 { ways += ways.map(cuts => cuts + [place]) }
+  best = ways.map(cuts => (slow_worth(wood, cuts, rates), -cuts.size)).max()
+  proposed = best_cuts(wood, terms, 50)
+  expect (slow_worth(wood, proposed, rates), -proposed.size) == best
+  expect tally(sawn(wood, proposed), terms).worth == slow_worth(wood, proposed, rates)
+}
+
+test "a cut that gains just what it costs isn't made" {
+  // The best cut gives one log of 2.50 m, which is 0.188 m³ at 6 million.
+  wood = Stem(300, 1000, 1000)
+  var terms = plain_buyer()
+  terms.prices.remove_band(0)
+  terms.costs.sawing = 1_128_000
+  expect best_cuts(wood, terms, 50).is_empty()
+  terms.costs.sawing -= 1
+  expect best_cuts(wood, terms, 50).size == 1
 }
 
 test "every proposed log has a length that the buyer takes" (

@@ -87,12 +87,12 @@ pub fn proposed(wood: Stem, terms: Buyer, step: CutStep) -> Trunk {
 
 // The grower's own cuts may lie between the steps, so they can beat the proposal. Then they stay.
 pub fn adopt(edit tree: Trunk, best: Trunk, terms: Buyer) {
-  claim tally(tree, terms).price >= tally(old tree, terms).price
-  claim if tree.wood == best.wood { tally(tree, terms).price >= tally(best, terms).price }
+  claim tally(tree, terms).worth >= tally(old tree, terms).worth
+  claim if tree.wood == best.wood { tally(tree, terms).worth >= tally(best, terms).worth }
   claim tree.wood == old tree.wood and tree.name == old tree.name
-  claim tree == old tree or tally(tree, terms).price > tally(old tree, terms).price
+  claim tree == old tree or tally(tree, terms).worth > tally(old tree, terms).worth
 
-  if tree.wood == best.wood and tally(best, terms).price > tally(tree, terms).price {
+  if tree.wood == best.wood and tally(best, terms).worth > tally(tree, terms).worth {
     tree.set_cuts(best.cuts)
   }
 }

@@ -1,11 +1,18 @@
 // What her costs do to the example, on every screen and on paper.
-import test_tabs { BrowserTab, css }
-import ../helpers { enter_cost, open_example, said_on_paper, said_on_screen, table_rows }
+import test_tabs { BrowserTab, css, open_tab }
+import ../helpers {
+  cost_labels, cut_marks, enter, enter_cost, enter_usual_costs, open_example, open_sale, plain_sale,
+  said_on_paper, said_on_screen, table_rows,
+}
 import ../rules/costs { Costs }
 import ../rules/fixtures { usual_costs }
+import ../rules/sale { Sale }
 
 with test_tabs
 
+const finding = css(".best-cuts .outcome")
+
+fn figures(tab: BrowserTab) -> List<Text> { tab.texts(css(".offer strong")) }
 fn totals(tab: BrowserTab) -> List<Text> { tab.texts(css(".totals dt, .totals dd")) }
 
 test "a log that just pays its way is sold, and a rupiah more leaves it behind" {
@@ -39,7 +46,8 @@ test "a log that just pays its way is sold, and a rupiah more leaves it behind" 
 test "when every log is left behind, the offer is still checked, and no price is said to be missing" {
   tab = open_example(Costs { loading: 2_000_000 })
   said = said_on_screen(tab)
-  expect said.starts_with("The offer is Rp 4,000,000 more than these logs are worth")
+  expect said.starts_with("The offer is Rp 4,000,000 more than these logs are worth after costs.")
+  expect figures(tab) == ["Rp 0", "Rp 182,800"]
   expect said.contains(" 11 logs cost more to load and haul than they fetch, and are left behind.")
   tab.click("Log list")
   expect tab.is_visible("No log is worth hauling.")
@@ -89,4 +97,95 @@ test "hauling is rounded log by log, and a cost of 0 has no line" {
   tab.click("Log list")
   expect tab.texts(css(".totals dd"))
     == ["Rp 3,247,125", "Rp 347,992", "Rp 2,899,133", "Rp 4,000,000"]
+}
+
+test "with every cost typed as 0, the verdicts and the paper say nothing of costs" {
+  set_time_limit(120s)
+  tab = open_tab("/")
+  tab.click("Buyer's table")
+  for label in cost_labels { enter(tab, label, "0") }
+  expect figures(tab) == ["Rp 3,247,125", "Rp 5,380,110"]
+  for name in ["Trunks", "Log list"] {
+    tab.click(name)
+    expect not tab.screen().lower_ascii().contains("cost")
+  }
+}
+
+test "the offer is set against the worth after costs, on the screen and on paper" {
+  set_time_limit(120s)
+  tab = open_example(usual_costs)
+  expect tab.texts(css(".offer :is(.marked, .best) > :is(span, strong)")) == [
+    "Your 11 logs as marked, 1.044 m³, after costs",
+    "Rp 2,039,525",
+    "With the best cuts, after costs",
+    "Rp 4,060,835",
+  ]
+
+  said = "The offer is Rp 1,960,475 more than these logs are worth after costs."
+    + " Better cuts would add Rp 2,021,310."
+  expect said_on_screen(tab) == said and said_on_paper(tab) == said
+  enter(tab, "The offer", "2039525")
+  expect said_on_screen(tab).starts_with("The offer is just what these logs are worth after costs.")
+}
+
+test "the green bars peak where a cut leaves her the most" {
+  (rates, peak) = each((Costs {}, 640), (usual_costs, 450))
+  tab = open_example(rates)
+  tab.click(css(".tile", showing: "Tegalan"))
+  tab.focus("Cut 3")
+  expect tab.attribute(css(".payoff .peak"), "x") == "{peak - 5}"
+}
+
+test "the best cuts follow the costs" {
+  set_time_limit(120s)
+  tab = open_tab("/")
+  tab.click("Use the best cuts on every trunk")
+  enter_usual_costs(tab)
+  expect figures(tab) == ["Rp 4,046,510", "Rp 4,060,835"]
+  expect said_on_screen(tab).starts_with("The offer is Rp 46,510 short.")
+  expect said_on_screen(tab).ends_with(" Better cuts would add Rp 14,325.")
+  expect tab.texts(css(".best-cuts li")) == ["0.40", "3.50", "5.60", "9.00"]
+  expect tab.has_text(finding, "Rp 2,686,025 after costs, which is ")
+  tab.click("Use the best cuts on every trunk")
+  expect said_on_screen(tab)
+    == "The offer is Rp 60,835 short. It pays 98% of what these logs are worth after costs."
+  tab.click("Log list")
+  lines = totals(tab)
+  expect lines[0].starts_with("11 logs") and lines[1] == "Rp 5,327,635"
+  expect lines[4] == "Sawing, 10 cuts × Rp 10,000" and lines[13] == "Rp 4,060,835"
+}
+
+test "a proposal with no cuts can be taken, if sawing costs more than it brings in" {
+  tab = open_example(Costs { sawing: 1_000_000 })
+  tab.click(css(".tile", showing: "Kali"))
+  expect tab.texts(css(".tile .price")).last() == "−Rp 2,599,275"
+  expect tab.texts(finding) == ["Rp 0 after costs, which is Rp 2,599,275 more than your cuts."]
+  tab.click("Use these cuts")
+  expect cut_marks(tab).is_empty() and tab.texts(css(".tile .price")).last() == "Rp 0"
+  expect tab.texts(finding)
+    == ["No cuts at these steps would fetch more than they cost to saw, load and haul."]
+}
+
+test "a worth of Rp 0 isn't taken to mean that nothing sells, nor a loss that something does" {
+  var even = Sale { ..plain_sale(), step: 50 }
+  even.trunks[0].set_cuts([250, 491])
+  even.terms.costs.felling = 1_266_000
+  tab = open_sale(even)
+  expect figures(tab) == ["Rp 0", "Rp 0"] and tab.is_disabled("Use these cuts")
+  expect tab.texts(finding)
+    == ["Your cuts beat the best at these steps, which would leave −Rp 28,000 after costs."]
+  tab.type("Kind of a new defect", "Heart rot")
+  tab.type("Start of a new defect", "0")
+  enter(tab, "End of a new defect", "6")
+  expect tab.texts(finding) == ["No cuts at these steps give a log that the buyer has a price for."]
+}
+
+test "the worth follows a cost that's cleared, and its Undo, and outlasts a reload" {
+  tab = open_example(usual_costs)
+  enter_cost(tab, "Felling", "")
+  expect figures(tab) == ["Rp 2,264,525", "Rp 4,285,835"]
+  tab.click("Undo")
+  expect figures(tab) == ["Rp 2,039,525", "Rp 4,060,835"]
+  tab.reload()
+  expect figures(tab) == ["Rp 2,039,525", "Rp 4,060,835"]
 }

@@ -11,9 +11,9 @@ import ./annotations { ProposedLogs }
 import ./picture { Picture, percent_along }
 
 // `best` is none while the search is still going.
-pub view BestCuts(best: Trunk?, own_price: Int) {
-  live price = best.map(tree => tally(tree, store.terms).price)
-  live is_better = @price is some(price) and price > own_price
+pub view BestCuts(best: Trunk?, own_worth: Int) {
+  live worth = best.map(tree => tally(tree, store.terms).worth)
+  live is_better = @worth is some(worth) and worth > own_worth
 
   <section class="best-cuts" class.better={@is_better}>
     <header>
@@ -23,7 +23,7 @@ pub view BestCuts(best: Trunk?, own_price: Int) {
           for step in cut_steps { <option value={step}>"{step} cm"</option> }
         </select>
       </label>
-      <p class="outcome">{outcome(@price, own_price)}</p>
+      <p class="outcome">{outcome(@worth, own_worth)}</p>
       <button class="primary" disabled={not @is_better} on.click={proposals.use_for_selected()}>
         <Icon name={icons.sparkles}/>
         {say(:use_these_cuts)}
@@ -47,12 +47,27 @@ view Proposal(tree: Trunk) {
   </ol>
 }
 
-fn outcome(found: Int?, own_price: Int) -> Text {
-  best_price = found else return say(:searching)
-  if best_price > own_price {
-    return say(:best_gains(rupiah(best_price), rupiah(best_price - own_price)))
+fn outcome(found: Int?, own_worth: Int) -> Text {
+  best = found else return say(:searching)
+  (figure, rates) = (rupiah(best), store.terms.costs)
+  if best > own_worth {
+    gain = rupiah(best - own_worth)
+    return say(
+      if store.has_costs {
+        :best_gains_after_costs(figure, gain)
+      } else {
+        :best_gains(figure, gain)
+      }
+    )
   }
 
-  if own_price == 0 { return say(:nothing_sells) }
-  say(if best_price == own_price { :already_best } else { :better_than_steps(rupiah(best_price)) })
+  // No cuts bring in anything. If a log has costs of its own, that needn't be for want of a price.
+  if own_worth == -rates.felling {
+    return say(
+      if rates.sawing + rates.loading + rates.hauling > 0 { :nothing_pays } else { :nothing_sells }
+    )
+  }
+
+  if best == own_worth { return say(:already_best) }
+  say(if store.has_costs { :better_after_costs(figure) } else { :better_than_steps(figure) })
 }

@@ -113,7 +113,7 @@ view Totals() {
         <dd>{rupiah(amount)}</dd>
       }
       // Without this, a list that's printed too soon would read as if no cuts were better.
-      if proposals.best_price is none {
+      if proposals.best_worth is none {
         <dt>{say(:worth_at_best)}</dt>
         <dd>{say(:searching)}</dd>
       }

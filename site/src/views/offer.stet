@@ -7,11 +7,11 @@ import ../wording { band_range, cubic_metres, listing, metres, rupiah }
 import ../words { say }
 import ./inputs { NumberField }
 
-live gain = (proposals.best_price else store.log_list.price) - store.log_list.price
+live gain = (proposals.best_worth else store.log_list.worth()) - store.log_list.worth()
 
 pub view OfferPanel() {
-  live worth = store.log_list.price
-  live best = proposals.best_price
+  live worth = store.log_list.worth()
+  live best = proposals.best_worth
   live offer = store.saved.offer
 
   // The three bars share a scale.
@@ -38,12 +38,16 @@ pub view OfferPanel() {
             cubic_metres(store.log_list.volume(), store.terms.scaling),
           )
         )}
+        if store.has_costs { ", {say(:after_costs)}" }
       </span>
       <strong>{rupiah(@worth)}</strong>
       <Bar amount={@worth} highest={@highest}/>
     </div>
     <div class="figure best">
-      <span>{say(:worth_at_best)}</span>
+      <span>
+        {say(:worth_at_best)}
+        if store.has_costs { ", {say(:after_costs)}" }
+      </span>
       <strong>
         if @best is some(best) { {rupiah(best)} } else { {say(:searching)} }
       </strong>
@@ -71,9 +75,10 @@ pub view OfferPanel() {
   </section>
 }
 
+// A worth that's below zero has no bar.
 view Bar(amount: Int, highest: Int) {
   <div class="bar">
-    <div style.width="{(100.0 * F64(amount) / F64(highest)).round_to(1)}%"></div>
+    <div style.width="{(100.0 * F64(max(amount, 0)) / F64(highest)).round_to(1)}%"></div>
   </div>
 }
 
@@ -90,9 +95,12 @@ fn comparison() -> Text? {
     return say(:no_logs_to_compare)
   }
 
-  say(match compare(try store.saved.offer, store.log_list.price) {
+  say(match compare(try store.saved.offer, store.log_list.worth()) {
+    :short(by, percent) if store.has_costs => :short_after_costs(rupiah(by), percent)
     :short(by, percent) => :offer_short(rupiah(by), percent)
+    :exact if store.has_costs => :exact_after_costs
     :exact => :offer_exact
+    :over(by) if store.has_costs => :over_after_costs(rupiah(by))
     :over(by) => :offer_over(rupiah(by))
   })
 }

@@ -44,7 +44,7 @@ pub view Workbench(tree: Trunk) {
       </div>
     </div>
     <LengthSum sums={@sums} wood={tree.wood}/>
-    <BestCuts best={proposals.for_selected} own_price={@sums.price}/>
+    <BestCuts best={proposals.for_selected} own_worth={@sums.worth}/>
   </section>
 }
 
