@@ -130,6 +130,7 @@
   "site/src/words.Say.unpriced: {pieces, plural, one {# piece has} other {# pieces have}} no price in the table.": "{pieces, plural, other {# bagian}} tidak ada harganya di tabel.",
   "site/src/words.Say.uncut_wood: {length} of wood is still to cut, and isn't counted.": "{length} kayu masih perlu dipotong, dan belum dihitung.",
   "site/src/words.Say.left_behind: {logs, plural, one {# log costs more to load and haul than it fetches, and is left behind.} other {# logs cost more to load and haul than they fetch, and are left behind.}}": "{logs, plural, other {# gelondong}} ditinggal, karena biaya muat dan angkutnya melebihi harganya.",
+  "site/src/words.Say.losing_trunks: {trunks, plural, one {# trunk costs more than it fetches.} other {# trunks cost more than they fetch.}}": "{trunks, plural, other {# batang}} biayanya melebihi hasilnya.",
   "site/src/words.Say.better_cuts_add: Better cuts would add {gain}.": "Potongan yang lebih baik menambah {gain}.",
   "site/src/words.Say.use_all_best_cuts: Use the best cuts on every trunk": "Pakai potongan terbaik di semua batang",
   "site/src/words.Say.steps_miss: Steps of {step} cm miss logs of {lengths}, so finer steps may fetch more.": "Kelipatan {step} cm melewatkan gelondong {lengths}, jadi kelipatan yang lebih kecil mungkin lebih untung.",

@@ -124,6 +124,7 @@ pub table Say                                | text: Literal? {
   unpriced(pieces: Int)                      | `{pieces, plural, one {# piece has} other {# pieces have}} no price in the table.`
   uncut_wood(length: Text)                   | `{length} of wood is still to cut, and isn't counted.`
   left_behind(logs: Int)                     | `{logs, plural, one {# log costs more to load and haul than it fetches, and is left behind.} other {# logs cost more to load and haul than they fetch, and are left behind.}}`
+  losing_trunks(trunks: Int)                 | `{trunks, plural, one {# trunk costs more than it fetches.} other {# trunks cost more than they fetch.}}`
   better_cuts_add(gain: Text)                | `Better cuts would add {gain}.`
   use_all_best_cuts                          | `Use the best cuts on every trunk`
   steps_miss(step: Int, lengths: Text)       | `Steps of {step} cm miss logs of {lengths}, so finer steps may fetch more.`

@@ -64,6 +64,8 @@ pub fn Sale.logs_left_behind(self) -> Int {
   @trunks.sum(tree => saw(tree, @terms).count(piece => piece.verdict == :waste(:not_worth_hauling)))
 }
 
+pub fn Sale.losing_trunks(self) -> Int { @trunks.count(tree => tally(tree, @terms).worth < 0) }
+
 pub fn Sale.uncut_length(self) -> Int { @trunks.sum(tree => still_to_cut(tree, @terms)) }
 
 pub fn Sale.has_trunk_named(self, name: Str) -> Bool { @trunks.any(tree => tree.name == name) }

@@ -1,5 +1,5 @@
 // What her costs do to the example, on every screen and on paper.
-import test_tabs { BrowserTab, css, open_tab }
+import test_tabs { BrowserTab, becomes_true, css, open_tab }
 import ../helpers {
   cost_labels, cut_marks, enter, enter_cost, enter_usual_costs, open_example, open_sale, plain_sale,
   said_on_paper, said_on_screen, table_rows,
@@ -14,6 +14,10 @@ const finding = css(".best-cuts .outcome")
 
 fn figures(tab: BrowserTab) -> List<Text> { tab.texts(css(".offer strong")) }
 fn totals(tab: BrowserTab) -> List<Text> { tab.texts(css(".totals dt, .totals dd")) }
+
+fn bar_widths(tab: BrowserTab) -> List<F64> {
+  ["asked", "marked", "best"].map(name => tab.bounding_box(css(".{name} .bar div")).width)
+}
 
 test "a log that just pays its way is sold, and a rupiah more leaves it behind" {
   set_time_limit(120s)
@@ -69,11 +73,33 @@ test "each trunk's figure is its worth, and is said to be after costs" {
   expect tab.texts(css(".plan h4")) == figures
 }
 
-test "a trunk that costs more than it fetches has a minus sign" {
+test "a trunk that costs more than it fetches is counted, and a loss has a minus sign and no bar" {
+  set_time_limit(120s)
   tab = open_example(Costs { felling: 500_000 })
   expect tab.texts(css(".tile .price")).last() == "−Rp 99,275"
+  expect figures(tab)[0] == "Rp 1,747,125" and bar_widths(tab).all(width => width > 0.0)
+  expect said_on_screen(tab).contains(" 1 trunk costs more than it fetches.")
+
+  enter_cost(tab, "Papers and other costs", "4000000")
+  expect figures(tab) == ["−Rp 2,252,875", "−Rp 119,890"]
+  expect becomes_true(5s, () => bar_widths(tab)[1..] == [0.0, 0.0]) and bar_widths(tab)[0] > 0.0
+  said = "The offer is Rp 6,252,875 more than these logs are worth after costs."
+    + " 1 trunk costs more than it fetches. Better cuts would add Rp 2,132,985."
+  expect said_on_screen(tab) == said and said_on_paper(tab) == said
   tab.click("Log list")
   expect tab.texts(css(".plan h4")).last() == "Kali −Rp 99,275 after costs"
+  expect totals(tab)[6..8] == ["Worth after costs", "−Rp 2,252,875"]
+}
+
+test "a trunk that just breaks even isn't warned of, and every one that loses is" {
+  (felling, warning) = each(
+    (400_725, ""),
+    (400_726, " 1 trunk costs more than it fetches."),
+    (2_000_000, " 3 trunks cost more than they fetch."),
+  )
+
+  tab = open_example(Costs { felling })
+  expect said_on_screen(tab).ends_with("after costs.{warning} Better cuts would add Rp 2,132,985.")
 }
 
 test "the list shows its working, from the logs' total down to the offer" {

@@ -55,7 +55,7 @@ pub view OfferPanel() {
     </div>
     <footer>
       <p>
-        <b>{in_turn([comparison() else say(:no_offer), unpriced(), uncut(), left_behind()])}</b>
+        <b>{in_turn([comparison() else say(:no_offer), unpriced(), uncut(), left_behind(), losing()])}</b>
         if better_cuts() is some(sentence) { " {sentence}" }
       </p>
       if @gain > 0 {
@@ -84,7 +84,7 @@ view Bar(amount: Int, highest: Int) {
 
 // The paper says all that the panel does, except that it doesn't ask for an offer.
 pub fn printed_verdict() -> Text {
-  in_turn([comparison(), unpriced(), uncut(), left_behind(), better_cuts(), missed_lengths()])
+  in_turn([comparison(), unpriced(), uncut(), left_behind(), losing(), better_cuts(), missed_lengths()])
 }
 
 fn in_turn(sentences: [Text?]) -> Text { sentences.filter_map(it => it).join(" ") }
@@ -118,6 +118,11 @@ fn uncut() -> Text? {
 
 fn left_behind() -> Text? {
   if store.logs_left_behind > 0 { say(:left_behind(store.logs_left_behind)) } else { none }
+}
+
+fn losing() -> Text? {
+  trunks = store.shown.losing_trunks()
+  if trunks > 0 { say(:losing_trunks(trunks)) } else { none }
 }
 
 fn better_cuts() -> Text? {
