@@ -1,5 +1,5 @@
 // What her costs do to the example, on every screen and on paper.
-import test_tabs { BrowserTab, becomes_true, css, open_tab }
+import test_tabs { BrowserTab, becomes_true, css, open_tab, role }
 import ../helpers {
   cost_labels, cut_marks, enter, enter_cost, enter_usual_costs, open_example, open_sale, plain_sale,
   said_on_paper, said_on_screen, table_rows,
@@ -214,4 +214,55 @@ test "the worth follows a cost that's cleared, and its Undo, and outlasts a relo
   expect figures(tab) == ["Rp 2,039,525", "Rp 4,060,835"]
   tab.reload()
   expect figures(tab) == ["Rp 2,039,525", "Rp 4,060,835"]
+}
+
+// Some logs are sold and some left behind, and every trunk makes a large loss.
+const ruinous_costs = Costs {
+  felling: 100_000_000,
+  sawing: 100_000_000,
+  loading: 45_000,
+  hauling: 1_200_000,
+  papers: 100_000_000,
+}
+
+test "in Indonesian, the costs and their warnings are too" {
+  tab = open_example(ruinous_costs)
+  tab.click("Bahasa Indonesia")
+  expect figures(tab)[0] == "−Rp 1.398.360.050"
+  expect said_on_screen(tab).starts_with(
+    "Tawaran lebih tinggi Rp 1.402.360.050 daripada nilai gelondong ini setelah biaya."
+      + " 6 gelondong ditinggal, karena biaya muat dan angkutnya melebihi harganya."
+      + " 3 batang biayanya melebihi hasilnya."
+  )
+
+  expect table_rows(tab)[4].ends_with("Tak layak angkut")
+  tab.click("Tabel pembeli")
+  expect tab.value("Angkut") == "1.200.000"
+  tab.click("Daftar kayu")
+  expect tab.texts(css(".totals dt"))[1..7] == [
+    "Tebang, 3 batang × Rp 100.000.000",
+    "Gergaji, 10 potongan × Rp 100.000.000",
+    "Muat, 5 gelondong × Rp 45.000",
+    "Angkut, 0,644 m³ × Rp 1.200.000 Dibulatkan ke bawah ke rupiah, per gelondong.",
+    "Surat dan biaya lain, 1 penjualan × Rp 100.000.000",
+    "Nilai setelah biaya",
+  ]
+}
+
+test "the costs fit a phone and A4 paper, in either language" {
+  set_time_limit(120s)
+  tab = open_example(ruinous_costs)
+  tab.resize(360, 800)
+  names = each(["Trunks", "Buyer's table", "Log list"], ["Batang", "Tabel pembeli", "Daftar kayu"])
+  if names[0] == "Batang" { tab.click("Bahasa Indonesia") }
+  parts =
+    css("html, .log-table, .offer .figure, .tile, .costs :is(label, input), .totals, .plan h4")
+  for name in names {
+    tab.click(role(:tab, name))
+    expect not tab.overflows_horizontally(parts)
+  }
+
+  tab.resize(642, 970)
+  tab.set_printing(true)
+  expect not tab.overflows_horizontally(parts)
 }

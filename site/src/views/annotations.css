@@ -12,7 +12,7 @@
 }
 .class, .price { font-weight: 650 }
 .sizes, .waste { color: var(--muted-foreground); font-size: 0.8rem }
-.waste + .sizes { text-align: center; white-space: normal }
+.left-behind { text-align: center; white-space: normal }
 .price { font-variant-numeric: tabular-nums }
 
 @container (width < 124px) {

@@ -1,7 +1,9 @@
 import test_tabs { BrowserTab, css, open_tab }
 import ../helpers {
-  cut_marks, middle_trunk, open_middle_trunk, open_sale, plain_sale, table_rows, worth,
+  cut_marks, middle_trunk, open_example, open_middle_trunk, open_sale, plain_sale, table_rows,
+  worth,
 }
+import ../rules/costs { Costs }
 import ../rules/sale { Sale }
 import ../rules/stem { Defect }
 
@@ -79,6 +81,19 @@ test "the trunk stays under the pointer when a drag leaves wood still to cut" {
   tab.pointer_down()
   point(tab, 0.0, length: 1000.0)
   expect tab.has_text(css(".offer"), "still to cut")
+  expect tab.bounding_box(css(".cutter")).y == before
+}
+
+test "the trunk stays under the pointer when a drag leaves a log behind" {
+  tab = open_example(Costs { hauling: 1_200_000 })
+  tab.resize(each(390, 1280), 1400)
+  tab.click(css(".tile", showing: "Tegalan"))
+  before = tab.bounding_box(css(".cutter")).y
+  expect not tab.has_text(css(".offer"), "left behind")
+  point(tab, 210.0, length: 820.0)
+  tab.pointer_down()
+  point(tab, 310.0, length: 820.0)
+  expect tab.has_text(css(".offer"), "left behind")
   expect tab.bounding_box(css(".cutter")).y == before
 }
 

@@ -12,9 +12,9 @@ time { color: var(--muted-foreground) }
 .totals { display: grid; justify-content: end; gap: 0.4rem; break-inside: avoid; text-align: end }
 dl { display: grid; grid-template-columns: 1fr auto; align-items: baseline; gap: 0.2rem 2rem; margin: 0 }
 dd { margin: 0; font-size: 1.25rem; font-weight: 700; font-variant-numeric: tabular-nums }
-.charge { font-size: 0.9rem; font-weight: 400 }
+dd.charge { font-size: 0.9rem; font-weight: 400 }
 .charge span { display: inline-block }
-.charge small { display: block; color: var(--muted-foreground) }
+.charge small { display: block }
 .totals p { margin: 0; padding-top: 0.4rem; border-top: 3px double var(--foreground); font-weight: 600 }
 
 .plan { display: grid; gap: 0 2rem; padding-top: 0.6rem; border-top: 1px solid var(--border); break-inside: avoid }
@@ -28,6 +28,12 @@ dd { margin: 0; font-size: 1.25rem; font-weight: 700; font-variant-numeric: tabu
 .small-print p, .small-print ul { margin: 0 0 0.15rem; padding: 0; color: var(--muted-foreground); font-size: 0.8rem }
 .small-print li { display: inline }
 .small-print li + li::before { content: " · " }
+
+/* A phone has no room for a cost's working beside its amount. */
+@media screen and (width < 30rem) {
+  .charge { grid-column: 1 / -1 }
+  dd.charge { margin-top: -0.2rem }
+}
 
 @media print {
   .sheet { display: block; padding: 0; border: 0; border-radius: 0; box-shadow: none; print-color-adjust: exact }

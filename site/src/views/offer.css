@@ -28,6 +28,7 @@ p { flex: 1; margin: 0; line-height: 1.3 }
 /* There's room to spare, or the trunk would jump under the pointer as the button or a warning comes
    and goes. */
 footer { min-height: 2.6rem }
+.with-costs { min-height: 3.6rem }
 footer button { border-color: transparent; background: #a9e5b4; color: #0e2b1c }
 
 .missed { padding-top: 0.6rem; border-top: 1px solid #ffffff33; color: #f3c46f; font-weight: 700 }
@@ -41,6 +42,7 @@ footer button { border-color: transparent; background: #a9e5b4; color: #0e2b1c }
   .bar { grid-column: 1 / -1; height: 4px }
   footer, .missed { flex-direction: column; align-items: stretch; font-size: 0.9rem }
   footer { min-height: 6.8rem; margin-top: 0.3rem }
+  .with-costs { min-height: 9.2rem }
 }
 
 @media print { .offer { display: none } }

@@ -53,7 +53,7 @@ pub view OfferPanel() {
       </strong>
       <Bar amount={@best else 0} highest={@highest}/>
     </div>
-    <footer>
+    <footer class.with-costs={store.has_costs}>
       <p>
         <b>{in_turn([comparison() else say(:no_offer), unpriced(), uncut(), left_behind(), losing()])}</b>
         if better_cuts() is some(sentence) { " {sentence}" }
