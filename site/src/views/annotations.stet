@@ -31,7 +31,9 @@ pub view PieceLabels(wood: Stem, pieces: [Piece], terms: Buyer, first_number: In
           <div class="waste">
             {say(if why == :too_long { :still_to_cut } else { :waste })}
           </div>
-          <div class="sizes" class.left-behind={why == :not_worth_hauling}>"{metres(piece.length())} · {refusal_reason(why)}"</div>
+          <div class="sizes" class.left-behind={why == :not_worth_hauling}>
+            "{metres(piece.length())} · {refusal_reason(why)}"
+          </div>
         }
       </li>
     }

@@ -6,10 +6,10 @@ import ../rules/entry { Quantity }
 import ../words { Say, say }
 
 table unit(quantity: Quantity) -> Str {
-  :place or :length   => "m"
-  :girth or :diameter => "cm"
-  :percent            => "%"
-  :rate or :offer or :cost     => "Rp"
+  :place or :length        => "m"
+  :girth or :diameter      => "cm"
+  :percent                 => "%"
+  :rate or :offer or :cost => "Rp"
 }
 
 // Only rupiah have their thousands set off, since a girth of "1,000" wouldn't read back.

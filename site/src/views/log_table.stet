@@ -85,7 +85,12 @@ fn columns(shows_trunk: Bool) -> List<data_table.Column> {
   ]
 }
 
-pub view LogTable(rows: List<Row>, label: Str, shows_trunk: Bool = false, has_left_behind: Bool = false) {
+pub view LogTable(
+  rows: List<Row>,
+  label: Str,
+  shows_trunk: Bool = false,
+  has_left_behind: Bool = false,
+) {
   live table = data_table.table(rows, row => row.id, columns(shows_trunk), is_paged: false)
 
   <data_table.Table

@@ -55,7 +55,15 @@ pub view OfferPanel() {
     </div>
     <footer class.with-costs={store.has_costs}>
       <p>
-        <b>{in_turn([comparison() else say(:no_offer), unpriced(), uncut(), left_behind(), losing()])}</b>
+        <b>
+          {in_turn([
+            comparison() else say(:no_offer),
+            unpriced(),
+            uncut(),
+            left_behind(),
+            losing(),
+          ])}
+        </b>
         if better_cuts() is some(sentence) { " {sentence}" }
       </p>
       if @gain > 0 {
@@ -84,7 +92,9 @@ view Bar(amount: Int, highest: Int) {
 
 // The paper says all that the panel does, except that it doesn't ask for an offer.
 pub fn printed_verdict() -> Text {
-  in_turn([comparison(), unpriced(), uncut(), left_behind(), losing(), better_cuts(), missed_lengths()])
+  in_turn([
+    comparison(), unpriced(), uncut(), left_behind(), losing(), better_cuts(), missed_lengths(),
+  ])
 }
 
 fn in_turn(sentences: [Text?]) -> Text { sentences.filter_map(it => it).join(" ") }
