@@ -1,7 +1,7 @@
 // The numbered list of all the logs in a sale, and the costs that come off their total.
 import ./buyer { Buyer, Log, Verdict }
 import ./costs { Cost, CostKind, Costs }
-import ./pieces { Piece, saw, tally }
+import ./pieces { Piece, dearer_is_never_better, saw, trunk_worth }
 import ./stem { Place }
 import ./trunk { Trunk }
 
@@ -40,37 +40,85 @@ pub fn Bill.new(trunks: [Trunk], terms: Buyer) -> Bill {
   }
 
   claim every charge in result.charges {
-    charge.rate == terms.costs.rate(charge.kind) and is_due(charge, trunks, result.lines)
+    charge.rate == terms.costs.rate(charge.kind)
+      and is_due(charge, trunks, result.lines, terms.costs)
   }
 
   // What they leave is the sum of the trunks' worth, less the papers.
-  claim result.worth() == trunks.sum(tree => tally(tree, terms).worth) - terms.costs.papers
-  claim result.charges.sum(it => it.amount) + result.worth() == result.price
+  claim result.worth() == trunks.sum(tree => trunk_worth(tree, terms)) - terms.costs.papers
 
   // So costs never add to the worth, and with none it's the logs' total.
   claim result.worth() <= result.price
   claim if not terms.costs.are_any() { result.worth() == result.price }
 
   var bill = Bill { lines: [], price: 0, charges: [] }
-  for position, tree in trunks { bill.add_logs(position, saw(tree, terms)) }
+  for position, tree in trunks {
+    invariant bill.lines.map(listed) == logs_of_all(trunks[..position], terms)
+    invariant bill.price - all_costs(trunks[..position], bill.lines, terms.costs)
+      == trunks[..position].sum(it => trunk_worth(it, terms)) - terms.costs.papers
+    invariant every line in bill.lines {
+      line.tree < position
+        and line.from <= line.to <= trunks[line.tree].wood.length()
+        and terms.appraise(trunks[line.tree].wood, line.from, line.to) == :log(line.log)
+    }
+
+    proof margins_add_up(saw(tree, terms), terms.costs)
+    bill.add_logs(position, saw(tree, terms))
+  }
 
   bill.charges = charges_for(trunks, bill.lines, terms.costs)
   bill
 }
 
-spec fn is_due(charge: Charge, trunks: [Trunk], lines: [Line]) -> Bool {
+spec fn is_due(charge: Charge, trunks: [Trunk], lines: [Line], rates: Costs) -> Bool {
   is_multiplied = charge.amount == charge.rate * charge.quantity
   match charge.kind {
     :felling => charge.quantity == trunks.size and is_multiplied
     :sawing => charge.quantity == trunks.sum(tree => tree.cuts.size) and is_multiplied
     :loading => charge.quantity == lines.size and is_multiplied
     :hauling => charge.quantity == lines.sum(line => line.log.volume)
-      and charge.amount == lines.sum(line => charge.rate * line.log.volume / 10_000)
+      and charge.amount == all_hauling(lines, rates)
     :papers => charge.quantity == 1 and is_multiplied
   }
 }
 
+spec fn all_hauling(lines: [Line], rates: Costs) -> Int {
+  lines.sum(line => rates.hauling * line.log.volume / 10_000)
+}
+
+spec fn all_costs(trunks: [Trunk], lines: [Line], rates: Costs) -> Int {
+  rates.felling * trunks.size
+    + rates.sawing * trunks.sum(tree => tree.cuts.size)
+    + rates.loading * lines.size
+    + all_hauling(lines, rates)
+    + rates.papers
+}
+
+proof fn margins_add_up(pieces: [Piece], rates: Costs) {
+  claim pieces.sum(it => it.margin(rates))
+    == pieces.sum(it => it.price())
+      - rates.loading * pieces.count(it => it.is_log())
+      - pieces.sum(it => it.hauling(rates))
+
+  if not pieces.is_empty() { margins_add_up(pieces[..pieces.size - 1], rates) }
+}
+
 fn charges_for(trunks: [Trunk], lines: [Line], rates: Costs) -> List<Charge> {
+  claim every kind: CostKind {
+    result.count(it => it.kind == kind) == if rates.rate(kind) == 0 { 0 } else { 1 }
+  }
+
+  claim every charge in result {
+    charge.rate == rates.rate(charge.kind) and is_due(charge, trunks, lines, rates)
+  }
+
+  claim result.sum(it => it.amount) == all_costs(trunks, lines, rates) >= 0
+
+  proof sum_same(
+    lines,
+    line => rates.hauling_for(line.log.volume),
+    line => rates.hauling * line.log.volume / 10_000,
+  )
   hauling = Charge {
     kind: :hauling,
     quantity: lines.sum(line => line.log.volume),
@@ -113,6 +161,11 @@ spec fn logs_of_all(trunks: [Trunk], terms: Buyer) -> [Listed] {
 fn Bill.add_logs(edit self, tree: Size, pieces: [Piece]) {
   claim @lines.size == old @lines.size + pieces.count(it => it.is_log())
   claim @price == old @price + pieces.sum(it => it.price())
+  claim every rates: Costs {
+    all_hauling(@lines, rates)
+      == all_hauling(old @lines, rates) + pieces.sum(it => it.hauling(rates))
+  }
+
   claim @lines.map(listed) == (old @lines).map(listed) + logs_among(pieces, tree)
   claim every line in @lines {
     (old @lines).has(line)
@@ -129,7 +182,23 @@ fn Bill.add_logs(edit self, tree: Size, pieces: [Piece]) {
 }
 
 // What the sale leaves her after costs, which may be less than nothing.
-pub fn Bill.worth(self) -> Int { @price - @charges.sum(it => it.amount) }
+pub fn Bill.worth(self) -> Int {
+  claim @charges.sum(it => it.amount) + result == @price
+
+  @price - @charges.sum(it => it.amount)
+}
+
+// Raising any of the five costs never raises the sale's worth.
+pub proof fn dearer_sale_is_never_better(trunks: [Trunk], terms: Buyer, dearer: Costs) {
+  require every kind: CostKind { dearer.rate(kind) >= terms.costs.rate(kind) }
+  claim Bill(trunks, Buyer { ..terms, costs: dearer }).worth() <= Bill(trunks, terms).worth()
+
+  prove every tree in trunks {
+    trunk_worth(tree, Buyer { ..terms, costs: dearer }) <= trunk_worth(tree, terms)
+  } by {
+    dearer_is_never_better(tree.wood, terms, dearer, tree.cuts, tree.wood.length())
+  }
+}
 
 pub fn Bill.volume(self) -> Int { @lines.sum(line => line.log.volume) }
 

@@ -2,7 +2,7 @@
 import json { Json }
 import ./costs { Costs }
 import ./prices { Grade, PriceTable, Rate }
-import ./rounding { Scaling, volume_units_per_m3 }
+import ./rounding { Scaling, Volume, volume_units_per_m3 }
 import ./stem { DefectKind, Place, Stem }
 
 // The best grade that a log can have with each kind of defect in it.
@@ -35,7 +35,7 @@ pub type Price = Int where 0 <= it <= 1_000_000_000_000
 pub data Log {
   diameter: Size,
   length: Size,
-  volume: Size,
+  volume: Volume,
   row: Size,
   grade: Grade,
   rate: Rate,

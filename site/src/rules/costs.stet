@@ -1,5 +1,5 @@
 // What the grower pays if she sells by the log, and is spared if she takes the lump sum.
-import ./rounding { volume_units_per_m3 }
+import ./rounding { Volume, volume_units_per_m3 }
 
 pub const max_cost = 100_000_000
 
@@ -44,10 +44,14 @@ pub fn Costs.set(edit self, kind: CostKind, rate: Cost) {
   }
 }
 
-pub fn Costs.are_any(self) -> Bool { self != Costs {} }
+pub fn Costs.are_any(self) -> Bool {
+  claim result == any kind: CostKind { @rate(kind) > 0 }
+
+  self != Costs {}
+}
 
 // What it costs to haul one log of this volume, rounded down to the rupiah.
-pub fn Costs.hauling_for(self, volume: Size) -> Int {
+pub fn Costs.hauling_for(self, volume: Volume) -> Int {
   claim result * 10_000 <= @hauling * volume < (result + 1) * 10_000
 
   @hauling * volume / volume_units_per_m3

@@ -1,7 +1,7 @@
 // The proposals that have been found so far, and what a sale comes to once they're taken.
 import ./bill { Bill }
 import ./buyer { Buyer }
-import ./pieces { tally, worth }
+import ./pieces { tally, trunk_worth, worth }
 import ./proposal { CutStep, are_at_steps }
 import ./sale { Sale, adopt, proposed }
 import ./stem { Place, Stem }
@@ -56,7 +56,7 @@ pub fn Findings.best_for(self, wood: Stem, terms: Buyer, step: CutStep) -> read 
 pub fn Findings.recut(self, take tree: Trunk, terms: Buyer, step: CutStep) -> Trunk {
   claim result.wood == tree.wood and result.name == tree.name
   claim result == tree or tally(result, terms).worth > tally(tree, terms).worth
-  claim tally(result, terms).worth == @better_worth(tree, terms, step)
+  claim trunk_worth(result, terms) == @better_worth(tree, terms, step)
   claim result.cuts == tree.cuts or are_at_steps(result.cuts, tree.wood.length(), step)
   claim if @are_for(terms, step) and @has(tree.wood) { is_unbeaten(result, terms, step) }
 
@@ -68,7 +68,7 @@ pub fn Findings.recut(self, take tree: Trunk, terms: Buyer, step: CutStep) -> Tr
 pub fn Findings.recut_all(self, take before: Sale) -> Sale {
   claim result == Sale { ..before, trunks: result.trunks }
   claim result.trunks == before.trunks.map(tree => @recut(tree, before.terms, before.step))
-  claim result.trunks.sum(tree => tally(tree, before.terms).worth)
+  claim result.trunks.sum(tree => trunk_worth(tree, before.terms))
     == before.trunks.sum(tree => @better_worth(tree, before.terms, before.step))
 
   Sale { ..before, trunks: before.trunks.map(tree => @recut(tree, before.terms, before.step)) }
@@ -103,7 +103,7 @@ pub fn Findings.best_worth(self, current: Sale) -> Int? {
 }
 
 spec fn Findings.better_worth(self, tree: Trunk, terms: Buyer, step: CutStep) -> Int {
-  own = worth(tree.wood, terms, tree.cuts, tree.wood.length())
+  own = trunk_worth(tree, terms)
   best = @best_for(tree.wood, terms, step) else return own
-  max(own, worth(best.wood, terms, best.cuts, best.wood.length()))
+  max(own, trunk_worth(best, terms))
 }

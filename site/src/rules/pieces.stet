@@ -1,6 +1,6 @@
 // The pieces that a trunk falls into when it's sawn at its marks.
 import ./buyer { Buyer, Verdict }
-import ./costs { Costs }
+import ./costs { CostKind, Costs }
 import ./stem { Place, Stem }
 import ./trunk { Trunk, are_cuts_of }
 
@@ -56,21 +56,47 @@ pub fn piece_between(wood: Stem, terms: Buyer, mark: Place, next_mark: Place) ->
 pub spec fn worth(wood: Stem, terms: Buyer, cuts: [Place], top: Place) -> Int {
   require 0 < top <= wood.length() and are_cuts_of(cuts, top)
 
-  last = cuts.last() else return worth_uncut(wood, terms, top)
-  worth(wood, terms, cuts[..cuts.size - 1], last) + worth_above(wood, terms, last, top)
+  rates = terms.costs
+  last = cuts.last() else return piece_between(wood, terms, 0, top).margin(rates) - rates.felling
+  worth(wood, terms, cuts[..cuts.size - 1], last)
+    - rates.sawing
+    + piece_between(wood, terms, last, top).margin(rates)
 }
 
-// The piece at the butt pays for the felling, and each later one for the cut below it.
-pub fn worth_uncut(wood: Stem, terms: Buyer, top: Place) -> Int {
-  require 0 < top <= wood.length()
-
-  piece_between(wood, terms, 0, top).margin(terms.costs) - terms.costs.felling
+pub spec fn trunk_worth(tree: Trunk, terms: Buyer) -> Int {
+  worth(tree.wood, terms, tree.cuts, tree.wood.length())
 }
 
-pub fn worth_above(wood: Stem, terms: Buyer, cut: Place, top: Place) -> Int {
-  require cut < top <= wood.length()
+// Raising a cost never raises the worth of the same cuts, even where it leaves a log behind.
+pub proof fn dearer_is_never_better(
+  wood: Stem,
+  terms: Buyer,
+  dearer: Costs,
+  cuts: [Place],
+  top: Place,
+) {
+  require 0 < top <= wood.length() and are_cuts_of(cuts, top)
+  require every kind: CostKind { dearer.rate(kind) >= terms.costs.rate(kind) }
+  claim worth(wood, Buyer { ..terms, costs: dearer }, cuts, top) <= worth(wood, terms, cuts, top)
 
-  piece_between(wood, terms, cut, top).margin(terms.costs) - terms.costs.sawing
+  if cuts.last() is some(last) {
+    dearer_is_never_better(wood, terms, dearer, cuts[..cuts.size - 1], last)
+  }
+
+  dearer_piece_is_never_better(wood, terms, dearer, cuts.last() else 0, top)
+}
+
+proof fn dearer_piece_is_never_better(
+  wood: Stem,
+  terms: Buyer,
+  dearer: Costs,
+  mark: Place,
+  top: Place,
+) {
+  require mark < top <= wood.length()
+  require dearer.loading >= terms.costs.loading and dearer.hauling >= terms.costs.hauling
+  claim piece_between(wood, Buyer { ..terms, costs: dearer }, mark, top).margin(dearer)
+    <= piece_between(wood, terms, mark, top).margin(terms.costs)
 }
 
 pub fn saw(tree: Trunk, terms: Buyer) -> List<Piece> {
@@ -84,9 +110,7 @@ pub fn saw(tree: Trunk, terms: Buyer) -> List<Piece> {
 
   claim result.sum(piece => piece.sawdust + piece.length()) == tree.wood.length()
   claim result.sum(piece => piece.margin(terms.costs))
-    == worth(tree.wood, terms, tree.cuts, tree.wood.length())
-      + terms.costs.felling
-      + terms.costs.sawing * tree.cuts.size
+    == trunk_worth(tree, terms) + terms.costs.felling + terms.costs.sawing * tree.cuts.size
 
   var pieces = List<Piece>(), mark: Place = 0
   for index, cut in tree.cuts {
@@ -127,7 +151,7 @@ pub fn tally(tree: Trunk, terms: Buyer) -> Tally {
       - terms.costs.loading * saw(tree, terms).count(it => it.is_log())
       - saw(tree, terms).sum(it => it.hauling(terms.costs))
 
-  claim result.worth == worth(tree.wood, terms, tree.cuts, tree.wood.length())
+  claim result.worth == trunk_worth(tree, terms)
 
   labour = terms.costs.felling + terms.costs.sawing * tree.cuts.size
   var sums = Tally { logs: 0, sawdust: 0, waste: 0, price: 0, worth: -labour }

@@ -3,7 +3,7 @@
 // The best cuts up to some mark are the best cuts up to an earlier mark, and then one more piece.
 // So the search works up from the butt, and keeps the best plan for each mark that it passes.
 import ./buyer { Buyer }
-import ./pieces { worth, worth_above, worth_uncut }
+import ./pieces { piece_between, worth }
 import ./stem { Place, Stem }
 import ./trunk { are_cuts_of }
 
@@ -65,6 +65,19 @@ fn best_plan(earlier: [Plan], wood: Stem, terms: Buyer, step: CutStep, top: Plac
   }
 
   best
+}
+
+// The piece at the butt pays for the felling, and each later one for the cut below it.
+fn worth_uncut(wood: Stem, terms: Buyer, top: Place) -> Int {
+  require 0 < top <= wood.length()
+
+  piece_between(wood, terms, 0, top).margin(terms.costs) - terms.costs.felling
+}
+
+fn worth_above(wood: Stem, terms: Buyer, cut: Place, top: Place) -> Int {
+  require cut < top <= wood.length()
+
+  piece_between(wood, terms, cut, top).margin(terms.costs) - terms.costs.sawing
 }
 
 // Any cuts end with one last piece, and the best plan for the wood below that piece is known.

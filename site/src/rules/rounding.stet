@@ -30,6 +30,9 @@ pub fn Rounding.apply(self, size: Size, scale: Int = 1) -> Size {
 pub const volume_units_per_m3 = 10_000
 const cm3_per_volume_unit = 100
 
+// `paid_volume` never gives this much. It shows the prover that hauling can't overflow.
+pub type Volume = Int where 0 <= it <= 10_000_000
+
 pub type Bark = Int where 0 <= it <= 10
 
 pub data Scaling {
@@ -65,7 +68,7 @@ pub fn Scaling.paid_length(self, length: Size) -> Size {
 }
 
 // A log is paid as a cylinder, by the trade's formula of 0.7854 × diameter² × length.
-pub fn Scaling.paid_volume(self, diameter: Size, length: Size) -> Size {
+pub fn Scaling.paid_volume(self, diameter: Size, length: Size) -> Volume {
   require diameter <= 400 and length <= 4100
 
   // It's rounded once, by the rule for volumes. There are 100 cm³ to the unit.
