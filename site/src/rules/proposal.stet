@@ -27,6 +27,14 @@ pub fn best_cuts(wood: Stem, terms: Buyer, step: CutStep) -> List<Place> {
     }
   }
 
+  // And none that leave her as much have fewer cuts.
+  claim every other: List<Place> {
+    if are_at_steps(other, top, step)
+        and worth(wood, terms, other, top) == worth(wood, terms, result, top) {
+      other.size >= result.size
+    }
+  }
+
   var plans = List<Plan>()
   for mark in 1..wood.length() {
     // This is why the search works: each step so far has a plan that nothing beats.
@@ -46,9 +54,9 @@ fn best_plan(earlier: [Plan], wood: Stem, terms: Buyer, step: CutStep, top: Plac
   var best = Plan { cuts: [], top, worth: worth_uncut(wood, terms, top) }
   for index, plan in earlier {
     invariant best.top == top and is_sound(best, wood, terms, step)
-    invariant best.worth >= worth_uncut(wood, terms, top)
+    invariant is_as_good(best, worth_uncut(wood, terms, top), 0)
     invariant every tried in earlier[..index] {
-      best.worth >= tried.worth + worth_above(wood, terms, tried.top, top)
+      is_as_good(best, tried.worth + worth_above(wood, terms, tried.top, top), tried.cuts.size + 1)
     }
 
     total = plan.worth + worth_above(wood, terms, plan.top, top)
@@ -59,7 +67,9 @@ fn best_plan(earlier: [Plan], wood: Stem, terms: Buyer, step: CutStep, top: Plac
   }
 
   prove every other: List<Place> {
-    if are_at_steps(other, top, step) { worth(wood, terms, other, top) <= best.worth }
+    if are_at_steps(other, top, step) {
+      is_as_good(best, worth(wood, terms, other, top), other.size)
+    }
   } by {
     if are_at_steps(other, top, step) { no_better(other, earlier, wood, terms, step, top) }
   }
@@ -92,7 +102,11 @@ proof fn no_better(
   require 0 < top <= wood.length() and are_at_steps(cuts, top, step)
   require are_best_below(earlier, wood, terms, step, top)
   claim cuts.is_empty() or any plan in earlier {
-    worth(wood, terms, cuts, top) <= plan.worth + worth_above(wood, terms, plan.top, top)
+    is_as_good(
+      plan,
+      worth(wood, terms, cuts, top) - worth_above(wood, terms, plan.top, top),
+      cuts.size - 1,
+    )
   }
 
   if cuts.last() is some(last) {
@@ -108,9 +122,16 @@ spec fn is_sound(plan: Plan, wood: Stem, terms: Buyer, step: CutStep) -> Bool {
     and plan.worth == worth(wood, terms, plan.cuts, plan.top)
 }
 
+// The plan leaves her more than `total`, or just as much with no more cuts.
+spec fn is_as_good(plan: Plan, total: Int, cuts: Int) -> Bool {
+  plan.worth > total or (plan.worth == total and plan.cuts.size <= cuts)
+}
+
 spec fn is_best(plan: Plan, wood: Stem, terms: Buyer, step: CutStep) -> Bool {
   is_sound(plan, wood, terms, step) and every other: List<Place> {
-    if are_at_steps(other, plan.top, step) { worth(wood, terms, other, plan.top) <= plan.worth }
+    if are_at_steps(other, plan.top, step) {
+      is_as_good(plan, worth(wood, terms, other, plan.top), other.size)
+    }
   }
 }
 
