@@ -33,7 +33,8 @@ pub type Price = Int where 0 <= it <= 1_000_000_000_000
 
 // The sizes are those that the buyer pays for, after rounding. `row` is the class in the table.
 pub data Log {
-  diameter: Size,
+  diameter: Size,      // At the thinner end.
+  mean: Size? = none,  // Of both ends, if that's where the volume is taken.
   length: Size,
   volume: Volume,
   row: Size,
@@ -117,6 +118,29 @@ pub fn Buyer.diameter(self, wood: Stem, from: Place, to: Place) -> Size {
   @scaling.paid_diameter(min(wood.girth_at(from), wood.girth_at(to)))
 }
 
+// This is none for a buyer who takes the volume at the thinner end.
+fn Buyer.mean(self, wood: Stem, from: Place, to: Place) -> Size? {
+  require from <= to <= wood.length()
+  spec at_lower_end = @scaling.paid_diameter(wood.girth_at(from))
+  spec at_upper_end = @scaling.paid_diameter(wood.girth_at(to))
+  claim (result is not none) == (@scaling.volume_at == :mean)
+  claim if result is some(mean) {
+    @scaling.diameter.gives(mean, at_lower_end + at_upper_end, 2)
+  }
+
+  // However coarse the rounding, she's never paid for less than the thinner end, nor told to count
+  // on more than the thicker.
+  claim if result is some(mean) {
+    min(at_lower_end, at_upper_end) <= mean <= max(at_lower_end, at_upper_end)
+  }
+
+  if @scaling.volume_at == :thinner_end { return none }
+  @scaling.paid_mean(
+    @scaling.paid_diameter(wood.girth_at(from)),
+    @scaling.paid_diameter(wood.girth_at(to)),
+  )
+}
+
 pub fn Buyer.appraise(self, wood: Stem, from: Place, to: Place) -> Verdict {
   require from <= to <= wood.length()
 
@@ -129,10 +153,17 @@ pub fn Buyer.appraise(self, wood: Stem, from: Place, to: Place) -> Verdict {
     log.rate == @listed_rate(wood, from, to)
       and log.grade == @grading.grade(wood, from, to)
       and log.diameter == @diameter(wood, from, to)
+      and log.mean == @mean(wood, from, to)
       and log.row == @prices.row_for(log.diameter)
       and log.length == @scaling.paid_length(to - from)
-      and log.volume == @scaling.paid_volume(log.diameter, log.length)
+      and log.volume == @scaling.paid_volume(log.mean else log.diameter, log.length)
       and log.price == log.rate * log.volume / 10_000
+  }
+
+  // The buyer can work out the volume from the log's own sizes, without seeing the wood.
+  claim if result is :log(log) {
+    across = log.mean else log.diameter
+    @scaling.volume.gives(log.volume, 7854 * across * across * log.length, 10_000 * 100)
   }
 
   // The grower is never told to count on a log that the buyer would turn away.
@@ -159,10 +190,11 @@ pub fn Buyer.appraise(self, wood: Stem, from: Place, to: Place) -> Verdict {
   diameter = @diameter(wood, from, to)
   row = @prices.row_for(diameter) else return :waste(:too_thin)
   rate = @prices.rate(row, column, grade) else return :waste(:no_price)
-  volume = @scaling.paid_volume(diameter, length)
+  mean = @mean(wood, from, to)
+  volume = @scaling.paid_volume(mean else diameter, length)
   price = rate * volume / volume_units_per_m3
   if price < @costs.loading + @costs.hauling_for(volume) { return :waste(:not_worth_hauling) }
-  :log(Log { diameter, length, volume, row, grade, rate, price })
+  :log(Log { diameter, mean, length, volume, row, grade, rate, price })
 }
 
 spec fn Buyer.listed_rate(self, wood: Stem, from: Place, to: Place) -> Rate? {
@@ -178,7 +210,8 @@ spec fn Buyer.listed_margin(self, wood: Stem, from: Place, to: Place) -> Int? {
   require from <= to <= wood.length()
 
   rate = try @listed_rate(wood, from, to)
-  volume = @scaling.paid_volume(@diameter(wood, from, to), @scaling.paid_length(to - from))
+  across = @mean(wood, from, to) else @diameter(wood, from, to)
+  volume = @scaling.paid_volume(across, @scaling.paid_length(to - from))
   rate * volume / 10_000 - @costs.loading - @costs.hauling * volume / 10_000
 }
 

@@ -1,6 +1,7 @@
 import ./costs { max_cost }
 import ./fixtures { plain_buyer, plain_stem }
-import ./stem { Defect, Measurement }
+import ./rounding { Bark, Rounding }
+import ./stem { Defect, Girth, Measurement }
 
 fn grade_of(defects: [Defect], from: Place, to: Place) -> Grade {
   var wood = plain_stem()
@@ -34,6 +35,40 @@ test "a girth between two measurements is rounded down to the millimetre before 
   // An even taper gives 122.55 cm at 2.10 m, or 39.009 cm across. 122.5 cm is 38.993 cm across.
   expect wood.girth_at(210) == 1225
   expect plain_buyer().diameter(wood, 0, 210) == 38
+}
+
+test "the mean gives a log's volume, and its thinner end still gives its class" {
+  // Its ends are 35 and 28 cm, and the dearer class starts at 30. 0.7854 × 0.31² × 2 is 0.1509 m³.
+  expect plain_buyer(volume_at: :mean).appraise(plain_stem(), 100, 300) == :log(Log {
+    diameter: 28,
+    mean: 31,
+    length: 200,
+    volume: 1500,
+    row: 0,
+    grade: :a,
+    rate: 2_000_000,
+    price: 300_000,
+  })
+
+  expect plain_buyer(volume_at: :mean).appraise(Stem(200, 1200, 400), 0, 200) == :waste(:too_thin)
+}
+
+test "the mean is what a calculator gives from the two ends, whatever lies between them" (
+  girths: (Girth, Girth, Girth),
+  bark: Bark,
+  rule: Rounding,
+) {
+  var wood = Stem(200, girths.0, girths.2)
+  wood.measure(Measurement { at: 100, girth: girths.1 })
+  terms = Buyer { ..plain_buyer(), scaling: Scaling { bark, diameter: rule, volume_at: :mean } }
+  ends = [girths.0, girths.2].map(girth => F64(girth) / 31.41592653589793 - F64(bark))
+  both = ends.sum(end => slowly_rounded(max(end, 0.0), rule))
+  expect terms.mean(wood, 0, 200).map(mean => F64(mean)) == slowly_rounded(both / 2.0, rule)
+}
+
+fn slowly_rounded(size: F64, rule: Rounding) -> F64 {
+  steps = size / F64(rule.step)
+  F64(rule.step) * if rule.direction == :down { steps.floor() } else { steps.round() }
 }
 
 test "the worst defect decides the grade, whichever was marked first" {

@@ -2,6 +2,7 @@
 import ./buyer { Buyer }
 import ./costs { Costs }
 import ./prices { Band, PriceTable }
+import ./rounding { Scaling, VolumeAt }
 import ./stem { Stem }
 
 // Grade A, in millions of rupiah per cubic metre. B is half of that, and C isn't bought.
@@ -9,7 +10,7 @@ import ./stem { Stem }
 //                 1.0–1.5 m   2.0–2.9 m
 //     from 15 cm      1           2
 //     from 30 cm      4           6
-pub fn plain_buyer() -> Buyer {
+pub fn plain_buyer(volume_at: VolumeAt = :thinner_end) -> Buyer {
   var table = PriceTable()
   table.add_class("Thin", 15)
   table.add_class("Thick", 30)
@@ -20,7 +21,7 @@ pub fn plain_buyer() -> Buyer {
   table.set_rate(1, 0, :a, 4_000_000)
   table.set_rate(1, 1, :a, 6_000_000)
   table.fill_from_best(:b, 50)
-  Buyer { prices: table }
+  Buyer { prices: table, scaling: Scaling { volume_at } }
 }
 
 // It's 6 m long, and loses 10 cm of girth each metre from 120 cm at the butt.

@@ -2,6 +2,7 @@ import ./costs { Costs }
 import ./fixtures { plain_buyer, plain_stem }
 import ./pieces { saw, tally }
 import ./prices { PriceTable }
+import ./rounding { VolumeAt }
 import ./stem { Defect, DefectKind, Girth, Measurement }
 import ./trunk { Trunk }
 
@@ -47,7 +48,8 @@ test "trying every set of cuts finds no higher price, nor the same with less saw
   girths: (Girth, Girth, Girth),
   flaws: List<Flaw>,
 ) {
-  (wood, terms) = (flawed_stem(girths, flaws), plain_buyer())
+  set_time_limit(120s)
+  (wood, terms) = (flawed_stem(girths, flaws), plain_buyer(volume_at: each(:thinner_end, :mean)))
   var best = (0, 0)
   for choice in 0..512 {
     var cuts = List<Place>()
@@ -67,9 +69,9 @@ test "trying every set of cuts finds no higher price, nor the same with less saw
 type Tenths = Int where 0 <= it <= 10
 
 // From the ticket's words, and the prices that the buyer would pay if there were no costs.
-fn slow_worth(wood: Stem, cuts: [Place], rates: Costs) -> Int {
+fn slow_worth(wood: Stem, cuts: [Place], rates: Costs, volume_at: VolumeAt) -> Int {
   var total = -rates.felling - rates.sawing * cuts.size
-  for piece in saw(sawn(wood, cuts), plain_buyer()) {
+  for piece in saw(sawn(wood, cuts), plain_buyer(volume_at: volume_at)) {
     :log(log) = piece.verdict else continue
     delivery = rates.loading + rates.hauling * log.volume / 10_000
     if log.price >= delivery { total += log.price - delivery }
@@ -91,13 +93,15 @@ test "with costs, trying every set of cuts finds no higher worth, nor the same w
     hauling: shares[3] * 500_000,
   }
 
-  (wood, terms) = (flawed_stem(girths, flaws), Buyer { ..plain_buyer(), costs: rates })
+  volume_at: VolumeAt = each(:thinner_end, :mean)
+  wood = flawed_stem(girths, flaws)
+  terms = Buyer { ..plain_buyer(volume_at: volume_at), costs: rates }
   var ways: List<List<Place>> = [[]]
   for place in 50..473 by 50 { ways += ways.map(cuts => cuts + [place]) }
-  best = ways.map(cuts => (slow_worth(wood, cuts, rates), -cuts.size)).max()
+  best = ways.map(cuts => (slow_worth(wood, cuts, rates, volume_at), -cuts.size)).max()
   proposed = best_cuts(wood, terms, 50)
-  expect (slow_worth(wood, proposed, rates), -proposed.size) == best
-  expect tally(sawn(wood, proposed), terms).worth == slow_worth(wood, proposed, rates)
+  expect (slow_worth(wood, proposed, rates, volume_at), -proposed.size) == best
+  expect tally(sawn(wood, proposed), terms).worth == slow_worth(wood, proposed, rates, volume_at)
 }
 
 test "a cut that gains just what it costs isn't made" {

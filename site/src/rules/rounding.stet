@@ -35,11 +35,15 @@ pub type Volume = Int where 0 <= it <= 10_000_000
 
 pub type Bark = Int where 0 <= it <= 10
 
+// Which of a log's diameters gives its volume.
+pub type VolumeAt = thinner_end | mean
+
 pub data Scaling {
   bark: Bark = 0,  // Centimetres taken off the diameter.
   diameter: Rounding = Rounding { step: 1 },
   length: Rounding = Rounding { step: 10 },
   volume: Rounding = Rounding { step: 10 },
+  volume_at: VolumeAt = :thinner_end,
 }
 
 pub Scaling is Json
@@ -58,6 +62,16 @@ pub fn Scaling.paid_diameter(self, girth: Size) -> Size {
   // 355/113 is so near to pi that it gives the same millimetre for any girth of a tree.
   over_bark = girth * 113 / 355
   @diameter.apply(max(over_bark - @bark * 10, 0), scale: 10)
+}
+
+// The two ends are paid diameters, so the bark is already off them.
+pub fn Scaling.paid_mean(self, one_end: Size, other_end: Size) -> Size {
+  require one_end <= 400 and other_end <= 400
+
+  // It's half their sum, rounded by the rule for diameters again.
+  claim @diameter.gives(result, one_end + other_end, 2)
+
+  @diameter.apply(one_end + other_end, scale: 2)
 }
 
 pub fn Scaling.paid_length(self, length: Size) -> Size {

@@ -24,6 +24,13 @@ test "every girth gives the same diameter as dividing by pi" {
   }
 }
 
+test "a mean is rounded by the rule for diameters, and loses no more bark" {
+  expect Scaling { bark: 2 }.paid_mean(55, 46) == 50
+  expect Scaling { diameter: Rounding { direction: :nearest, step: 1 } }.paid_mean(55, 46) == 51
+  expect Scaling { diameter: down_to_ten }.paid_mean(50, 40) == 40
+  expect Scaling { diameter: nearest_ten }.paid_mean(50, 40) == 50
+}
+
 test "2.5 m at 30 cm is 0.176715 m³, which each table rounds its own way" {
   expect Scaling { volume: Rounding { step: 1 } }.paid_volume(30, 250) == 1767
   expect Scaling {}.paid_volume(30, 250) == 1760
