@@ -29,6 +29,7 @@ pub live saved = if @is_unsaved { @older_slot.value } else { @slot.value }
 pub live is_unreadable = if @is_unsaved { @older_slot.is_unreadable } else { @slot.is_unreadable }
 pub live terms = @saved.terms
 pub live has_costs = @terms.costs.are_any()
+pub live pays_on_mean = @terms.scaling.volume_at == :mean
 pub live can_undo = @history.can_undo()
 pub live can_redo = @history.can_redo()
 

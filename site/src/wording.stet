@@ -79,6 +79,10 @@ pub fn class_range(sheet: PriceTable, row: Size) -> Text {
   if next.from == from + 1 { "{from} cm" } else { "{from}–{next.from - 1} cm" }
 }
 
+pub fn volume_rule(scaling: Scaling) -> Text {
+  say(if scaling.volume_at == :mean { :mean_hint } else { :measuring_hint })
+}
+
 pub fn direction_name(direction: Direction) -> Text {
   say(if direction == :down { :round_down } else { :round_to_nearest })
 }

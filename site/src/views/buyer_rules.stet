@@ -5,7 +5,7 @@ import ../rules/prices { Grade }
 import ../rules/rounding { Direction, Rounding }
 import ../rules/stem { DefectKind }
 import ../store
-import ../wording { defect_name, direction_name, grade_name, volume_step }
+import ../wording { defect_name, direction_name, grade_name, volume_rule, volume_step }
 import ../words { say }
 
 pub view Measuring(terms: Buyer) {
@@ -13,7 +13,7 @@ pub view Measuring(terms: Buyer) {
 
   <section class="card entries">
     <h3>{say(:measuring)}</h3>
-    <p>{say(:measuring_hint)}</p>
+    <p>{volume_rule(scaling)}</p>
     <RoundingChoice
       size={say(:diameter)}
       rule={scaling.diameter}

@@ -9,7 +9,8 @@ import ../rules/stem { DefectKind }
 import ../rules/trunk { Trunk }
 import ../store
 import ../wording {
-  cost_name, cubic_metres, defect_name, direction_name, grade_name, in_metres, rupiah, volume_step,
+  cost_name, cubic_metres, defect_name, direction_name, grade_name, in_metres, rupiah, volume_rule,
+  volume_step,
 }
 import ../words { say }
 import ./annotations { LengthSum, LogNumbers }
@@ -37,6 +38,7 @@ pub view LogListScreen() {
       rows={@rows}
       label={say(:log_list)}
       shows_trunk
+      shows_mean={store.pays_on_mean}
       has_left_behind={store.logs_left_behind > 0}
     />
     <Totals/>
@@ -163,7 +165,7 @@ view SmallPrint(terms: Buyer) {
     DefectKind.all.map(kind => "{defect_name(kind)}: {grade_name(terms.grading.grade_with(kind))}")
 
   <footer class="small-print">
-    <p>{say(:measuring_hint)}</p>
+    <p>{volume_rule(scaling)}</p>
     <ul>
       <li>
         "{say(:diameter)}: {direction_name(scaling.diameter.direction)} {scaling.diameter.step} cm"

@@ -174,6 +174,7 @@ test "nothing on paper is cut off, with every name as long as its field allows" 
 
   wordy.trunks[0].name = letters.repeat(5)
   wordy.terms.prices.change_class(1, letters.repeat(2), 30)
+  wordy.terms.scaling.volume_at = each(:thinner_end, :mean)
   tab = open_sale(wordy)
   tab.click("Log list")
   print_on_a4(tab)

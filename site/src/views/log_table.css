@@ -4,8 +4,9 @@
 .log-table :global(:is(th, td)) { width: auto; min-width: 0; padding-inline: 0.5rem }
 .log-table :global(th) { vertical-align: bottom; white-space: normal }
 
-/* The diameter, the class and the grade are short, and read better in the middle. */
+/* The diameters, the class and the grade are short, and read better in the middle. */
 .log-table :global(:is(th, td):nth-last-child(n + 4):nth-last-child(-n + 6)) { text-align: center }
+.with-mean :global(:is(th, td):nth-last-child(7)) { text-align: center }
 
 @media screen and (width < 56rem) {
   .log-table :global(:is(th, td)) { padding-inline: 0.2rem; font-size: 0.78rem; white-space: normal }
@@ -16,7 +17,9 @@
 @media screen and (width < 44rem) {
   .log-table { width: auto; max-width: none; margin-inline: -0.75rem }
   .log-table :global(:is(th, td)) { font-size: 0.72rem }
-  .log-table :global(:is(th, td):is(:nth-last-child(2), :nth-last-child(n + 8)):not(:first-child)) {
+  .with-mean :global(:is(th, td)) { padding-inline: 0.1rem }
+  .log-table :global(:is(th, td):is(:nth-last-child(2), :nth-last-child(n + 9)):not(:first-child)),
+  .log-table:not(.with-mean) :global(:is(th, td):nth-last-child(8)) {
     display: none;
   }
 }

@@ -17,6 +17,7 @@ pub data Row {
   span: Text,
   sawn: Text,
   length: Text = "",
+  mean: Text = "",
   diameter: Text = "",
   class: Text = "",
   grade: Grade? = none,
@@ -43,6 +44,7 @@ pub fn log_row(line: Line, tree: Str, terms: Buyer) -> Row {
     id: "{line.number}",
     number: "{line.number}",
     length: in_metres(log.length),
+    mean: if log.mean is some(mean) { "{mean}" } else { "" },
     diameter: "{log.diameter}",
     class: terms.prices.classes[log.row].name,
     grade: log.grade,
@@ -69,13 +71,20 @@ pub fn piece_rows(pieces: [Piece], first_number: Int, terms: Buyer) -> List<Row>
   rows
 }
 
-fn columns(shows_trunk: Bool) -> List<data_table.Column> {
+fn columns(shows_trunk: Bool, shows_mean: Bool) -> List<data_table.Column> {
   [
     data_table.column("number", say(:number_column), sortable: false),
     data_table.column("trunk", say(:trunk), sortable: false, hidden: not shows_trunk),
     data_table.column("span", say(:span_column), sortable: false),
     data_table.column("sawn", say(:sawn_column), sortable: false, numeric: true),
     data_table.column("length", say(:length_column), sortable: false, numeric: true),
+    data_table.column(
+      "mean",
+      say(:mean_column),
+      sortable: false,
+      hidden: not shows_mean,
+      numeric: true,
+    ),
     data_table.column("diameter", say(:diameter_column), sortable: false, numeric: true),
     data_table.column("class", say(:class_column), sortable: false),
     data_table.column("grade", say(:grade_column), sortable: false),
@@ -88,10 +97,12 @@ fn columns(shows_trunk: Bool) -> List<data_table.Column> {
 pub view LogTable(
   rows: List<Row>,
   label: Str,
+  shows_mean: Bool,
   shows_trunk: Bool = false,
   has_left_behind: Bool = false,
 ) {
-  live table = data_table.table(rows, row => row.id, columns(shows_trunk), is_paged: false)
+  live table =
+    data_table.table(rows, row => row.id, columns(shows_trunk, shows_mean), is_paged: false)
 
   <data_table.Table
     table={@table}
@@ -99,6 +110,7 @@ pub view LogTable(
     empty={say(if has_left_behind { :all_left_behind } else { :no_logs })}
     cards={false}
     class="log-table"
+    class.with-mean={shows_mean}
   >
     view cell(row, field) {
       match field {

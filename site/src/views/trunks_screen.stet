@@ -37,6 +37,6 @@ view Pieces(tree: Trunk) {
 
   <section class="card entries">
     <h3>{say(:pieces)}</h3>
-    <LogTable rows={@rows} label={say(:pieces)}/>
+    <LogTable rows={@rows} label={say(:pieces)} shows_mean={store.pays_on_mean}/>
   </section>
 }
