@@ -201,6 +201,9 @@
   "site/src/words.Say.step_for: {size}: step to round to": "{size}: kelipatan pembulatan",
   "site/src/words.Say.round_down: down to": "ke bawah per",
   "site/src/words.Say.round_to_nearest: to the nearest": "terdekat per",
+  "site/src/words.Say.volume_at: Volume is taken at": "Isi dihitung dari",
+  "site/src/words.Say.at_thinner_end: the thinner end": "ujung kecil",
+  "site/src/words.Say.at_mean: the mean of both ends": "rata-rata kedua ujung",
   "site/src/words.Say.bark: Bark taken off the diameter": "Potongan kulit dari diameter",
   "site/src/words.Say.kerf: Width of a saw cut": "Lebar irisan gergaji",
   "site/src/words.Say.grading: What a defect does to the grade": "Pengaruh cacat pada mutu",

@@ -203,6 +203,9 @@ pub table Say                                | text: Literal? {
   step_for(size: Text)                       | `{size}: step to round to`
   round_down                                 | `down to`
   round_to_nearest                           | `to the nearest`
+  volume_at | `Volume is taken at`
+  at_thinner_end | `the thinner end`
+  at_mean | `the mean of both ends`
   bark                                       | `Bark taken off the diameter`
   kerf                                       | `Width of a saw cut`
   grading                                    | `What a defect does to the grade`

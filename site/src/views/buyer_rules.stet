@@ -2,7 +2,7 @@
 // grade.
 import ../rules/buyer { Buyer, Grading }
 import ../rules/prices { Grade }
-import ../rules/rounding { Direction, Rounding }
+import ../rules/rounding { Direction, Rounding, VolumeAt }
 import ../rules/stem { DefectKind }
 import ../store
 import ../wording { defect_name, direction_name, grade_name, volume_rule, volume_step }
@@ -14,6 +14,19 @@ pub view Measuring(terms: Buyer) {
   <section class="card entries">
     <h3>{say(:measuring)}</h3>
     <p>{volume_rule(scaling)}</p>
+    <label class="rule volume-at">
+      <span>{say(:volume_at)}</span>
+      <select
+        value={scaling.volume_at}
+        on.change={store.change(it => it.terms.scaling.volume_at = value)}
+      >
+        for choice in VolumeAt.all {
+          <option value={choice.name}>
+            {say(if choice == :mean { :at_mean } else { :at_thinner_end })}
+          </option>
+        }
+      </select>
+    </label>
     <RoundingChoice
       size={say(:diameter)}
       rule={scaling.diameter}
