@@ -227,6 +227,7 @@
   "site/src/words.Say.grower: Grower": "Petani",
   "site/src/words.Say.buyer: Buyer": "Pembeli",
   "site/src/words.Say.total_of: {logs, plural, one {# log} other {# logs}}, {volume}": "{logs, plural, other {# gelondong}}, {volume}",
+  "site/src/words.Say.less_costs: Less your costs": "Dikurangi biaya Anda",
   "site/src/words.Say.count_of_trunks: {trunks, plural, one {# trunk} other {# trunks}}": "{trunks, plural, other {# batang}}",
   "site/src/words.Say.count_of_cuts: {cuts, plural, one {# cut} other {# cuts}}": "{cuts, plural, other {# potongan}}",
   "site/src/words.Say.count_of_logs: {logs, plural, one {# log} other {# logs}}": "{logs, plural, other {# gelondong}}",

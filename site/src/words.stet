@@ -233,6 +233,7 @@ pub table Say                                | text: Literal? {
   grower                                     | `Grower`
   buyer                                      | `Buyer`
   total_of(logs: Int, volume: Text)          | `{logs, plural, one {# log} other {# logs}}, {volume}`
+  less_costs | `Less your costs`
   count_of_trunks(trunks: Int)               | `{trunks, plural, one {# trunk} other {# trunks}}`
   count_of_cuts(cuts: Int)                   | `{cuts, plural, one {# cut} other {# cuts}}`
   count_of_logs(logs: Int)                   | `{logs, plural, one {# log} other {# logs}}`

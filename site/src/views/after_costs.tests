@@ -25,7 +25,7 @@ test "a log that just pays its way is sold, and a rupiah more leaves it behind" 
   expect table_rows(tab)[4].ends_with(" 50,400") and not said_on_screen(tab).contains("left behind")
   tab.click("Log list")
   expect totals(tab)[..2] == ["11 logs, 1.044 m³", "Rp 3,247,125"]
-  expect totals(tab)[4..6] == ["Worth after costs", "Rp 1,994,325"]
+  expect totals(tab)[5..7] == ["Worth after costs", "Rp 1,994,325"]
 
   enter_cost(tab, "Loading", "1")
   expect table_rows(tab)[4] == "Waste 8.41–10.00 1.59 Not worth hauling"
@@ -44,7 +44,7 @@ test "a log that just pays its way is sold, and a rupiah more leaves it behind" 
   expect tab.texts(css(".log-table .log-number")) == numbers
   expect tab.texts(css(".plan .log-number")) == numbers
   expect totals(tab)[..2] == ["9 logs, 0.962 m³", "Rp 3,148,725"]
-  expect totals(tab)[6..8] == ["Worth after costs", "Rp 1,994,316"]
+  expect totals(tab)[7..9] == ["Worth after costs", "Rp 1,994,316"]
 }
 
 test "when every log is left behind, the offer is still checked, and no price is said to be missing" {
@@ -56,7 +56,7 @@ test "when every log is left behind, the offer is still checked, and no price is
   tab.click("Log list")
   expect tab.is_visible("No log is worth hauling.")
     and not tab.is_visible("No piece has a price yet.")
-  expect totals(tab)[2..6]
+  expect totals(tab)[3..7]
     == ["Loading, 0 logs × Rp 2,000,000", "Rp 0", "Worth after costs", "Rp 0"]
 }
 
@@ -88,7 +88,7 @@ test "a trunk that costs more than it fetches is counted, and a loss has a minus
   expect said_on_screen(tab) == said and said_on_paper(tab) == said
   tab.click("Log list")
   expect tab.texts(css(".plan h4")).last() == "Kali −Rp 99,275 after costs"
-  expect totals(tab)[6..8] == ["Worth after costs", "−Rp 2,252,875"]
+  expect totals(tab)[7..9] == ["Worth after costs", "−Rp 2,252,875"]
 }
 
 test "a trunk that just breaks even isn't warned of, and every one that loses is" {
@@ -106,7 +106,10 @@ test "the list shows its working, from the logs' total down to the offer" {
   tab = open_example(usual_costs)
   tab.click("Log list")
   tab.set_printing(true)
-  expect totals(tab).chunks(2).map(line => line.join(": ")) == [
+  var lines = totals(tab)
+  heading = lines.remove(2)
+  expect heading == "Less your costs"
+  expect lines.chunks(2).map(line => line.join(": ")) == [
     "11 logs, 1.044 m³: Rp 3,247,125",
     "Felling, 3 trunks × Rp 75,000: Rp 225,000",
     "Sawing, 10 cuts × Rp 10,000: Rp 100,000",
@@ -178,7 +181,7 @@ test "the best cuts follow the costs" {
   tab.click("Log list")
   lines = totals(tab)
   expect lines[0].starts_with("11 logs") and lines[1] == "Rp 5,327,635"
-  expect lines[4] == "Sawing, 10 cuts × Rp 10,000" and lines[13] == "Rp 4,060,835"
+  expect lines[5] == "Sawing, 10 cuts × Rp 10,000" and lines[14] == "Rp 4,060,835"
 }
 
 test "a proposal with no cuts can be taken, if sawing costs more than it brings in" {
@@ -239,7 +242,8 @@ test "in Indonesian, the costs and their warnings are too" {
   tab.click("Tabel pembeli")
   expect tab.value("Angkut") == "1.200.000"
   tab.click("Daftar kayu")
-  expect tab.texts(css(".totals dt"))[1..7] == [
+  expect tab.texts(css(".totals dt"))[1..8] == [
+    "Dikurangi biaya Anda",
     "Tebang, 3 batang × Rp 100.000.000",
     "Gergaji, 10 potongan × Rp 100.000.000",
     "Muat, 5 gelondong × Rp 45.000",

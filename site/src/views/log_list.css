@@ -12,6 +12,7 @@ time { color: var(--muted-foreground) }
 .totals { display: grid; justify-content: end; gap: 0.4rem; break-inside: avoid; text-align: end }
 dl { display: grid; grid-template-columns: 1fr auto; align-items: baseline; gap: 0.2rem 2rem; margin: 0 }
 dd { margin: 0; font-size: 1.25rem; font-weight: 700; font-variant-numeric: tabular-nums }
+.less-costs { grid-column: 1 / -1; font-weight: 600 }
 dd.charge { font-size: 0.9rem; font-weight: 400 }
 .charge span { display: inline-block }
 .charge small { display: block }

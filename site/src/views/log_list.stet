@@ -98,6 +98,7 @@ view Totals() {
     <dl>
       <dt>{say(:total_of(logs.lines.size, cubic_metres(logs.volume(), store.terms.scaling)))}</dt>
       <dd>{rupiah(logs.price)}</dd>
+      if store.has_costs { <dt class="less-costs">{say(:less_costs)}</dt> }
       for charge in logs.charges key charge.kind {
         <dt class="charge">
           "{cost_name(charge.kind)}, "

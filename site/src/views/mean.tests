@@ -48,6 +48,7 @@ test "with the thinner end, neither the tables nor the paper speak of a mean" {
   tab.click("Log list")
   tab.set_printing(true)
   expect not tab.screen().lower_ascii().contains("mean")
+  expect not tab.is_visible("Less your costs")
   expect tab.texts(css(".small-print p"))
     == ["A log is paid as a cylinder as thick as its thinner end: 0.7854 × diameter² × length."]
 }
@@ -163,6 +164,7 @@ test "hauling goes by the volume that's paid for" {
   tab = open_sale(pojok_sale(volume_at))
   enter_usual_costs(tab)
   tab.click("Log list")
+  expect tab.texts(css(".totals dt"))[1] == "Less your costs"
   expect tab.texts(css("dt.charge"))[3].starts_with("Hauling, {volume} m³ × Rp 400,000")
   expect tab.texts(css(".totals dd"))[1..7]
     == ["Rp 75,000", "Rp 10,000", "Rp 30,000", hauling, "Rp 300,000", left]
