@@ -18,6 +18,7 @@
   .log-table { width: auto; max-width: none; margin-inline: -0.75rem }
   .log-table :global(:is(th, td)) { font-size: 0.72rem }
   .with-mean :global(:is(th, td)) { padding-inline: 0.1rem }
+  .with-mean :global(td:last-child) { padding-inline-start: 0.4rem }
   .log-table :global(:is(th, td):is(:nth-last-child(2), :nth-last-child(n + 9)):not(:first-child)),
   .log-table:not(.with-mean) :global(:is(th, td):nth-last-child(8)) {
     display: none;
@@ -26,6 +27,7 @@
 
 @media print {
   .log-table :global(:is(th, td)) { height: auto; padding: 0.1rem 0.3rem; font-size: 0.75rem }
+  .with-mean :global(:is(th, td)) { padding-inline: 0.2rem }
 
   /* Paper can't scroll, so a trunk's or a class's name breaks before it pushes the prices off. */
   .log-table :global(td:is(:nth-child(2), :nth-last-child(5))) { min-width: 4.5rem; overflow-wrap: anywhere }
