@@ -137,7 +137,7 @@ pub table Say                                | text: Literal? {
   span_column                                | `From–to, m`
   sawn_column                                | `Sawn, m`
   length_column                              | `Paid, m`
-  mean_column | `Mean Ø, cm`
+  mean_column                                | `Mean Ø, cm`
   diameter_column                            | `Thin end Ø, cm`
   class_column                               | `Class`
   grade_column                               | `Grade`
@@ -196,16 +196,16 @@ pub table Say                                | text: Literal? {
   // Rounding and grading.
   measuring                                  | `How the buyer rounds`
   measuring_hint                             | `A log is paid as a cylinder as thick as its thinner end: 0.7854 × diameter² × length.`
-  mean_hint | `A log is paid as a cylinder as thick as the mean of both ends: 0.7854 × mean² × length. Each end's diameter is rounded, and then so is their mean. Its class goes by its thinner end.`
+  mean_hint                                  | `A log is paid as a cylinder as thick as the mean of both ends: 0.7854 × mean² × length. Each end's diameter is rounded, and then so is their mean. Its class goes by its thinner end.`
   diameter                                   | `Diameter`
   volume                                     | `Volume`
   direction_for(size: Text)                  | `{size}: which way to round`
   step_for(size: Text)                       | `{size}: step to round to`
   round_down                                 | `down to`
   round_to_nearest                           | `to the nearest`
-  volume_at | `Volume is taken at`
-  at_thinner_end | `the thinner end`
-  at_mean | `the mean of both ends`
+  volume_at                                  | `Volume is taken at`
+  at_thinner_end                             | `the thinner end`
+  at_mean                                    | `the mean of both ends`
   bark                                       | `Bark taken off the diameter`
   kerf                                       | `Width of a saw cut`
   grading                                    | `What a defect does to the grade`
@@ -233,7 +233,7 @@ pub table Say                                | text: Literal? {
   grower                                     | `Grower`
   buyer                                      | `Buyer`
   total_of(logs: Int, volume: Text)          | `{logs, plural, one {# log} other {# logs}}, {volume}`
-  less_costs | `Less your costs`
+  less_costs                                 | `Less your costs`
   count_of_trunks(trunks: Int)               | `{trunks, plural, one {# trunk} other {# trunks}}`
   count_of_cuts(cuts: Int)                   | `{cuts, plural, one {# cut} other {# cuts}}`
   count_of_logs(logs: Int)                   | `{logs, plural, one {# log} other {# logs}}`
