@@ -2,7 +2,7 @@
 import json { Json }
 import ./costs { Costs }
 import ./prices { Grade, PriceTable, Rate }
-import ./rounding { Scaling, Volume, volume_units_per_m3 }
+import ./rounding { Scaling, Volume, thicker_holds_no_less, volume_units_per_m3 }
 import ./stem { DefectKind, Place, Stem }
 
 // The best grade that a log can have with each kind of defect in it.
@@ -195,6 +195,24 @@ pub fn Buyer.appraise(self, wood: Stem, from: Place, to: Place) -> Verdict {
   price = rate * volume / volume_units_per_m3
   if price < @costs.loading + @costs.hauling_for(volume) { return :waste(:not_worth_hauling) }
   :log(Log { diameter, mean, length, volume, row, grade, rate, price })
+}
+
+// Choosing the mean never moves a log to another class or rate, and never lowers its price.
+pub proof fn mean_never_pays_less(terms: Buyer, wood: Stem, from: Place, to: Place) {
+  require from <= to <= wood.length()
+
+  spec by_mean = Buyer { ..terms, scaling: Scaling { ..terms.scaling, volume_at: :mean } }
+  claim if terms.appraise(wood, from, to) is :log(before)
+      and by_mean.appraise(wood, from, to) is :log(after) {
+    after.row == before.row and after.rate == before.rate and after.price >= before.price
+  }
+
+  :log(before) = terms.appraise(wood, from, to) else return
+  :log(after) = by_mean.appraise(wood, from, to) else return
+  (thin, thick) = (before.mean else before.diameter, after.mean else after.diameter)
+  thicker_holds_no_less(terms.scaling, thin, thick, before.length)
+  prove after.rate == before.rate and after.volume >= before.volume
+  prove after.rate * after.volume >= before.rate * before.volume
 }
 
 spec fn Buyer.listed_rate(self, wood: Stem, from: Place, to: Place) -> Rate? {
