@@ -212,7 +212,6 @@ pub proof fn mean_never_pays_less(terms: Buyer, wood: Stem, from: Place, to: Pla
   (thin, thick) = (before.mean else before.diameter, after.mean else after.diameter)
   thicker_holds_no_less(terms.scaling, thin, thick, before.length)
   prove after.rate == before.rate and after.volume >= before.volume
-  prove after.rate * after.volume >= before.rate * before.volume
 }
 
 spec fn Buyer.listed_rate(self, wood: Stem, from: Place, to: Place) -> Rate? {

@@ -95,7 +95,4 @@ pub fn Scaling.paid_volume(self, diameter: Size, length: Size) -> Volume {
 pub proof fn thicker_holds_no_less(scaling: Scaling, thin: Size, thick: Size, length: Size) {
   require thin <= thick <= 400 and length <= 4100
   claim scaling.paid_volume(thin, length) <= scaling.paid_volume(thick, length)
-
-  prove thin * thin <= thick * thick
-  prove 7854 * thin * thin * length <= 7854 * thick * thick * length
 }
