@@ -64,3 +64,75 @@ The first four are gaps that README.md names.
 - **The mean can't be checked from the paper,** since the thicker end isn't printed. The volume can.
 - **"Rp. 9.000.000", "Rp9.000.000,-" and "9.000.000,00" are refused,** though Indonesians often write
   sums so. The message only asks for a number from 1 to 1,000,000,000,000.
+
+## 2027-01-09, a second review, of d9e01d2
+
+The code is the same as above, so those three bugs are still open. I ran the released page in
+Chromium, with a keyboard, a mouse and emulated touch, but on no real phone. I found four more bugs,
+all smaller than the first one above, and no wrong sum.
+
+These were fine:
+
+- 300 random actions on the Buyer's table (classes, bands, prices, Fill in and Undo) against a
+  separate model, and the warning of missed bands for 120 random tables against a slow search.
+- The browser's Back button, with and without its cache, a slow script, and blocked storage.
+- By touch, a typed entry followed by a tap on a tab, a tile, a tool, a cut or the language.
+- The list printed from dark mode and on A5, and the three screens at tablet widths.
+- Speed. The search took 0.7 s for 200 trunks of 12 m, and 1.7 s for one of 40 m at 1 cm steps with
+  161 girths.
+
+### Bugs, worst first
+
+Each starts from the example, on the trunk Sumur, at 1280 × 900.
+
+1. **In a field, Ctrl+Z can skip her last change and take back an earlier one.**
+   - Input: enter 110 as the girth at 4.00 m. Enter 8 as the trunk's length. The page says that
+     Sumur lost what was marked beyond its new top, and that "Undo brings it back". Press Ctrl+Z,
+     press it again, and click Log list.
+   - Right: the last change goes first, as it does with the Undo button, or with Ctrl+Z outside a
+     field. So the trunk is 10 m again with its cut at 8.40 m. If the key is only for typing here,
+     it should leave what's saved in other fields alone.
+   - Seen: the first press does nothing. The second jumps to the girth and puts 104 back, which is
+     saved as she leaves. The trunk is still 8 m, and the logs fall from Rp 3,168,975 to
+     Rp 3,019,350, with no notice. The Undo button still brings it all back.
+   - One press can do it too. Enter that girth, press Use these cuts, click in the offer, and press
+     Ctrl+Z. The cuts stay, and the girth goes back to 104.
+2. **A click that slips a little marks no defect at all.**
+   - Input: choose Heart rot. Press on the wood at 2.99 m, move 3 px to the right, and let go.
+   - Right: rot is marked there, since a still click marks 2.90–3.10 m, and a drag of 5 px marks
+     5 cm. Either way log 1 is rejected, and the logs come to Rp 2,287,125.
+   - Seen: nothing is marked or said, and they stay at Rp 3,247,125. A slip of 3 px marked nothing
+     at 13 of 30 places in a row, and one of 4 px at 8.
+3. **The list can be printed with an old date.**
+   - Input: open Log list on January 9, and leave the tab open. On January 12, enter a new offer and
+     press Print. (I moved the page's clock.)
+   - Right: January 12, which it says if she goes to Trunks and back first.
+   - Seen: January 9, above the offer that she got three days later.
+4. **With some browser languages, a sum is refused in the form that the page itself wrote.**
+   - Input: with the browser in English (India), the offer shows as 40,00,000. Change its 4 to a 5,
+     and press Enter.
+   - Right: the offer is five million.
+   - Seen: "type a number from 1 to 10,00,00,00,00,000", and it goes back to four million. English
+     (South Africa), with 4 000 000, does the same. Indonesian and English (Indonesia) write
+     4.000.000, so few growers would meet this.
+
+### For the owner to decide
+
+- **A girth beyond the top makes the trunk longer, with no notice.** Add 115 cm at 25 m, a slip for
+  2.5 m. Sumur becomes 25 m long, and the best cuts go from Rp 5,380,110 to Rp 9,858,735. That row
+  has no Remove button, as it's now the top.
+- **On a phone, trying to scroll or zoom can change the sale.** A swipe up that starts on the mark
+  at 2.10 m, and drifts 10 px, doesn't scroll, and moves the cut to 1.90 m. A pinch with the Heart
+  rot tool marked 80 cm of rot. A tap that slips 2 px moves a cut that was typed at 4.11 m to
+  4.10 m, which costs Rp 321,600, though a real phone may ignore so small a slip.
+- **A new defect isn't kept until Enter or +.** Type heart rot from 2.5 to 3 m in the empty row, and
+  choose another trunk. It's gone, with no notice. README.md says that an entry counts when its
+  field is left, which holds only for the rows that are already there.
+- **A blank price table clears more than its dialog says.** "This clears the trunks and the offer",
+  but her name, her costs and the rounding go too. And she can't get a blank table for a second
+  buyer while keeping her trunks.
+- **The proposals leave no room for the saw to stray.** At 1 cm steps, Sumur's second cut is at
+  3.50 m, and 1 cm lower costs Rp 61,200. The paper says "Cut at", but not that the saw has to run
+  above the mark.
+- **A browser that's set to Indonesian opens the page in English,** on a plain host, and does so
+  again at the site's address after she has chosen ID.
