@@ -1,6 +1,6 @@
 // Steps that several page tests share.
 import json
-import test_tabs { BrowserTab, css, open_tab }
+import test_tabs { BrowserTab, becomes_true, css, open_blank_tab, open_tab }
 import ./rules/buyer { Grading }
 import ./rules/costs { Costs }
 import ./rules/example { example_sale }
@@ -51,6 +51,49 @@ pub fn open_example(rates: Costs) -> BrowserTab {
   open_sale(example)
 }
 
+// These two open the example, on the trunk Sumur.
+pub fn open_phone(browser: Str = "tab") -> BrowserTab {
+  tab = open_blank_tab(browser: browser)
+  tab.add_touch_screen()
+  tab.resize(390, 800)
+  tab.visit("/")
+  tab
+}
+
+pub fn open_desktop(browser: Str = "tab") -> BrowserTab {
+  tab = open_blank_tab(browser: browser)
+  tab.resize(1280, 900)
+  tab.visit("/")
+  tab
+}
+
+pub type Hand = mouse | finger
+
+pub const cutter = css(".cutter")
+
+// How many pixels along the drawing a place on Sumur is, which is given in centimetres.
+pub fn along_sumur(tab: BrowserTab, place: Int) -> F64 {
+  F64(place) / 1000.0 * tab.bounding_box(cutter).width
+}
+
+// Presses Sumur at a place, moves by each offset from there in pixels, and lets go.
+pub fn stroke(tab: BrowserTab, hand: Hand, place: Int, offsets: [(F64, F64)] = [], y: F64 = 80.0) {
+  x = along_sumur(tab, place)
+  match hand {
+    :mouse => {
+      tab.point_at(cutter, x, y)
+      tab.pointer_down()
+      for (right, down) in offsets { tab.point_at(cutter, x + right, y + down) }
+      tab.pointer_up()
+    }
+    :finger => {
+      tab.finger_down(cutter, x, y)
+      for (right, down) in offsets { tab.finger_move(cutter, x + right, y + down) }
+      tab.finger_up()
+    }
+  }
+}
+
 // The places of the cut marks, as they're labelled on the drawing.
 pub fn cut_marks(tab: BrowserTab) -> List<Text> { tab.texts(css("[role=slider]")) }
 
@@ -94,6 +137,12 @@ pub fn enter_usual_costs(tab: BrowserTab) {
 
 // What the page says that the logs are worth as they're marked.
 pub fn worth(tab: BrowserTab) -> Text { tab.texts(css(".offer .marked strong")).join("") }
+
+// That, and then what they'd be worth with the best cuts.
+pub fn worths(tab: BrowserTab) -> List<Text> {
+  _ = becomes_true(5s, () => not tab.has_text(css(".offer"), "Searching…"))
+  tab.texts(css(".offer strong"))
+}
 
 // The sentences that set the offer against the logs, at the top of the screen.
 pub fn said_on_screen(tab: BrowserTab) -> Text { tab.texts(css(".offer p")).join(" ") }
