@@ -1,6 +1,7 @@
 // What she has typed over a value counts before the press that takes her away from it.
-import test_tabs
-import ../helpers { cut_marks, open_phone, stroke, worth, worths }
+import test_tabs { BrowserTab }
+import ../helpers { Hand, cut_marks, open_phone, stored_sale, stroke, worth, worths }
+import ../rules/example { example_sale }
 
 with test_tabs
 
@@ -24,4 +25,44 @@ test "a typed cut counts before the one that she taps, and is undone after it" {
   expect cut_marks(tab) == ["2.10", "4.20", "6.00", "8.40"]
   tab.tap("Undo")
   expect worth(tab) == "Rp 3,247,125" and tab.is_disabled("Undo")
+}
+
+// One of each kind of field on the screen. The last sends a cut past the one that's then dragged.
+const entries: List<(Text, Text)> = [
+  ("The offer", "5000000"),
+  ("Name of the trunk", "Jati"),
+  ("Girth at 4.00 m", "110"),
+  ("End of defect 1", "2.5"),
+  ("Place of cut 1", "5"),
+]
+
+type Press = new_cut | dragged_cut | new_rot | dragged_rot
+
+fn type_and_press(tab: BrowserTab, entry: (Text, Text), hand: Hand, press: Press, enters: Bool) {
+  if press is :new_rot | :dragged_rot { tab.tap("Surface rot") }
+  tab.type(entry.0, entry.1)
+  if enters { tab.press("enter") }
+  match press {
+    :new_cut | :new_rot => stroke(tab, hand, 300)
+    :dragged_cut | :dragged_rot => stroke(tab, hand, 420, [(-40.0, 0.0)])
+  }
+}
+
+test "whatever she types, a press on the trunk does just what it would after Enter" {
+  set_time_limit(120s)
+  (entry, hand, press) = (
+    entries[each(0..entries.size)],
+    each(Hand.mouse, :finger),
+    each(Press.new_cut, :dragged_cut, :new_rot, :dragged_rot),
+  )
+  (tab, model) = (open_phone(), open_phone(browser: "model"))
+  type_and_press(tab, entry, hand, press, false)
+  type_and_press(model, entry, hand, press, true)
+  for _ in 0..2 {
+    expect stored_sale(tab) == stored_sale(model) and stored_sale(tab) != example_sale()
+    tab.tap("Undo")
+    model.tap("Undo")
+  }
+
+  expect stored_sale(tab) == example_sale()
 }
