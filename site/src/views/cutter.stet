@@ -1,4 +1,5 @@
 // The large picture of a trunk, on which cuts are dragged and defects are marked.
+import browser
 import icons { Icon }
 import ../rules/gesture { Aim, snapped }
 import ../rules/pieces { Piece }
@@ -11,6 +12,7 @@ import ./annotations { Tapes }
 import ./cuts
 import ./payoff { Payoff }
 import ./picture { Picture, percent_along }
+import ./presses
 
 // `tool` is what a press on the wood does.
 pub view Cutter(tree: Trunk, pieces: [Piece], step: CutStep, tool: Aim) {
@@ -41,6 +43,7 @@ pub view Cutter(tree: Trunk, pieces: [Piece], step: CutStep, tool: Aim) {
   <div
     class="cutter"
     class.marking={tool is :mark(_)}
+    on.mount={presses.screen_presses(element)}
     on.pointerdown={press(event)}
     on.pointermove={move(event)}
     on.pointerup={store.end_drag(event.id)}

@@ -1,6 +1,6 @@
 // What she has typed over a value counts before the press that takes her away from it.
-import test_tabs { BrowserTab }
-import ../helpers { Hand, cut_marks, open_phone, stored_sale, stroke, worth, worths }
+import test_tabs { BrowserTab, css }
+import ../helpers { Hand, cut_marks, open_desktop, open_phone, stored_sale, stroke, worth, worths }
 import ../rules/example { example_sale }
 
 with test_tabs
@@ -65,4 +65,19 @@ test "whatever she types, a press on the trunk does just what it would after Ent
   }
 
   expect stored_sale(tab) == example_sale()
+}
+
+test "a tap away from the trunk enters it too" {
+  tab = open_phone()
+  tab.type("End of defect 1", "2.5")
+  tab.finger_down(each(css("h1"), css(".ruler"), "Heart rot", "Log list"), 15.0, 15.0)
+  tab.finger_up()
+  expect stored_sale(tab)?.trunks[0].wood.defects[0].to == 250
+}
+
+test "a press on a cut that her entry takes away does nothing more" {
+  tab = open_desktop()
+  tab.type("Length of the trunk", "8")
+  stroke(tab, each(Hand.mouse, :finger), 840)
+  expect tab.value("Length of the trunk") == "8.00" and cut_marks(tab) == ["2.10", "4.20", "6.30"]
 }
