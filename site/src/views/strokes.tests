@@ -1,8 +1,10 @@
 // Which movements of a finger or a mouse change the trunk, and which only scroll or zoom.
 import test_tabs { BrowserTab }
 import ../helpers {
-  along_sumur, cut_marks, cutter, enter, open_desktop, open_phone, stroke, worth, worths,
+  Hand, along_sumur, cut_marks, cutter, enter, open_desktop, open_phone, stored_sale, stroke, worth,
+  worths,
 }
+import ../rules/sale { Sale }
 
 with test_tabs
 
@@ -66,4 +68,72 @@ test "a click that slips still marks rot" {
   stroke(tab, :mouse, 299, [(3.0, 0.0)])
   expect worth(tab) == "Rp 2,287,125"
   expect tab.value("Start of defect 3") == "2.90" and tab.value("End of defect 3") == "3.10"
+}
+
+const tools: List<Text> = ["Cut", "Slight bend", "Sharp bend", "Surface rot", "Heart rot"]
+
+// Bare wood, a mark's line and a mark's label, each as a place and a height in pixels.
+const grips: List<(Int, F64)> = [(305, 80.0), (210, 80.0), (210, 148.0)]
+
+test "with any tool, a finger that sets off up or down changes nothing, wherever it goes on to" {
+  set_time_limit(120s)
+  tab = open_phone()
+  tab.tap(tools[each(0..tools.size)])
+  (place, y) = grips[each(0..grips.size)]
+  paths: List<List<(F64, F64)>> = [
+    [(0.0, 6.0)],
+    [(-6.0, -8.0)],
+    [(50.0, -60.0)],
+    [(-10.0, 90.0)],
+    [(1.0, -8.0), (60.0, -8.0)],
+    [(0.0, -40.0), (0.0, 0.0)],
+  ]
+
+  for path in paths {
+    stroke(tab, :finger, place, path, y: y)
+    expect is_untouched(tab)
+  }
+}
+
+test "with any tool, a second finger drops the drag, and neither finger starts another" {
+  set_time_limit(120s)
+  tab = open_phone()
+  tab.tap(tools[each(0..tools.size)])
+  for (place, y) in grips {
+    for (dragged, lifted) in [(0.0, 1), (0.0, 2), (30.0, 1), (30.0, 2)] {
+      x = along_sumur(tab, place)
+      tab.finger_down(cutter, x, y)
+      if dragged > 0.0 { tab.finger_move(cutter, x + dragged, y) }
+      tab.finger_down(cutter, 60.0, 80.0, finger: 2)
+      tab.finger_up(finger: lifted)
+      tab.finger_down(cutter, 90.0, 80.0, finger: lifted)
+      tab.finger_up(finger: lifted)
+      tab.finger_up(finger: 3 - lifted)
+      expect is_untouched(tab)
+    }
+  }
+}
+
+test "a press that strays less than 5 px, in any direction, does just what a still one does" {
+  set_time_limit(120s)
+  (hand, tab) = if each(true, false) {
+    (Hand.finger, open_phone())
+  } else {
+    (Hand.mouse, open_desktop())
+  }
+
+  tab.type("Best cuts at steps of", "1 cm")
+  tab.click(each("Cut", "Heart rot"))
+  before = stored_sale(tab)
+  for (place, y) in grips {
+    var results = List<Sale?>()
+    for slip in [(0.0, 0.0), (4.5, 0.0), (-4.5, 0.0), (0.0, 4.5), (3.0, -3.5), (-2.0, 1.0)] {
+      stroke(tab, hand, place, [slip], y: y)
+      results.push(stored_sale(tab))
+      if stored_sale(tab) != before { tab.click("Undo") }
+    }
+
+    expect results.all(it => it == results[0])
+    if place == 305 { expect results[0] != before }
+  }
 }
