@@ -4,7 +4,7 @@ import extra/undo
 import widgets/toasts
 import ./rules/bill { Bill }
 import ./rules/example { example_sale }
-import ./rules/gesture { Aim, Gesture }
+import ./rules/gesture { Gesture, Spot }
 import ./rules/prices { PriceTable }
 import ./rules/sale { Sale }
 import ./rules/stem { Stem }
@@ -117,15 +117,14 @@ fn restore(next: Sale) {
   save(next)
 }
 
-// A second finger can't take over a drag that's under way. The same pointer can, since then its
+// A second pointer drops a drag that's under way. The same one starts afresh, since then its
 // release was never heard.
-pub fn begin_drag(aim: Aim, pointer: Int, position: F64) {
-  if @drag is some(held) and held.pointer != pointer { return }
-  @drag = Gesture { aim, pointer, start: position, now: position }
+pub fn begin_drag(pressed: Gesture) {
+  @drag = if @drag is some(held) and held.pointer != pressed.pointer { none } else { pressed }
 }
 
-pub fn continue_drag(pointer: Int, position: F64) {
-  if edit @drag is some(held) and held.pointer == pointer { held.move_to(position) }
+pub fn continue_drag(pointer: Int, spot: Spot) {
+  if edit @drag is some(held) and held.pointer == pointer { held.move_to(spot) }
 }
 
 pub fn end_drag(pointer: Int) {

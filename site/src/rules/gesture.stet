@@ -1,35 +1,58 @@
-// What a press and a drag along the picture of a trunk do to it. Positions are centimetres from the
-// butt, and a drag may take them off either end.
+// What a press and a drag along the picture of a trunk do to it.
 import ./proposal { CutStep }
 import ./stem { Defect, DefectKind, Place }
 import ./trunk { Trunk }
 
-// A hand is never quite still, so a press has to move this far before it counts as a drag.
-const tremor = 2.0
+// A hand is never quite still, so a press that strays fewer pixels than this is a still one.
+const tremor = 5.0
 
 // A click marks this much of the trunk, where a drag would say how much.
 const clicked_defect_length = 20
 
 pub type Aim = move_cut(index: Size) | add_cut | mark(DefectKind)
 
-pub data Gesture { aim: Aim, pointer: Int, start: F64, now: F64, is_drag: Bool = false }
+// Where a pointer is. `along` is in centimetres from the butt, and may be off either end. The other
+// two are in pixels.
+pub data Spot { along: F64, x: F64, y: F64 }
 
-pub fn Gesture.move_to(edit self, position: F64) {
-  @now = position
-  if (@now - @start).abs() >= tremor { @is_drag = true }
+// The way that a press sets off decides what it is, until it's let go.
+pub type Motion = still | drag | scroll
+
+// `now` stays at `start` unless it's a drag.
+pub data Gesture {
+  aim: Aim,
+  pointer: Int,
+  is_finger: Bool,
+  start: Spot,
+  now: Spot,
+  motion: Motion = :still,
+}
+
+pub fn Gesture.move_to(edit self, spot: Spot) {
+  if @motion == :still { @motion = @set_off_to(spot) }
+  if @motion == :drag { @now = spot }
+}
+
+// A mouse scrolls nothing, and only its sideways movement means anything on a trunk.
+fn Gesture.set_off_to(self, spot: Spot) -> Motion {
+  (sideways, upright) = ((spot.x - @start.x).abs(), (spot.y - @start.y).abs())
+  if sideways.hypot(upright) < tremor { return :still }
+  if @is_finger and upright > sideways { return :scroll }
+  if @is_finger or sideways >= tremor { :drag } else { :still }
 }
 
 pub fn Gesture.apply(self, edit tree: Trunk, step: CutStep) {
+  if @motion == :scroll { return }
   match @aim {
     :move_cut(index) => {
       cut = tree.cuts.get(index) else return
 
       // The mark keeps its distance from the pointer, so it doesn't jump if it's held by its edge.
-      if @is_drag {
-        tree.move_cut(index, snapped(F64(cut) + @now - @start, step), step: step)
+      if @motion == :drag {
+        tree.move_cut(index, snapped(F64(cut) + @now.along - @start.along, step), step: step)
       }
     }
-    :add_cut => tree.add_cut(snapped(@now, step))
+    :add_cut => tree.add_cut(snapped(@now.along, step))
     :mark(kind) => {
       defect = @defect(kind, tree.wood.length()) else return
       tree.change_wood(wood => wood.mark(defect))
@@ -38,9 +61,9 @@ pub fn Gesture.apply(self, edit tree: Trunk, step: CutStep) {
 }
 
 fn Gesture.defect(self, kind: DefectKind, length: Place) -> Defect? {
-  reach = if @is_drag { 0 } else { clicked_defect_length / 2 }
-  from = (snapped(min(@start, @now), 5) - reach).clamp(0, length)
-  to = (snapped(max(@start, @now), 5) + reach).clamp(0, length)
+  reach = if @motion == :drag { 0 } else { clicked_defect_length / 2 }
+  from = (snapped(min(@start.along, @now.along), 5) - reach).clamp(0, length)
+  to = (snapped(max(@start.along, @now.along), 5) + reach).clamp(0, length)
   if from < to { Defect { kind, from, to } } else { none }
 }
 

@@ -1,11 +1,14 @@
 import ./fixtures { plain_stem }
 
+// Here a centimetre is a pixel.
+fn spot(along: F64, y: F64 = 0.0) -> Spot { Spot { along, x: along, y } }
+
 // Presses at the first position and drags through the rest, on a trunk that's cut at 2.03 m.
 fn after(aim: Aim, path: [F64]) -> Trunk {
   var tree = Trunk("Test", plain_stem())
   tree.add_cut(203)
-  var held = Gesture { aim, pointer: 1, start: path[0], now: path[0] }
-  for position in path { held.move_to(position) }
+  var held = Gesture { aim, pointer: 1, is_finger: false, start: spot(path[0]), now: spot(path[0]) }
+  for position in path { held.move_to(spot(position)) }
   held.apply(edit tree, 10)
   tree
 }
@@ -30,4 +33,19 @@ test "a defect can be dragged out in either direction, or made by a click" {
   expect after(:mark(:sharp_bend), [301.0]).wood.defects
     == [Defect { kind: :sharp_bend, from: 290, to: 310 }]
   expect after(:mark(:sharp_bend), [300.0, 400.0, 300.0]).wood.defects.is_empty()
+}
+
+fn motion_after(is_finger: Bool, path: [(F64, F64)]) -> Motion {
+  var held = Gesture { aim: :add_cut, pointer: 1, is_finger, start: spot(0.0), now: spot(0.0) }
+  for (x, y) in path { held.move_to(spot(x, y: y)) }
+  held.motion
+}
+
+test motion_after {
+  true, [(4.9, 0.0), (0.0, -4.9), (3.0, 3.9)] => :still
+  true, [(-5.0, 0.0), (0.0, 90.0)]            => :drag
+  true, [(4.0, 4.0)]                          => :drag
+  true, [(3.0, -4.0), (90.0, 0.0)]            => :scroll
+  false, [(4.9, 0.0), (0.0, 90.0)]            => :still
+  false, [(5.0, 90.0), (0.0, 0.0)]            => :drag
 }

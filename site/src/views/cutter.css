@@ -1,11 +1,12 @@
 .cutter { --picture-height: 10rem; position: relative; cursor: copy; user-select: none }
 
-/* A finger on the wood scrolls the page, unless it's there to mark a defect. */
-.cutter.marking { cursor: crosshair; touch-action: none }
+/* A finger can always scroll up and down, or zoom. Sideways, it drags out a defect or moves a cut. */
+.cutter.marking, .grip { touch-action: pan-y pinch-zoom }
+.cutter.marking { cursor: crosshair }
 
 .cut, .guide { position: absolute; inset-block: 0; width: 2rem; translate: -50% }
 .cut:hover, .cut:focus-within { z-index: 1 }
-.grip { position: absolute; inset: 0; cursor: ew-resize; touch-action: none; outline: none }
+.grip { position: absolute; inset: 0; cursor: ew-resize; outline: none }
 
 /* A defect may start right at a cut, so while one is marked, a cut is held only by its label. */
 .marking .cut { pointer-events: none }

@@ -1,7 +1,7 @@
 // The large picture of a trunk, on which cuts are dragged and defects are marked.
 import browser
 import icons { Icon }
-import ../rules/gesture { Aim, snapped }
+import ../rules/gesture { Aim, Gesture, Spot, snapped }
 import ../rules/pieces { Piece }
 import ../rules/proposal { CutStep }
 import ../rules/trunk { Trunk }
@@ -28,16 +28,22 @@ pub view Cutter(tree: Trunk, pieces: [Piece], step: CutStep, tool: Aim) {
     @focused_cut
   }
 
-  fn position(pointer: PointerEvent) -> F64 { pointer.x / pointer.width * F64(tree.wood.length()) }
+  // The height is the window's, since the page may shift under a finger that hasn't moved.
+  fn spot(pointer: PointerEvent) -> Spot {
+    along = pointer.x / pointer.width * F64(tree.wood.length())
+    Spot { along, x: pointer.x, y: pointer.client_y }
+  }
 
   fn press(pointer: PointerEvent) {
     aim: Aim = if @pressed_cut.take() is some(index) { :move_cut(index) } else { tool }
-    if pointer.button == 0 { store.begin_drag(aim, pointer.id, position(pointer)) }
+    if pointer.button != 0 { return }
+    (start, is_finger) = (spot(pointer), pointer.touch or pointer.pen)
+    store.begin_drag(Gesture { aim, pointer: pointer.id, is_finger, start, now: start })
   }
 
   fn move(pointer: PointerEvent) {
-    store.continue_drag(pointer.id, position(pointer))
-    @hovered = if pointer.touch { none } else { snapped(position(pointer), step) }
+    store.continue_drag(pointer.id, spot(pointer))
+    @hovered = if pointer.touch { none } else { snapped(spot(pointer).along, step) }
   }
 
   <div

@@ -208,7 +208,7 @@ test "a finger that scrolls the page over the wood makes no cut, but a tap does"
   expect cut_marks(tab) == ["2.00", "3.00", "4.05"]
 }
 
-test "a second finger doesn't disturb a drag" {
+test "a second finger drops a drag" {
   tab = open_sale(plain_sale())
   tab.finger_down("Cut 1", 16.0, 80.0)
   tab.finger_move(drawing, 250.0, 80.0)
@@ -216,7 +216,7 @@ test "a second finger doesn't disturb a drag" {
   tab.finger_move(drawing, 500.0, 80.0, finger: 2)
   tab.finger_up(finger: 2)
   tab.finger_up()
-  expect cut_marks(tab) == ["2.50", "4.05"]
+  expect cut_marks(tab) == ["2.00", "4.05"] and tab.is_disabled("Undo")
 }
 
 test "a defect can be marked starting at a cut" {

@@ -1,5 +1,5 @@
 // Which movements of a finger or a mouse change the trunk, and which only scroll or zoom.
-import test_tabs { BrowserTab }
+import test_tabs { BrowserTab, css }
 import ../helpers {
   Hand, along_sumur, cut_marks, cutter, enter, open_desktop, open_phone, stored_sale, stroke, worth,
   worths,
@@ -90,6 +90,7 @@ test "with any tool, a finger that sets off up or down changes nothing, wherever
   ]
 
   for path in paths {
+    tab.hover(css(".length-sum"))  // This leaves room under the trunk for the finger.
     stroke(tab, :finger, place, path, y: y)
     expect is_untouched(tab)
   }
