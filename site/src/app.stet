@@ -10,6 +10,7 @@ import ./views/buyer_screen { BuyerScreen }
 import ./views/log_list { LogListScreen }
 import ./views/new_sale { ExampleNotice, NewSaleButton }
 import ./views/offer { OfferPanel }
+import ./views/presses
 import ./views/trunks_screen { TrunksScreen }
 import ./words { Say, say }
 
@@ -43,7 +44,7 @@ view Page() {
     }
   }
 
-  <div class="app" on.keydown={press_key(event)}>
+  <div class="app" on.pointerup={presses.note_release(event)} on.keydown={press_key(event)}>
     <Masthead/>
     <main>
       if store.is_unreadable {

@@ -36,8 +36,8 @@ pub view Cutter(tree: Trunk, pieces: [Piece], step: CutStep, tool: Aim) {
 
   fn press(pointer: PointerEvent) {
     aim: Aim = if @pressed_cut.take() is some(index) { :move_cut(index) } else { tool }
-    if pointer.button != 0 { return }
-    (start, is_finger) = (spot(pointer), pointer.touch or pointer.pen)
+    if pointer.button != 0 or presses.is_second_tap(pointer) { return }
+    (start, is_finger) = (spot(pointer), presses.is_finger(pointer))
     store.begin_drag(Gesture { aim, pointer: pointer.id, is_finger, start, now: start })
   }
 
@@ -46,13 +46,19 @@ pub view Cutter(tree: Trunk, pieces: [Piece], step: CutStep, tool: Aim) {
     @hovered = if pointer.touch { none } else { snapped(spot(pointer).along, step) }
   }
 
+  fn release(pointer: PointerEvent) {
+    if store.drag is not none { presses.note_counted() }
+    store.end_drag(pointer.id)
+  }
+
   <div
     class="cutter"
     class.marking={tool is :mark(_)}
     on.mount={presses.screen_presses(element)}
     on.pointerdown={press(event)}
+    on.mousedown={if presses.is_second_click(event) { store.cancel_drag() }}
     on.pointermove={move(event)}
-    on.pointerup={store.end_drag(event.id)}
+    on.pointerup={release(event)}
     on.pointercancel={store.cancel_drag()}
     on.pointerleave={@hovered = none}
   >
@@ -81,7 +87,14 @@ pub view Cutter(tree: Trunk, pieces: [Piece], step: CutStep, tool: Aim) {
 }
 
 view CutMark(tree: Trunk, index: Size, cut: Int, step: CutStep, on.press, on.watch: Bool) {
+  var is_second_tap = false
+
   fn remove() { store.change_trunk(it => it.remove_cut(index)) }
+
+  fn press_cross(pointer: PointerEvent) {
+    pointer.stop_propagation()
+    @is_second_tap = presses.is_second_tap(pointer)
+  }
 
   // An arrow goes to the next step, or with Shift by a single centimetre.
   fn press_key(key: KeyEvent) {
@@ -115,12 +128,13 @@ view CutMark(tree: Trunk, index: Size, cut: Int, step: CutStep, on.press, on.wat
     >
       <span>{in_metres(cut)}</span>
     </div>
+    // The next cut's cross may take its place, so the second half of a double press is ignored.
     <button
       class="plain remove"
       tabindex="-1"
       aria-label={say(:take_away_cut(index + 1))}
-      on.pointerdown={event.stop_propagation()}
-      on.click={remove()}
+      on.pointerdown={press_cross(event)}
+      on.click={if not @is_second_tap and not presses.is_second_click(event) { remove() }}
     >
       <Icon name={icons.x}/>
     </button>
