@@ -1,7 +1,6 @@
 import icons { Icon }
 import locale
 import site
-import widgets/shortcuts
 import widgets/tabs
 import widgets/toasts
 import widgets/tooltips
@@ -12,20 +11,14 @@ import ./views/new_sale { ExampleNotice, NewSaleButton }
 import ./views/offer { OfferPanel }
 import ./views/presses
 import ./views/trunks_screen { TrunksScreen }
+import ./views/undo_keys
 import ./words { Say, say }
 
 const config = site.Config { base: "./" }
 
 type Screen = trunks | buyer | log_list
-type Command = undo | redo
 
 var screen = Screen.trunks
-
-live commands = [
-  shortcuts.Command { id: Command.undo, label: say(:undo), keys: "mod+z" },
-  shortcuts.Command { id: Command.redo, label: say(:redo), keys: "mod+shift+z" },
-  shortcuts.Command { id: Command.redo, label: say(:redo), keys: "mod+y" },
-]
 
 // A drag can't be let go once its trunk is off the screen.
 fn show(next: Screen) {
@@ -34,14 +27,8 @@ fn show(next: Screen) {
 }
 
 view Page() {
-  var listener = shortcuts.Listener()
-
   fn press_key(key: KeyEvent) {
-    if key.key == "Escape" { return store.cancel_drag() }
-    match @listener.press(key, @commands) else return {
-      :undo => store.go_back()
-      :redo => store.go_forward()
-    }
+    if key.key == "Escape" { store.cancel_drag() } else { undo_keys.press(key) }
   }
 
   <div class="app" on.pointerup={presses.note_release(event)} on.keydown={press_key(event)}>

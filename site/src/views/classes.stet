@@ -4,6 +4,7 @@ import ../store
 import ../words { say }
 import ./inputs { AddButton, DraftField, NumberField, RemoveButton, read_or_refuse, refuse }
 import ./row_keys { RowKeys }
+import ./undo_keys { press_in_field }
 
 var keys = RowKeys()
 
@@ -39,6 +40,7 @@ view ClassEntry(sheet: PriceTable, row: Size, class: Class) {
       aria-label={say(:name_of_class(row + 1))}
       maxlength="12"
       value={class.name}
+      on.keydown={press_in_field(event, class.name)}
       on.change={change(value, class.from)}
     />
     <NumberField
@@ -66,7 +68,12 @@ view NewClass(sheet: PriceTable) {
   }
 
   <form class="entry" on.submit={submit()}>
-    <input aria-label={say(:new_class_name)} maxlength="12" value={edit @name}/>
+    <input
+      aria-label={say(:new_class_name)}
+      maxlength="12"
+      value={edit @name}
+      on.keydown={if press_in_field(event, "") { @name = "" }}
+    />
     <DraftField quantity={:diameter} label={say(:new_class_start)} text={edit @start}/>
     <AddButton label={say(:add_class)}/>
   </form>

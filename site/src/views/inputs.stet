@@ -4,6 +4,7 @@ import locale
 import widgets/toasts
 import ../rules/entry { Quantity }
 import ../words { Say, say }
+import ./undo_keys { press_in_field }
 
 table unit(quantity: Quantity) -> Str {
   :place or :length        => "m"
@@ -50,22 +51,33 @@ pub view NumberField(
     on.enter(read_or_refuse(quantity, label, typed) else return)
   }
 
+  entered = number.map(it => written(quantity, it)) else ""
+
   <WithUnit quantity={quantity}>
     <input
       inputmode="decimal"
       autocomplete="off"
       aria-label={label}
       placeholder={placeholder}
-      value={number.map(it => written(quantity, it)) else ""}
+      value={entered}
+      on.keydown={press_in_field(event, entered)}
       on.change={enter(value)}
     />
   </WithUnit>
 }
 
-// Holds what's being typed into a form, which reads it when it's sent.
-pub view DraftField(quantity: Quantity, label: Str, edit text: Text, ...input) {
+// Holds what's being typed into a form, which reads it when it's sent. `entered` is for a form that
+// keeps its text afterward.
+pub view DraftField(quantity: Quantity, label: Str, edit text: Text, entered: Str = "", ...input) {
   <WithUnit quantity={quantity}>
-    <input inputmode="decimal" autocomplete="off" aria-label={label} value={edit @text} .../>
+    <input
+      inputmode="decimal"
+      autocomplete="off"
+      aria-label={label}
+      value={edit @text}
+      on.keydown={if press_in_field(event, entered) { @text = entered }}
+      ...
+    />
   </WithUnit>
 }
 

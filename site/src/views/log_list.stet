@@ -17,6 +17,7 @@ import ./annotations { LengthSum, LogNumbers }
 import ./log_table { LogTable, log_row }
 import ./offer { printed_verdict }
 import ./picture { Picture }
+import ./undo_keys { press_in_field }
 
 pub view LogListScreen() {
   var today = locale.local_date(Clock.now())
@@ -81,6 +82,7 @@ view Party(label: Str, name: Str, on.change: Text) {
       <input
         maxlength="60"
         value={@typed else name}
+        on.keydown={if press_in_field(event, name) { @typed = none }}
         on.input={@typed = value}
         on.change={enter(value)}
         on.blur={@typed = none}

@@ -94,15 +94,22 @@ view RateField(sheet: PriceTable, row: Size, column: Size, grade: Grade) {
 
 view FillFromBest(grade: Grade) {
   var typed = ""
+  var entered = ""
 
   fn fill() {
     percent = read_or_refuse(:percent, say(:share_of_best), @typed) else return
     store.change_prices(it => it.fill_from_best(grade, percent))
+    @entered = @typed
   }
 
   <form class="fill" on.submit={fill()}>
     <span>{say(:fill_hint)}</span>
-    <DraftField quantity={:percent} label={say(:share_of_best)} text={edit @typed}/>
+    <DraftField
+      quantity={:percent}
+      label={say(:share_of_best)}
+      text={edit @typed}
+      entered={@entered}
+    />
     <button>{say(:fill)}</button>
   </form>
 }

@@ -10,6 +10,7 @@ import ../wording { rupiah }
 import ../words { say }
 import ./inputs { DraftField, read_or_refuse, refuse }
 import ./picture { Picture }
+import ./undo_keys { press_in_field }
 
 pub view TrunkPicker() {
   var is_adding = false
@@ -52,7 +53,8 @@ pub fn name_or_refuse(typed: Str) -> Text? {
 }
 
 view NewTrunk(on.close) {
-  var name = store.saved.unused_name(say(:trunk))
+  live suggested = store.saved.unused_name(say(:trunk))
+  var name = @suggested
   var length = ""
   var butt = ""
   var top = ""
@@ -72,7 +74,14 @@ view NewTrunk(on.close) {
     <form on.submit={submit()}>
       <h2>{say(:new_trunk)}</h2>
       <p class="muted">{say(:new_trunk_hint)}</p>
-      <label>{say(:name)} <input maxlength="30" value={edit @name}/></label>
+      <label>
+        {say(:name)}
+        <input
+          maxlength="30"
+          value={edit @name}
+          on.keydown={if press_in_field(event, @suggested) { @name = @suggested }}
+        />
+      </label>
       <label>
         {say(:length)}
         <DraftField quantity={:length} label={say(:length)} text={edit @length} autofocus/>

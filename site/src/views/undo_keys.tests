@@ -95,9 +95,12 @@ test "typing that she has rubbed out again isn't there to take back" {
 
 test "what she types after the key is entered, even if it's what was there before" {
   tab = open_with_history()
-  tab.press_in("The offer", "ctrl+z")
-  tab.type("The offer", "2")
-  tab.press("tab")
+  tab.focus("The offer")
+  if each(false, true) {
+    for key in ["end", "7", each("ctrl+z", "backspace")] { tab.press(key) }
+  }
+
+  for key in ["ctrl+z", "end", "backspace", "2", "tab"] { tab.press(key) }
   expect stored_sale(tab)?.offer == 2
 }
 

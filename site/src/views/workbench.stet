@@ -14,6 +14,7 @@ import ./best_cuts { BestCuts }
 import ./cutter { Cutter }
 import ./inputs { RemoveButton }
 import ./trunk_picker { name_or_refuse }
+import ./undo_keys { press_in_field }
 
 pub view Workbench(tree: Trunk) {
   var tool: Aim = :add_cut
@@ -62,7 +63,13 @@ view Title(name: Str) {
   }
 
   <div class="title">
-    <input aria-label={say(:trunk_name)} maxlength="30" value={name} on.change={rename(value)}/>
+    <input
+      aria-label={say(:trunk_name)}
+      maxlength="30"
+      value={name}
+      on.keydown={press_in_field(event, name)}
+      on.change={rename(value)}
+    />
     <RemoveButton label={say(:remove_trunk)} on.remove={remove()}/>
   </div>
 }
