@@ -138,3 +138,17 @@ test "a press that strays less than 5 px, in any direction, does just what a sti
     if place == 305 { expect results[0] != before }
   }
 }
+
+test "a dragged cut goes to the nearest step, unless that lies the other way" {
+  (cut, pixels, cuts, logs) = each(
+    (210, 10.0, "2.10 4.20 6.30 8.40", "Rp 3,247,125"),
+    (840, -10.0, "2.10 4.20 6.30 8.40", "Rp 3,247,125"),
+    (210, -10.0, "2.00 4.20 6.30 8.40", "Rp 3,295,125"),
+    (210, 24.0, "2.50 4.20 6.30 8.40", "Rp 2,824,725"),
+  )
+
+  tab = open_desktop()
+  tab.type("Best cuts at steps of", "50 cm")
+  stroke(tab, :mouse, cut, [(pixels, 0.0)])
+  expect cut_marks(tab).join(" ") == cuts and worth(tab) == logs
+}
