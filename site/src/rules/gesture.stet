@@ -42,6 +42,18 @@ fn Gesture.set_off_to(self, spot: Spot) -> Motion {
 }
 
 pub fn Gesture.apply(self, edit tree: Trunk, step: CutStep) {
+  // A cut never moves against her drag, and only the one that she holds moves at all.
+  claim if @aim is :move_cut(held) {
+    tree.wood == old tree.wood
+      and tree.cuts.size == old tree.cuts.size
+      and every index, before in old tree.cuts {
+        after = tree.cuts[index]
+        is_dragged = index == held and @motion == :drag
+        (after <= before or (is_dragged and @now.along > @start.along))
+          and (after >= before or (is_dragged and @now.along < @start.along))
+      }
+  }
+
   if @motion == :scroll { return }
   match @aim {
     :move_cut(index) => {
