@@ -54,15 +54,25 @@ pub fn Gesture.apply(self, edit tree: Trunk, step: CutStep) {
       }
   }
 
+  // It does go to the nearest step, if that lies her way and short of the next mark.
+  claim if @aim is :move_cut(held) and held < tree.cuts.size and @motion == :drag {
+    (before, (below, above)) = ((old tree.cuts)[held], (old tree).neighbours(held))
+    nearest = snapped(F64(before) + @now.along - @start.along, step)
+    if (@now.along > @start.along and before < nearest < above)
+        or (@now.along < @start.along and below < nearest < before) {
+      tree.cuts[held] == nearest
+    }
+  }
+
   if @motion == :scroll { return }
   match @aim {
     :move_cut(index) => {
       cut = tree.cuts.get(index) else return
 
       // The mark keeps its distance from the pointer, so it doesn't jump if it's held by its edge.
-      if @motion == :drag {
-        tree.move_cut(index, snapped(F64(cut) + @now.along - @start.along, step), step: step)
-      }
+      to = snapped(F64(cut) + @now.along - @start.along, step)
+      is_her_way = if to > cut { @now.along > @start.along } else { @now.along < @start.along }
+      if @motion == :drag and is_her_way { tree.move_cut(index, to, step: step) }
     }
     :add_cut => tree.add_cut(snapped(@now.along, step))
     :mark(kind) => {

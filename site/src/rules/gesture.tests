@@ -49,3 +49,27 @@ test motion_after {
   false, [(4.9, 0.0), (0.0, 90.0)]            => :still
   false, [(5.0, 90.0), (0.0, 0.0)]            => :drag
 }
+
+test "a dragged cut goes to the nearest step, or stays put if that lies the other way" {
+  for step in [1, 5, 10, 25, 50] {
+    for cut in 180..=230 {
+      for shift in -60..=60 {
+        var tree = Trunk("Test", plain_stem())
+        tree.add_cut(cut)
+        (start, now) = (spot(100.0), spot(F64(100 + shift)))
+        held = Gesture {
+          aim: :move_cut(0),
+          pointer: 1,
+          is_finger: false,
+          start,
+          now,
+          motion: :drag,
+        }
+
+        held.apply(edit tree, step)
+        nearest = (2 * (cut + shift) + step) / (2 * step) * step
+        expect tree.cuts[0] == if (nearest - cut) * shift > 0 { nearest } else { cut }
+      }
+    }
+  }
+}
