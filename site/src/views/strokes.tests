@@ -152,3 +152,12 @@ test "a dragged cut goes to the nearest step, unless that lies the other way" {
   stroke(tab, :mouse, cut, [(pixels, 0.0)])
   expect cut_marks(tab).join(" ") == cuts and worth(tab) == logs
 }
+
+test "a swipe that's only just more up than sideways scrolls the page too" {
+  tab = open_phone()
+  tab.tap(each("Cut", "Heart rot"))
+  tab.hover(css(".length-sum"))
+  before = tab.bounding_box(cutter).y
+  stroke(tab, :finger, 210, [(-70.0, -80.0)])
+  expect tab.bounding_box(cutter).y < before - 40.0 and is_untouched(tab)
+}
