@@ -41,6 +41,11 @@ fn Gesture.set_off_to(self, spot: Spot) -> Motion {
   if @is_finger or sideways >= tremor { :drag } else { :still }
 }
 
+// Whether the trunk mustn't scroll sideways under this finger. Only one on bare wood may scroll it.
+pub fn Gesture.locks_sideways(self) -> Bool {
+  @is_finger and (@aim != :add_cut or @motion == :scroll)
+}
+
 pub fn Gesture.apply(self, edit tree: Trunk, step: CutStep) {
   // A cut never moves against her drag, and only the one that she holds moves at all.
   claim if @aim is :move_cut(held) {

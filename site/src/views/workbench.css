@@ -18,6 +18,8 @@ header { display: flex; flex-wrap: wrap; align-items: center; gap: 0.5rem 1rem }
 
 /* On a phone the trunk scrolls sideways, so that a finger can still pick out one step. */
 .scroller { overflow-x: auto; margin-inline: -0.75rem }
+/* Otherwise it would take a slanting swipe that was meant for the page. */
+.scroller.locked { overflow-x: hidden }
 .to-scale { box-sizing: content-box; min-width: calc(var(--metres) * 4rem); padding-inline: 1.75rem }
 
 @media (width < 44rem) {
