@@ -111,6 +111,8 @@ view CutMark(tree: Trunk, index: Size, cut: Int, step: CutStep, on.press, on.wat
     key.prevent_default()
   }
 
+  // The press is awaited so that it's heard even if her entry has just taken this cut away.
+  // Otherwise it would count as a press on the wood.
   <div class="cut" style.left="{percent_along(cut, tree.wood)}%">
     <div
       class="grip"
@@ -121,7 +123,7 @@ view CutMark(tree: Trunk, index: Size, cut: Int, step: CutStep, on.press, on.wat
       aria-valuemax={tree.wood.length()}
       aria-valuenow={cut}
       aria-valuetext={metres(cut)}
-      on.pointerdown={on.press()}
+      on.pointerdown={await on.press()}
       on.keydown={press_key(event)}
       on.focus={on.watch(true)}
       on.blur={on.watch(false)}
