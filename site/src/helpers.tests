@@ -1,6 +1,6 @@
 // Steps that several page tests share.
 import json
-import test_tabs { BrowserTab, becomes_true, css, open_blank_tab, open_tab }
+import test_tabs { BrowserTab, css, open_blank_tab, open_tab }
 import ./rules/buyer { Grading }
 import ./rules/costs { Costs }
 import ./rules/example { example_sale }
@@ -102,6 +102,26 @@ pub fn enter(tab: BrowserTab, field: Str, text: Str) {
   tab.press("enter")
 }
 
+pub fn add_defect(tab: BrowserTab, kind: Str, from: Str, to: Str) {
+  tab.type("Kind of a new defect", kind)
+  tab.type("Start of a new defect", from)
+  enter(tab, "End of a new defect", to)
+}
+
+// This leaves the dialog open, with the focus in its last field.
+pub fn fill_in_new_trunk(tab: BrowserTab, length: Str, butt: Str, top: Str) {
+  tab.click("Add a trunk")
+  tab.type("Length", length)
+  tab.type("Girth at the butt", butt)
+  tab.type("Girth at the top", top)
+}
+
+// A4 is this many pixels wide, inside margins of 2 cm.
+pub fn print_on_a4(tab: BrowserTab) {
+  tab.resize(642, 970)
+  tab.set_printing(true)
+}
+
 // Clicks where the target is now, even if the press then moves it.
 pub fn press_where(tab: BrowserTab, target: Str) {
   tab.hover(target)
@@ -109,6 +129,7 @@ pub fn press_where(tab: BrowserTab, target: Str) {
   tab.pointer_up()
 }
 
+pub fn table_headings(tab: BrowserTab) -> Text { tab.texts(css(".log-table th")).join(" | ") }
 pub fn table_rows(tab: BrowserTab) -> List<Text> { tab.texts(css(".log-table tbody tr")) }
 
 pub fn open_prices() -> BrowserTab {
@@ -139,10 +160,10 @@ pub fn enter_usual_costs(tab: BrowserTab) {
 pub fn worth(tab: BrowserTab) -> Text { tab.texts(css(".offer .marked strong")).join("") }
 
 // That, and then what they'd be worth with the best cuts.
-pub fn worths(tab: BrowserTab) -> List<Text> {
-  _ = becomes_true(5s, () => not tab.has_text(css(".offer"), "Searching…"))
-  tab.texts(css(".offer strong"))
-}
+pub fn worths(tab: BrowserTab) -> List<Text> { tab.texts(css(".offer strong")) }
+
+// What the page says of the proposal for the trunk on the workbench.
+pub const finding = css(".best-cuts .outcome")
 
 // The sentences that set the offer against the logs, at the top of the screen.
 pub fn said_on_screen(tab: BrowserTab) -> Text { tab.texts(css(".offer p")).join(" ") }

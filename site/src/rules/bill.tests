@@ -1,13 +1,4 @@
-import ./fixtures { plain_buyer, plain_stem, usual_costs }
-import ./trunk { are_cuts_of }
-
-fn sawn_at(cuts: [Place]) -> Trunk {
-  require are_cuts_of(cuts, plain_stem().length())
-
-  var tree = Trunk("Test", plain_stem())
-  tree.set_cuts(cuts)
-  tree
-}
+import ./fixtures { plain_buyer, sawn_at, usual_costs }
 
 test "logs are numbered across the trunks, and waste gets no number" {
   bill = Bill([sawn_at([200, 405]), sawn_at([]), sawn_at([50, 251])], plain_buyer())

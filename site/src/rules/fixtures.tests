@@ -3,7 +3,8 @@ import ./buyer { Buyer }
 import ./costs { Costs }
 import ./prices { Band, PriceTable }
 import ./rounding { Scaling, VolumeAt }
-import ./stem { Stem }
+import ./stem { Place, Stem }
+import ./trunk { Trunk, are_cuts_of }
 
 // Grade A, in millions of rupiah per cubic metre. B is half of that, and C isn't bought.
 //
@@ -26,6 +27,14 @@ pub fn plain_buyer(volume_at: VolumeAt = :thinner_end) -> Buyer {
 
 // It's 6 m long, and loses 10 cm of girth each metre from 120 cm at the butt.
 pub fn plain_stem() -> Stem { Stem(600, 1200, 600) }
+
+pub fn sawn_at(cuts: [Place], wood: Stem = plain_stem()) -> Trunk {
+  require are_cuts_of(cuts, wood.length())
+
+  var tree = Trunk("Test", wood)
+  tree.set_cuts(cuts)
+  tree
+}
 
 pub const usual_costs = Costs {
   felling: 75_000,

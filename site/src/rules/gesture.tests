@@ -1,12 +1,11 @@
-import ./fixtures { plain_stem }
+import ./fixtures { sawn_at }
 
 // Here a centimetre is a pixel.
 fn spot(along: F64, y: F64 = 0.0) -> Spot { Spot { along, x: along, y } }
 
 // Presses at the first position and drags through the rest, on a trunk that's cut at 2.03 m.
 fn after(aim: Aim, path: [F64]) -> Trunk {
-  var tree = Trunk("Test", plain_stem())
-  tree.add_cut(203)
+  var tree = sawn_at([203])
   var held = Gesture { aim, pointer: 1, is_finger: false, start: spot(path[0]), now: spot(path[0]) }
   for position in path { held.move_to(spot(position)) }
   held.apply(edit tree, 10)
@@ -54,8 +53,7 @@ test "a dragged cut goes to the nearest step, or stays put if that lies the othe
   for step in [1, 5, 10, 25, 50] {
     for cut in 180..=230 {
       for shift in -60..=60 {
-        var tree = Trunk("Test", plain_stem())
-        tree.add_cut(cut)
+        var tree = sawn_at([cut])
         (start, now) = (spot(100.0), spot(F64(100 + shift)))
         held = Gesture {
           aim: :move_cut(0),

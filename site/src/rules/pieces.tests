@@ -1,12 +1,4 @@
-import ./fixtures { plain_buyer, plain_stem, usual_costs }
-
-fn sawn_at(cuts: [Place]) -> Trunk {
-  require are_cuts_of(cuts, plain_stem().length())
-
-  var tree = Trunk("Test", plain_stem())
-  tree.set_cuts(cuts)
-  tree
-}
+import ./fixtures { plain_buyer, plain_stem, sawn_at, usual_costs }
 
 fn spans(tree: Trunk, terms: Buyer) -> List<(Int, Int)> {
   saw(tree, terms).map(piece => (Int(piece.from), Int(piece.to)))

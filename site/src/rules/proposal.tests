@@ -1,21 +1,12 @@
 import ./costs { Costs }
-import ./fixtures { plain_buyer, plain_stem }
+import ./fixtures { plain_buyer, plain_stem, sawn_at }
 import ./pieces { saw, tally }
 import ./prices { PriceTable }
 import ./rounding { VolumeAt }
 import ./stem { Defect, DefectKind, Girth, Measurement }
-import ./trunk { Trunk }
 
 type Decimetres = Int where 1 <= it <= 45
 data Flaw { kind: DefectKind, from: Decimetres, length: Decimetres }
-
-fn sawn(wood: Stem, cuts: [Place]) -> Trunk {
-  require are_cuts_of(cuts, wood.length())
-
-  var tree = Trunk("Test", wood)
-  tree.set_cuts(cuts)
-  tree
-}
 
 fn flawed_stem(girths: (Girth, Girth, Girth), flaws: [Flaw]) -> Stem {
   var wood = Stem(473, girths.0, girths.2)
@@ -57,12 +48,12 @@ test "trying every set of cuts finds no higher price, nor the same with less saw
       if (choice >> bit) % 2 == 1 { cuts.push((bit + 1) * 50) }
     }
 
-    score = (tally(sawn(wood, cuts), terms).price, -cuts.size)
+    score = (tally(sawn_at(cuts, wood: wood), terms).price, -cuts.size)
     if score > best { best = score }
   }
 
   proposed = best_cuts(wood, terms, 50)
-  expect (tally(sawn(wood, proposed), terms).price, -proposed.size) == best
+  expect (tally(sawn_at(proposed, wood: wood), terms).price, -proposed.size) == best
 }
 
 // These are of the size of a log's price, and coarse enough for ties.
@@ -71,7 +62,7 @@ type Tenths = Int where 0 <= it <= 10
 // From the ticket's words, and the prices that the buyer would pay if there were no costs.
 fn slow_worth(wood: Stem, cuts: [Place], rates: Costs, volume_at: VolumeAt) -> Int {
   var total = -rates.felling - rates.sawing * cuts.size
-  for piece in saw(sawn(wood, cuts), plain_buyer(volume_at: volume_at)) {
+  for piece in saw(sawn_at(cuts, wood: wood), plain_buyer(volume_at: volume_at)) {
     :log(log) = piece.verdict else continue
     delivery = rates.loading + rates.hauling * log.volume / 10_000
     if log.price >= delivery { total += log.price - delivery }
@@ -101,7 +92,8 @@ test "with costs, trying every set of cuts finds no higher worth, nor the same w
   best = ways.map(cuts => (slow_worth(wood, cuts, rates, volume_at), -cuts.size)).max()
   proposed = best_cuts(wood, terms, 50)
   expect (slow_worth(wood, proposed, rates, volume_at), -proposed.size) == best
-  expect tally(sawn(wood, proposed), terms).worth == slow_worth(wood, proposed, rates, volume_at)
+  expect tally(sawn_at(proposed, wood: wood), terms).worth
+    == slow_worth(wood, proposed, rates, volume_at)
 }
 
 test "a cut that gains just what it costs isn't made" {
@@ -121,7 +113,7 @@ test "every proposed log has a length that the buyer takes" (
   step: CutStep,
 ) {
   wood = flawed_stem(girths, flaws)
-  for piece in saw(sawn(wood, best_cuts(wood, plain_buyer(), step)), plain_buyer()) {
+  for piece in saw(sawn_at(best_cuts(wood, plain_buyer(), step), wood: wood), plain_buyer()) {
     if piece.is_log() { expect piece.length() is 100..=159 | 200..=299 }
   }
 }

@@ -1,5 +1,5 @@
 import ./example { example_sale }
-import ./fixtures { plain_buyer }
+import ./fixtures { plain_buyer, sawn_at }
 
 test "a new trunk's name isn't one that's in use" {
   trunks: List<Trunk> = [Trunk("Trunk 2", Stem(300, 900, 800))]
@@ -8,8 +8,7 @@ test "a new trunk's name isn't one that's in use" {
 
 test "cuts that beat the proposal are left alone" {
   // No cut at a whole metre gives two long logs, since one of them would be 3 m or more.
-  var tree = Trunk("Test", Stem(510, 1000, 1000))
-  tree.add_cut(250)
+  var tree = sawn_at([250], wood: Stem(510, 1000, 1000))
   adopt(edit tree, proposed(tree.wood, plain_buyer(), 100), plain_buyer())
   expect tree.cuts == [250]
 }

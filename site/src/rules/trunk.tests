@@ -1,17 +1,13 @@
-import ./fixtures { plain_stem }
-
-fn cut_at(places: [Int]) -> Trunk {
-  var trunk = Trunk("Test", plain_stem())
-  for place in places { trunk.add_cut(place) }
-  trunk
-}
+import ./fixtures { sawn_at }
 
 test "cuts are kept in order, and never twice or off the wood" {
-  expect cut_at([400, 200, 400, 0, 600, 900, -5]).cuts == [200, 400]
+  var trunk = sawn_at([])
+  for place in [400, 200, 400, 0, 600, 900, -5] { trunk.add_cut(place) }
+  expect trunk.cuts == [200, 400]
 }
 
 test "a cut that's moved too far stops a step short of its neighbour" {
-  var trunk = cut_at([203, 300, 400])
+  var trunk = sawn_at([203, 300, 400])
   trunk.move_cut(1, 0, step: 10)
   expect trunk.cuts == [203, 210, 400]
   trunk.move_cut(1, 900, step: 10)
@@ -22,19 +18,19 @@ test "a cut that's moved too far stops a step short of its neighbour" {
 }
 
 test "a cut with no step between its neighbours stays put" {
-  var trunk = cut_at([201, 203, 205])
+  var trunk = sawn_at([201, 203, 205])
   trunk.move_cut(1, 300, step: 10)
   expect trunk.cuts == [201, 203, 205]
 }
 
 test "shortening a trunk drops the cuts that no longer fit" {
-  var trunk = cut_at([200, 400, 500])
+  var trunk = sawn_at([200, 400, 500])
   trunk.change_wood(wood => wood.move_measurement(1, 400))
   expect trunk.cuts == [200]
 }
 
 test "a saved trunk with a cut beyond its top isn't read" {
-  saved = json.encode(cut_at([555]))
-  expect json.try_decode<Trunk>(saved) == cut_at([555])
+  saved = json.encode(sawn_at([555]))
+  expect json.try_decode<Trunk>(saved) == sawn_at([555])
   expect json.try_decode<Trunk>(saved.replace("555", "655")) is none
 }

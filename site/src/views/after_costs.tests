@@ -1,8 +1,8 @@
 // What her costs do to the example, on every screen and on paper.
 import test_tabs { BrowserTab, becomes_true, css, open_tab, role }
 import ../helpers {
-  cost_labels, cut_marks, enter, enter_cost, enter_usual_costs, open_example, open_sale, plain_sale,
-  said_on_paper, said_on_screen, table_rows,
+  add_defect, cost_labels, cut_marks, enter, enter_cost, enter_usual_costs, finding, open_example,
+  open_sale, plain_sale, print_on_a4, said_on_paper, said_on_screen, table_rows, worths,
 }
 import ../rules/costs { Costs }
 import ../rules/fixtures { usual_costs }
@@ -10,9 +10,6 @@ import ../rules/sale { Sale }
 
 with test_tabs
 
-const finding = css(".best-cuts .outcome")
-
-fn figures(tab: BrowserTab) -> List<Text> { tab.texts(css(".offer strong")) }
 fn totals(tab: BrowserTab) -> List<Text> { tab.texts(css(".totals dt, .totals dd")) }
 
 fn bar_widths(tab: BrowserTab) -> List<F64> {
@@ -51,7 +48,7 @@ test "when every log is left behind, the offer is still checked, and no price is
   tab = open_example(Costs { loading: 2_000_000 })
   said = said_on_screen(tab)
   expect said.starts_with("The offer is Rp 4,000,000 more than these logs are worth after costs.")
-  expect figures(tab) == ["Rp 0", "Rp 182,800"]
+  expect worths(tab) == ["Rp 0", "Rp 182,800"]
   expect said.contains(" 11 logs cost more to load and haul than they fetch, and are left behind.")
   tab.click("Log list")
   expect tab.is_visible("No log is worth hauling.")
@@ -77,11 +74,11 @@ test "a trunk that costs more than it fetches is counted, and a loss has a minus
   set_time_limit(120s)
   tab = open_example(Costs { felling: 500_000 })
   expect tab.texts(css(".tile .price")).last() == "−Rp 99,275"
-  expect figures(tab)[0] == "Rp 1,747,125" and bar_widths(tab).all(width => width > 0.0)
+  expect worths(tab)[0] == "Rp 1,747,125" and bar_widths(tab).all(width => width > 0.0)
   expect said_on_screen(tab).contains(" 1 trunk costs more than it fetches.")
 
   enter_cost(tab, "Papers and other costs", "4000000")
-  expect figures(tab) == ["−Rp 2,252,875", "−Rp 119,890"]
+  expect worths(tab) == ["−Rp 2,252,875", "−Rp 119,890"]
   expect becomes_true(5s, () => bar_widths(tab)[1..] == [0.0, 0.0]) and bar_widths(tab)[0] > 0.0
   said = "The offer is Rp 6,252,875 more than these logs are worth after costs."
     + " 1 trunk costs more than it fetches. Better cuts would add Rp 2,132,985."
@@ -133,7 +130,7 @@ test "with every cost typed as 0, the verdicts and the paper say nothing of cost
   tab = open_tab("/")
   tab.click("Buyer's table")
   for label in cost_labels { enter(tab, label, "0") }
-  expect figures(tab) == ["Rp 3,247,125", "Rp 5,380,110"]
+  expect worths(tab) == ["Rp 3,247,125", "Rp 5,380,110"]
   for name in ["Trunks", "Log list"] {
     tab.click(name)
     expect not tab.screen().lower_ascii().contains("cost")
@@ -170,7 +167,7 @@ test "the best cuts follow the costs" {
   tab = open_tab("/")
   tab.click("Use the best cuts on every trunk")
   enter_usual_costs(tab)
-  expect figures(tab) == ["Rp 4,046,510", "Rp 4,060,835"]
+  expect worths(tab) == ["Rp 4,046,510", "Rp 4,060,835"]
   expect said_on_screen(tab).starts_with("The offer is Rp 46,510 short.")
   expect said_on_screen(tab).ends_with(" Better cuts would add Rp 14,325.")
   expect tab.texts(css(".best-cuts li")) == ["0.40", "3.50", "5.60", "9.00"]
@@ -200,23 +197,21 @@ test "a worth of Rp 0 isn't taken to mean that nothing sells, nor a loss that so
   even.trunks[0].set_cuts([250, 491])
   even.terms.costs.felling = 1_266_000
   tab = open_sale(even)
-  expect figures(tab) == ["Rp 0", "Rp 0"] and tab.is_disabled("Use these cuts")
+  expect worths(tab) == ["Rp 0", "Rp 0"] and tab.is_disabled("Use these cuts")
   expect tab.texts(finding)
     == ["Your cuts beat the best at these steps, which would leave −Rp 28,000 after costs."]
-  tab.type("Kind of a new defect", "Heart rot")
-  tab.type("Start of a new defect", "0")
-  enter(tab, "End of a new defect", "6")
+  add_defect(tab, "Heart rot", "0", "6")
   expect tab.texts(finding) == ["No cuts at these steps give a log that the buyer has a price for."]
 }
 
 test "the worth follows a cost that's cleared, and its Undo, and outlasts a reload" {
   tab = open_example(usual_costs)
   enter_cost(tab, "Felling", "")
-  expect figures(tab) == ["Rp 2,264,525", "Rp 4,285,835"]
+  expect worths(tab) == ["Rp 2,264,525", "Rp 4,285,835"]
   tab.click("Undo")
-  expect figures(tab) == ["Rp 2,039,525", "Rp 4,060,835"]
+  expect worths(tab) == ["Rp 2,039,525", "Rp 4,060,835"]
   tab.reload()
-  expect figures(tab) == ["Rp 2,039,525", "Rp 4,060,835"]
+  expect worths(tab) == ["Rp 2,039,525", "Rp 4,060,835"]
 }
 
 // Some logs are sold and some left behind, and every trunk makes a large loss.
@@ -231,7 +226,7 @@ const ruinous_costs = Costs {
 test "in Indonesian, the costs and their warnings are too" {
   tab = open_example(ruinous_costs)
   tab.click("Bahasa Indonesia")
-  expect figures(tab)[0] == "−Rp 1.398.360.050"
+  expect worths(tab)[0] == "−Rp 1.398.360.050"
   expect said_on_screen(tab).starts_with(
     "Tawaran lebih tinggi Rp 1.402.360.050 daripada nilai gelondong ini setelah biaya."
       + " 6 gelondong ditinggal, karena biaya muat dan angkutnya melebihi harganya."
@@ -266,7 +261,6 @@ test "the costs fit a phone and A4 paper, in either language" {
     expect not tab.overflows_horizontally(parts)
   }
 
-  tab.resize(642, 970)
-  tab.set_printing(true)
+  print_on_a4(tab)
   expect not tab.overflows_horizontally(parts)
 }

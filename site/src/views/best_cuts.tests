@@ -1,6 +1,7 @@
 import test_tabs { BrowserTab, css, open_tab, wait }
 import ../helpers {
-  as_metres, cut_marks, enter, open_sale, plain_sale, said_on_paper, said_on_screen, stored_sale,
+  add_defect, as_metres, cut_marks, enter, finding, open_sale, plain_sale, said_on_paper,
+  said_on_screen, stored_sale, worths,
 }
 import ../rules/buyer { Buyer, Kerf }
 import ../rules/prices { Band, PriceTable }
@@ -9,8 +10,6 @@ import ../rules/sale { Sale }
 import ../rules/stem { Stem }
 
 with test_tabs
-
-const finding = css(".best-cuts .outcome")
 
 test "the proposal is drawn and priced, and changes nothing until it's taken" {
   tab = open_sale(plain_sale())
@@ -28,9 +27,7 @@ test "the proposal is drawn and priced, and changes nothing until it's taken" {
 
 test "the proposal follows the wood" {
   tab = open_sale(Sale { ..plain_sale(), step: 50 })
-  tab.type("Kind of a new defect", "Heart rot")
-  tab.type("Start of a new defect", "0")
-  enter(tab, "End of a new defect", "0.5")
+  add_defect(tab, "Heart rot", "0", "0.5")
   expect tab.texts(css(".best-cuts li")).first() == "0.50"
 }
 
@@ -39,7 +36,7 @@ test "her own cuts between the steps can't be swapped for worse ones" {
   enter(tab, "Place of cut 1", "2.5")
   enter(tab, "Place of cut 2", "4.91")
   expect tab.has_text(finding, "Your cuts beat the best at these steps")
-  expect tab.texts(css(".offer strong")) == ["Rp 1,266,000", "Rp 1,266,000"]
+  expect worths(tab) == ["Rp 1,266,000", "Rp 1,266,000"]
   expect tab.is_disabled("Use these cuts")
 }
 

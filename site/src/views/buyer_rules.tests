@@ -1,5 +1,5 @@
 import test_tabs { BrowserTab }
-import ../helpers { enter, open_prices, plain_sale, stored_sale, table_rows, worth }
+import ../helpers { add_defect, enter, open_prices, plain_sale, stored_sale, table_rows, worth }
 
 with test_tabs
 
@@ -90,9 +90,7 @@ test "the buyer decides what a defect does to the grade" {
   tab = open_prices()
   tab.type("Heart rot", "Grade B")
   tab.click("Trunks")
-  tab.type("Kind of a new defect", "Heart rot")
-  tab.type("Start of a new defect", "3")
-  enter(tab, "End of a new defect", "3.1")
+  add_defect(tab, "Heart rot", "3", "3.1")
   expect second_row(tab) == "2 2.01–4.08 2.07 2.00 25 Thin B 0.098 1,000,000 98,000"
 }
 
@@ -108,8 +106,7 @@ test "a grade that's chosen for one kind of defect goes to the logs with just th
   }
 
   tab.click("Trunks")
-  tab.type("Start of a new defect", "3")
-  enter(tab, "End of a new defect", "3.1")
+  add_defect(tab, "Slight bend", "3", "3.1")
   for index, kind in kinds {
     tab.type("Kind of defect 1", kind)
     expect worth(tab) == if index == chosen { "Rp 998,000" } else { "Rp 1,096,000" }

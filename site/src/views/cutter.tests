@@ -1,7 +1,7 @@
 import test_tabs { BrowserTab, css, open_tab }
 import ../helpers {
-  cut_marks, middle_trunk, open_example, open_middle_trunk, open_sale, plain_sale, table_rows,
-  worth,
+  cut_marks, finding, middle_trunk, open_example, open_middle_trunk, open_sale, plain_sale,
+  table_rows, worth, worths,
 }
 import ../rules/costs { Costs }
 import ../rules/sale { Sale }
@@ -157,10 +157,10 @@ test "while rot is being dragged out, no best price is shown for the sound wood"
   tab = open_sale(Sale { ..plain_sale(), step: 50 })
   tab.click("Heart rot")
   hold(tab, 1.0, 599.0)
-  expect tab.texts(css(".offer strong")) == ["Rp 0", "Searching…"]
-  expect tab.texts(css(".best-cuts .outcome")) == ["Searching…"]
+  expect worths(tab) == ["Rp 0", "Searching…"]
+  expect tab.texts(finding) == ["Searching…"]
   tab.pointer_up()
-  expect tab.texts(css(".offer strong")) == ["Rp 0", "Rp 0"]
+  expect worths(tab) == ["Rp 0", "Rp 0"]
 }
 
 test "another tab's change ends a drag here, and can't be undone from here" {

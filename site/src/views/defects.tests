@@ -1,13 +1,7 @@
 import test_tabs { BrowserTab, css }
-import ../helpers { enter, middle_trunk, open_middle_trunk, open_sale, plain_sale }
+import ../helpers { add_defect, enter, middle_trunk, open_middle_trunk, open_sale, plain_sale }
 
 with test_tabs
-
-fn add_defect(tab: BrowserTab, kind: Str, from: Str, to: Str) {
-  tab.type("Kind of a new defect", kind)
-  tab.type("Start of a new defect", from)
-  enter(tab, "End of a new defect", to)
-}
 
 fn grades(tab: BrowserTab) -> List<Int> {
   ["a", "b", "waste"].map(grade => tab.count(css(".cutter [data-grade={grade}]")))

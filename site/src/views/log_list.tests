@@ -1,5 +1,5 @@
 import test_tabs { BrowserTab, css }
-import ../helpers { enter, fussy_sale, open_sale, plain_sale, stored_sale, table_rows }
+import ../helpers { enter, fussy_sale, open_sale, plain_sale, print_on_a4, stored_sale, table_rows }
 import ../rules/fixtures { plain_stem }
 import ../rules/prices { Band }
 import ../rules/rounding { Rounding }
@@ -146,12 +146,6 @@ test "on paper there's the list with its names, and none of the controls" {
   expect not (tab.is_visible("Print") or tab.is_visible(css(".offer")) or tab.is_visible("Undo"))
   expect table_rows(tab).size == 3 and tab.texts(css(".parties p")).first() == "Bu Sri"
   expect not tab.overflows_horizontally(css("html, .log-table"))
-}
-
-// A4 is this many pixels wide, inside margins of 2 cm.
-fn print_on_a4(tab: BrowserTab) {
-  tab.resize(642, 970)
-  tab.set_printing(true)
 }
 
 test "a long name is printed whole" {

@@ -2,8 +2,8 @@
 // paper.
 import test_tabs { BrowserTab, css, role }
 import ../helpers {
-  cut_marks, enter_cost, enter_usual_costs, open_sale, said_on_paper, said_on_screen, stored_sale,
-  table_rows, worth,
+  cut_marks, enter_cost, enter_usual_costs, open_sale, print_on_a4, said_on_paper, said_on_screen,
+  stored_sale, table_headings, table_rows, worth, worths,
 }
 import ../rules/example { example_sale }
 import ../rules/rounding { VolumeAt }
@@ -34,8 +34,6 @@ fn choose(tab: BrowserTab, field: Str, choice: Str) {
 }
 
 fn choose_mean(tab: BrowserTab) { choose(tab, "Volume is taken at", "the mean of both ends") }
-fn figures(tab: BrowserTab) -> List<Text> { tab.texts(css(".offer strong")) }
-fn headings(tab: BrowserTab) -> Text { tab.texts(css(".log-table th")).join(" | ") }
 
 test "with the thinner end, neither the tables nor the paper speak of a mean" {
   tab = open_sale(pojok_sale(:thinner_end))
@@ -55,16 +53,15 @@ test "with the thinner end, neither the tables nor the paper speak of a mean" {
 
 test "with the mean, both tables show it beside the thin end, and the small print explains it" {
   tab = open_sale(pojok_sale(:mean))
-  expect headings(tab).contains("Paid, m | Mean Ø, cm | Thin end Ø, cm | Class")
+  expect table_headings(tab).contains("Paid, m | Mean Ø, cm | Thin end Ø, cm | Class")
   expect table_rows(tab) == [
     "1 0.00–3.10 3.10 3.10 50 46 A4 A 0.608 9,600,000 5,836,800",
     "2 3.11–6.00 2.89 2.80 44 42 A4 A 0.425 8,500,000 3,612,500",
   ]
 
   tab.click("Log list")
-  tab.resize(642, 970)
-  tab.set_printing(true)
-  expect headings(tab).contains("Paid, m | Mean Ø, cm | Thin end Ø, cm | Class")
+  print_on_a4(tab)
+  expect table_headings(tab).contains("Paid, m | Mean Ø, cm | Thin end Ø, cm | Class")
   expect table_rows(tab) == [
     "1 Pojok 0.00–3.10 3.10 3.10 50 46 A4 A 0.608 9,600,000 5,836,800",
     "2 Pojok 3.11–6.00 2.89 2.80 44 42 A4 A 0.425 8,500,000 3,612,500",
@@ -106,19 +103,18 @@ test "the mean fits a phone, a tablet and A4 paper, in either language" {
     }
   }
 
-  tab.resize(642, 970)
-  tab.set_printing(true)
+  print_on_a4(tab)
   expect not tab.overflows_horizontally(css("html, .log-table"))
 }
 
 test "the comparison and the proposal follow the choice at once, and her own cut stays" {
   tab = open_sale(pojok_sale(:thinner_end))
-  expect figures(tab) == ["Rp 8,233,500", "Rp 8,478,400"]
+  expect worths(tab) == ["Rp 8,233,500", "Rp 8,478,400"]
   expect said_on_screen(tab).starts_with("The offer is Rp 766,500 more than these logs are worth.")
   expect tab.texts(css(".best-cuts li")) == ["3.70"]
 
   choose_mean(tab)
-  expect figures(tab) == ["Rp 9,449,300", "Rp 9,809,000"]
+  expect worths(tab) == ["Rp 9,449,300", "Rp 9,809,000"]
   expect tab.is_visible("Your 2 logs as marked, 1.033 m³")
   expect tab.texts(css(".best-cuts li")) == ["3.90"] and cut_marks(tab) == ["3.10"]
   said = "The offer is Rp 449,300 short. It pays 95% of what these logs are worth."
@@ -194,9 +190,9 @@ test "the choice changes nothing else, can be undone, and outlasts a reload" {
   choose_mean(tab)
   expect stored_sale(tab) == pojok_sale(:mean)
   tab.click("Undo")
-  expect worth(tab) == "Rp 8,233,500" and not headings(tab).contains("Mean")
+  expect worth(tab) == "Rp 8,233,500" and not table_headings(tab).contains("Mean")
   tab.click("Redo")
-  expect headings(tab).contains("Mean Ø, cm")
+  expect table_headings(tab).contains("Mean Ø, cm")
   tab.click("Undo")
   choose_mean(tab)
   tab.reload()
@@ -225,7 +221,7 @@ test "in Indonesian, the choice, the column and the small print are too" {
   tab.click("Tabel pembeli")
   tab.type("Isi dihitung dari", "rata-rata kedua ujung")
   tab.click("Daftar kayu")
-  expect worth(tab) == "Rp 9.449.300" and headings(tab).contains("Ø rata-rata, cm")
+  expect worth(tab) == "Rp 9.449.300" and table_headings(tab).contains("Ø rata-rata, cm")
   expect tab.has_text(css(".small-print p"), "silinder setebal rata-rata kedua ujungnya")
 }
 

@@ -1,6 +1,6 @@
 import json
 import test_tabs { BrowserTab, css, open_tab, wait }
-import ../helpers { as_metres, enter, open_sale, plain_sale, said_on_paper, said_on_screen }
+import ../helpers { as_metres, enter, open_sale, plain_sale, said_on_paper, said_on_screen, worths }
 import ../rules/fixtures { plain_stem }
 import ../rules/prices { Band }
 import ../rules/sale { Sale }
@@ -9,11 +9,10 @@ import ../rules/trunk { Trunk }
 with test_tabs
 
 fn conclusion(tab: BrowserTab) -> Text { tab.texts(css(".offer footer b")).join("") }
-fn figures(tab: BrowserTab) -> List<Text> { tab.texts(css(".offer strong")) }
 
 test "the offer is set against the logs as they're marked" {
   tab = open_sale(Sale { ..plain_sale(), step: 50 })
-  expect figures(tab) == ["Rp 1,096,000", "Rp 1,238,000"]
+  expect worths(tab) == ["Rp 1,096,000", "Rp 1,238,000"]
   expect tab.is_visible("Your 2 logs as marked, 0.248 m³")
   expect tab.has_text(css(".offer footer"), "Better cuts would add Rp 142,000.")
   expect conclusion(tab) == "Type in the offer to check it."
@@ -38,12 +37,12 @@ test "an offer isn't called generous when there are no logs to set against it" {
 
 test "one press recuts every trunk, and one Undo puts them all back" {
   tab = open_tab("/")
-  before = figures(tab)
+  before = worths(tab)
   tab.click("Use the best cuts on every trunk")
-  expect figures(tab) == [before[1], before[1]] and before[0] != before[1]
+  expect worths(tab) == [before[1], before[1]] and before[0] != before[1]
   expect not tab.is_visible("Use the best cuts on every trunk")
   tab.click("Undo")
-  expect figures(tab) == before
+  expect worths(tab) == before
 }
 
 test "an offer that only looks good because a price is missing comes with a warning" {
@@ -80,13 +79,13 @@ test "wood that's still to cut is added up over the trunks, on the screen and on
   for number in reverse 1..=4 { tab.click("Remove cut {number}") }
   warned = "The offer is Rp 2,304,025 more than these logs are worth."
     + " 10.00 m of wood is still to cut, and isn't counted. Better cuts would add Rp 3,684,135."
-  expect figures(tab)[0] == "Rp 1,695,975"
+  expect worths(tab)[0] == "Rp 1,695,975"
   expect said_on_paper(tab) == warned
   expect said_on_screen(tab) == warned
   tab.click(css(".tile", showing: "Tegalan"))
   tab.click("Remove cut 3")
   tab.click("Remove cut 2")
-  expect figures(tab)[0] == "Rp 1,348,725"
+  expect worths(tab)[0] == "Rp 1,348,725"
   for said in [said_on_screen(tab), said_on_paper(tab)] {
     expect said.contains(" 16.09 m of wood is still to cut, and isn't counted.")
   }

@@ -2,18 +2,12 @@
 // on.
 import test_tabs { BrowserTab, css, wait }
 import ../helpers {
-  Hand, along_sumur, cut_marks, enter, open_desktop, stored_sale, stroke, worth, worths,
+  Hand, along_sumur, cut_marks, enter, fill_in_new_trunk, open_desktop, stored_sale, stroke, worth,
+  worths,
 }
 import ../rules/sale { Sale }
 
 with test_tabs
-
-fn fill_in_new_trunk(tab: BrowserTab) {
-  tab.click("Add a trunk")
-  tab.type("Length", "6")
-  tab.type("Girth at the butt", "150")
-  tab.type("Girth at the top", "100")
-}
 
 test "a double click on Cancel changes nothing" {
   tab = open_desktop()
@@ -26,7 +20,7 @@ test "a double click on Cancel changes nothing" {
 test "a double click on Add gives a trunk with no cut and no defect" {
   tab = open_desktop()
   tab.click(each("Cut", "Heart rot"))
-  fill_in_new_trunk(tab)
+  fill_in_new_trunk(tab, "6", "150", "100")
   tab.double_click("Add")
   expect tab.value("Length of the trunk") == "6.00"
   expect cut_marks(tab).is_empty() and tab.count(css(".defect-labels li")) == 0
@@ -55,7 +49,7 @@ type Cover = cancel | add | same_buyer | example | cancel_sale | backdrop | cros
 // Brings it up, and gives its middle in the window.
 fn bring_up(tab: BrowserTab, cover: Cover) -> (F64, F64) {
   match cover {
-    :cancel | :add | :backdrop => fill_in_new_trunk(tab)
+    :cancel | :add | :backdrop => fill_in_new_trunk(tab, "6", "150", "100")
     :same_buyer | :example | :cancel_sale => tab.click("New sale")
     :cross => tab.focus("Cut 2")
     :crowded_cross => {

@@ -1,15 +1,15 @@
 import test_tabs { BrowserTab, css, open_tab, role }
-import ../helpers { cut_marks, enter, middle_trunk, open_middle_trunk, open_sale, plain_sale }
+import ../helpers {
+  cut_marks, enter, fill_in_new_trunk, middle_trunk, open_middle_trunk, open_sale, plain_sale,
+}
 
 with test_tabs
 
 fn tiles(tab: BrowserTab) -> List<Text> { tab.texts(css(".tile .name, .tile .price")) }
 
 fn add_trunk(tab: BrowserTab, length: Str) {
-  tab.click("Add a trunk")
-  tab.type("Length", length)
-  tab.type("Girth at the butt", "110")
-  enter(tab, "Girth at the top", "100")
+  fill_in_new_trunk(tab, length, "110", "100")
+  tab.press("enter")
 }
 
 test "a new trunk comes onto the workbench, and each tile shows its own price" {

@@ -1,7 +1,8 @@
 // In a field, the keys for Undo and Redo act on typing that isn't entered yet, or else on the sale.
 import test_tabs { BrowserTab, css }
 import ../helpers {
-  cut_marks, enter, open_desktop, open_prices, open_sale, plain_sale, stored_sale, worth,
+  add_defect, cut_marks, enter, open_desktop, open_prices, open_sale, plain_sale, stored_sale,
+  worth,
 }
 import ../rules/stem { Defect }
 
@@ -106,8 +107,7 @@ test "what she types after the key is entered, even if it's what was there befor
 
 test "the keys go on working after they take away the field that she's in" {
   tab = open_with_history()
-  tab.type("Start of a new defect", "1")
-  enter(tab, "End of a new defect", "2")
+  add_defect(tab, "Slight bend", "1", "2")
   tab.focus("End of defect 2")
   for key in ["end", "7", "ctrl+z", "ctrl+z", "ctrl+z"] { tab.press(key) }
   expect tab.count(css(".defect-labels li")) == 1 and tab.value("The offer") == "1"
