@@ -70,29 +70,42 @@ pub fn open_desktop(browser: Str = "tab") -> BrowserTab {
 pub type Hand = mouse | finger
 
 pub const cutter = css(".cutter")
+pub const drawing = css(".cutter svg.picture")
 
-// How many pixels along the drawing a place on Sumur is, which is given in centimetres.
-pub fn along_sumur(tab: BrowserTab, place: Int) -> F64 {
-  F64(place) / 1000.0 * tab.bounding_box(cutter).width
+// How many pixels along the drawing a place on the trunk is, which is given in centimetres.
+pub fn along(tab: BrowserTab, place: Int) -> F64 {
+  length = tab.attribute(drawing, "viewBox")?.words().list()[2].to_float()
+    else panic("the drawing is as wide as the trunk is long")
+  F64(place) / length * tab.bounding_box(cutter).width
 }
 
-// Presses Sumur at a place, moves by each offset from there in pixels, and lets go.
-pub fn stroke(tab: BrowserTab, hand: Hand, place: Int, offsets: [(F64, F64)] = [], y: F64 = 80.0) {
-  x = along_sumur(tab, place)
+// Halfway down the drawing, in pixels.
+const heart = 80.0
+
+// Presses the trunk at a place, moves by each offset from there in pixels, and doesn't let go.
+pub fn hold(tab: BrowserTab, hand: Hand, place: Int, offsets: [(F64, F64)] = [], y: F64 = heart) {
+  x = along(tab, place)
   match hand {
     :mouse => {
       tab.point_at(cutter, x, y)
       tab.pointer_down()
       for (right, down) in offsets { tab.point_at(cutter, x + right, y + down) }
-      tab.pointer_up()
     }
     :finger => {
       tab.finger_down(cutter, x, y)
       for (right, down) in offsets { tab.finger_move(cutter, x + right, y + down) }
-      tab.finger_up()
     }
   }
 }
+
+// The same, and then lets go.
+pub fn stroke(tab: BrowserTab, hand: Hand, place: Int, offsets: [(F64, F64)] = [], y: F64 = heart) {
+  hold(tab, hand, place, offsets, y: y)
+  if hand == :mouse { tab.pointer_up() } else { tab.finger_up() }
+}
+
+// Moves the mouse to a place on the trunk, whether or not it's held down.
+pub fn point(tab: BrowserTab, place: Int) { tab.point_at(cutter, along(tab, place), heart) }
 
 // The places of the cut marks, as they're labelled on the drawing.
 pub fn cut_marks(tab: BrowserTab) -> List<Text> { tab.texts(css("[role=slider]")) }

@@ -1,27 +1,13 @@
 import test_tabs { BrowserTab, css, open_tab }
 import ../helpers {
-  cut_marks, finding, middle_trunk, open_example, open_middle_trunk, open_sale, plain_sale,
-  table_rows, worth, worths,
+  cut_marks, cutter, drawing, finding, hold, middle_trunk, open_example, open_middle_trunk,
+  open_sale, plain_sale, point, stroke, table_rows, worth, worths,
 }
 import ../rules/costs { Costs }
 import ../rules/sale { Sale }
 import ../rules/stem { Defect }
 
 with test_tabs
-
-const drawing = css(".cutter svg.picture")
-
-// Points at a place along the trunk, given in centimetres.
-fn point(tab: BrowserTab, place: F64, length: F64 = 600.0) {
-  box = tab.bounding_box(css(".cutter"))
-  tab.point_at(css(".cutter"), place / length * box.width, box.height / 2.0)
-}
-
-fn hold(tab: BrowserTab, from: F64, to: F64) {
-  point(tab, from)
-  tab.pointer_down()
-  point(tab, to)
-}
 
 fn labels(tab: BrowserTab) -> List<Text> { tab.texts(css(".to-scale > .piece-labels li")) }
 
@@ -34,7 +20,8 @@ test "dragging a cut updates each log's class, volume and price before it's let 
   ]
 
   // At 2.8 m the trunk is only 29 cm across, and the next piece is 1.24 m long.
-  hold(tab, 200.0, 281.0)
+  hold(tab, :mouse, 200)
+  point(tab, 281)
   expect labels(tab) == [
     "1 Thin · Grade A 2.80 m · 0.184 m³ Rp 368,000",
     "2 Thin · Grade A 1.20 m · 0.058 m³ Rp 58,000",
@@ -50,9 +37,8 @@ test "dragging a cut updates each log's class, volume and price before it's let 
 
 test "a drag and the keys move the chosen trunk's cut, by its own scale and the chosen step" {
   tab = open_middle_trunk()
-  point(tab, 400.0, length: 800.0)
-  tab.pointer_down()
-  point(tab, 521.0, length: 800.0)
+  hold(tab, :mouse, 400)
+  point(tab, 521)
   tab.pointer_up()
   expect middle_trunk(tab).cuts == [200, 525, 600]
   tab.press_in("Cut 2", "right")
@@ -62,8 +48,9 @@ test "a drag and the keys move the chosen trunk's cut, by its own scale and the 
 
 test "a whole drag is one step to undo and redo" {
   tab = open_sale(plain_sale())
-  hold(tab, 200.0, 250.0)
-  point(tab, 590.0)
+  hold(tab, :mouse, 200)
+  point(tab, 250)
+  point(tab, 590)
   tab.pointer_up()
   expect cut_marks(tab) == ["4.00", "4.05"]
   tab.press("ctrl+z")
@@ -76,32 +63,31 @@ test "the trunk stays under the pointer when a drag leaves wood still to cut" {
   tab = open_tab("/")
   tab.resize(each(390, 1280), 1400)
   tab.press_in("Cut 2", "right")
-  before = tab.bounding_box(css(".cutter")).y
-  point(tab, 210.0, length: 1000.0)
-  tab.pointer_down()
-  point(tab, 0.0, length: 1000.0)
+  before = tab.bounding_box(cutter).y
+  hold(tab, :mouse, 210)
+  point(tab, 0)
   expect tab.has_text(css(".offer"), "still to cut")
-  expect tab.bounding_box(css(".cutter")).y == before
+  expect tab.bounding_box(cutter).y == before
 }
 
 test "the trunk stays under the pointer when a drag leaves a log behind" {
   tab = open_example(Costs { hauling: 1_200_000 })
   tab.resize(each(390, 1280), 1400)
   tab.click(css(".tile", showing: "Tegalan"))
-  before = tab.bounding_box(css(".cutter")).y
+  before = tab.bounding_box(cutter).y
   expect not tab.has_text(css(".offer"), "left behind")
-  point(tab, 210.0, length: 820.0)
-  tab.pointer_down()
-  point(tab, 310.0, length: 820.0)
+  hold(tab, :mouse, 210)
+  point(tab, 310)
   expect tab.has_text(css(".offer"), "left behind")
-  expect tab.bounding_box(css(".cutter")).y == before
+  expect tab.bounding_box(cutter).y == before
 }
 
 test "Escape puts a dragged cut back" {
   tab = open_sale(plain_sale())
-  hold(tab, 200.0, 300.0)
+  hold(tab, :mouse, 200)
+  point(tab, 300)
   tab.press("escape")
-  point(tab, 320.0)
+  point(tab, 320)
   tab.pointer_up()
   expect cut_marks(tab) == ["2.00", "4.05"] and tab.is_disabled("Undo")
 }
@@ -117,8 +103,7 @@ test "a finger drags a cut, and an interrupted touch leaves no trace" {
 
 test "a click on the wood adds a cut, and its cross takes it away" {
   tab = open_sale(plain_sale())
-  hold(tab, 512.0, 512.0)
-  tab.pointer_up()
+  stroke(tab, :mouse, 512)
   expect cut_marks(tab) == ["2.00", "4.05", "5.10"]
   tab.hover("Cut 2")
   tab.click("Take away cut 2")
@@ -146,7 +131,8 @@ test "the left arrow never moves a cut to the right" {
 test "a bend that's dragged out lowers the grade of just the log that it's in" {
   tab = open_sale(plain_sale())
   tab.click("Slight bend")
-  hold(tab, 150.0, 50.0)
+  hold(tab, :mouse, 150)
+  point(tab, 50)
   tab.pointer_up()
   expect tab.texts(css(".defect-labels li")) == ["Slight bend"]
   expect labels(tab)[0] == "1 Thick · Grade B 2.00 m · 0.150 m³ Rp 450,000"
@@ -156,7 +142,8 @@ test "a bend that's dragged out lowers the grade of just the log that it's in" {
 test "while rot is being dragged out, no best price is shown for the sound wood" {
   tab = open_sale(Sale { ..plain_sale(), step: 50 })
   tab.click("Heart rot")
-  hold(tab, 1.0, 599.0)
+  hold(tab, :mouse, 1)
+  point(tab, 599)
   expect worths(tab) == ["Rp 0", "Searching…"]
   expect tab.texts(finding) == ["Searching…"]
   tab.pointer_up()
@@ -168,7 +155,8 @@ test "another tab's change ends a drag here, and can't be undone from here" {
   tab = open_sale(plain_sale())
   tab.press_in("Cut 1", "right")
   other = open_tab("/")
-  hold(tab, 405.0, 500.0)
+  hold(tab, :mouse, 405)
+  point(tab, 500)
   other.press_in("Cut 1", "delete")
   tab.pointer_up()
   expect cut_marks(tab) == ["4.05"] and cut_marks(other) == ["4.05"]
@@ -192,7 +180,8 @@ test "each girth is shown where it was measured" {
 
 test "a drag that's left for another screen doesn't get into the log list" {
   tab = open_sale(plain_sale())
-  hold(tab, 200.0, 281.0)
+  hold(tab, :mouse, 200)
+  point(tab, 281)
   tab.press_in("Trunks", "end")
   tab.pointer_up()
   expect table_rows(tab).size == 2 and worth(tab) == "Rp 1,096,000"
@@ -222,7 +211,8 @@ test "a second finger drops a drag" {
 test "a defect can be marked starting at a cut" {
   tab = open_sale(plain_sale())
   tab.click("Surface rot")
-  hold(tab, 200.0, 300.0)
+  hold(tab, :mouse, 200)
+  point(tab, 300)
   tab.pointer_up()
   expect cut_marks(tab) == ["2.00", "4.05"]
   expect tab.value("Start of defect 1") == "2.00" and tab.value("End of defect 1") == "3.00"
@@ -230,7 +220,7 @@ test "a defect can be marked starting at a cut" {
 
 // Where each match begins and ends along the trunk, to the nearest 5 cm.
 fn spans(tab: BrowserTab, selector: Str) -> List<(F64, F64)> {
-  whole = tab.bounding_box(css(".cutter"))
+  whole = tab.bounding_box(cutter)
   tab.bounding_boxes(css(selector)).map(box => {
     from = (box.x - whole.x) / whole.width * 120.0
     (from.round() * 5.0, (from + box.width / whole.width * 120.0).round() * 5.0)

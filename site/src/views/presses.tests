@@ -2,7 +2,7 @@
 // on.
 import test_tabs { BrowserTab, css, wait }
 import ../helpers {
-  Hand, along_sumur, cut_marks, enter, fill_in_new_trunk, open_desktop, stored_sale, stroke, worth,
+  Hand, along, cut_marks, enter, fill_in_new_trunk, open_desktop, point, stored_sale, stroke, worth,
   worths,
 }
 import ../rules/sale { Sale }
@@ -125,6 +125,6 @@ test "a cut can be dragged straight after the click that made it" {
   tab = open_desktop()
   hand = each(Hand.mouse, :finger)
   stroke(tab, hand, 100)
-  stroke(tab, hand, 100, [(along_sumur(tab, 50), 0.0)])
+  stroke(tab, hand, 100, [(along(tab, 50), 0.0)])
   expect cut_marks(tab) == ["1.50", "2.10", "4.20", "6.30", "8.40"]
 }

@@ -2,7 +2,8 @@
 // took the focus can then miss, but it must never act on some other row.
 import test_tabs { BrowserTab, css }
 import ../helpers {
-  cut_marks, middle_trunk, open_middle_trunk, open_sale, plain_sale, press_where, stored_sale,
+  cut_marks, drawing, middle_trunk, open_middle_trunk, open_sale, plain_sale, press_where,
+  stored_sale,
 }
 import ../rules/prices { Band, PriceTable }
 import ../rules/stem { Defect }
@@ -41,7 +42,7 @@ test "no cut is dragged but the one that was pressed" {
   tab.type("Place of cut 1", "5")
   tab.hover("Cut 2")
   tab.pointer_down()
-  tab.point_at(css(".cutter svg.picture"), 300.0, 80.0)
+  tab.point_at(drawing, 300.0, 80.0)
   tab.pointer_up()
   expect cut_marks(tab) == ["3.00", "5.00"]
 }

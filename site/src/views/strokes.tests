@@ -1,7 +1,7 @@
 // Which movements of a finger or a mouse change the trunk, and which only scroll or zoom.
 import test_tabs { BrowserTab, css }
 import ../helpers {
-  Hand, along_sumur, cut_marks, cutter, enter, open_desktop, open_phone, stored_sale, stroke, worth,
+  Hand, along, cut_marks, cutter, enter, open_desktop, open_phone, stored_sale, stroke, worth,
   worths,
 }
 import ../rules/sale { Sale }
@@ -14,7 +14,7 @@ fn is_untouched(tab: BrowserTab) -> Bool {
 
 // Two fingers go down at the first two places, and move to the last two.
 fn pinch(tab: BrowserTab, from: (Int, Int), to: (Int, Int)) {
-  xs = [from.0, from.1, to.0, to.1].map(place => along_sumur(tab, place))
+  xs = [from.0, from.1, to.0, to.1].map(place => along(tab, place))
   tab.finger_down(cutter, xs[0], 80.0)
   tab.finger_down(cutter, xs[1], 80.0, finger: 2)
   tab.finger_move(cutter, xs[2], 80.0)
@@ -43,14 +43,14 @@ test "a pinch marks no rot" {
 
 test "one finger still drags a cut" {
   tab = open_phone()
-  stroke(tab, :finger, 210, [(along_sumur(tab, 40), 0.0)])
+  stroke(tab, :finger, 210, [(along(tab, 40), 0.0)])
   expect cut_marks(tab) == ["2.50", "4.20", "6.30", "8.40"] and worth(tab) == "Rp 2,824,725"
 }
 
 test "one finger still drags out rot" {
   tab = open_phone()
   tab.tap("Heart rot")
-  stroke(tab, :finger, 250, [(along_sumur(tab, 50), 0.0)])
+  stroke(tab, :finger, 250, [(along(tab, 50), 0.0)])
   expect tab.value("Start of defect 3") == "2.50" and tab.value("End of defect 3") == "3.00"
   expect worths(tab) == ["Rp 2,287,125", "Rp 4,958,510"]
 }
@@ -102,7 +102,7 @@ test "with any tool, a second finger drops the drag, and neither finger starts a
   tab.tap(tools[each(0..tools.size)])
   for (place, y) in grips {
     for (dragged, lifted) in [(0.0, 1), (0.0, 2), (30.0, 1), (30.0, 2)] {
-      x = along_sumur(tab, place)
+      x = along(tab, place)
       tab.finger_down(cutter, x, y)
       if dragged > 0.0 { tab.finger_move(cutter, x + dragged, y) }
       tab.finger_down(cutter, 60.0, 80.0, finger: 2)
