@@ -82,6 +82,9 @@ pub fn along(tab: BrowserTab, place: Int) -> F64 {
 // Halfway down the drawing, in pixels.
 const heart = 80.0
 
+// Sumur's bare wood, a mark's line and a mark's label, each as a place and a height in pixels.
+pub const grips: List<(Int, F64)> = [(305, heart), (210, heart), (210, 148.0)]
+
 // Presses the trunk at a place, moves by each offset from there in pixels, and doesn't let go.
 pub fn hold(tab: BrowserTab, hand: Hand, place: Int, offsets: [(F64, F64)] = [], y: F64 = heart) {
   x = along(tab, place)
@@ -174,6 +177,11 @@ pub fn worth(tab: BrowserTab) -> Text { tab.texts(css(".offer .marked strong")).
 
 // That, and then what they'd be worth with the best cuts.
 pub fn worths(tab: BrowserTab) -> List<Text> { tab.texts(css(".offer strong")) }
+
+// Whether the example is still as it opened.
+pub fn is_untouched(tab: BrowserTab) -> Bool {
+  worth(tab) == "Rp 3,247,125" and tab.is_disabled("Undo")
+}
 
 // What the page says of the proposal for the trunk on the workbench.
 pub const finding = css(".best-cuts .outcome")

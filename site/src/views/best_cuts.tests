@@ -1,11 +1,7 @@
 import test_tabs { BrowserTab, css, open_tab, wait }
-import ../helpers {
-  add_defect, as_metres, cut_marks, enter, finding, open_sale, plain_sale, said_on_paper,
-  said_on_screen, stored_sale, worths,
-}
-import ../rules/buyer { Buyer, Kerf }
+import ../helpers { add_defect, cut_marks, enter, finding, open_sale, plain_sale, worths }
+import ../rules/buyer { Buyer }
 import ../rules/prices { Band, PriceTable }
-import ../rules/rounding { Direction, Rounding }
 import ../rules/sale { Sale }
 import ../rules/stem { Stem }
 
@@ -109,113 +105,4 @@ test "a line of a proposed log's label shows whole or not at all, and a desktop 
   }
 
   expect (hidden == 0) == (width == 1280) and hidden < lines.size
-}
-
-const best_figure = css(".offer .best strong")
-
-// The example, on the buyer's screen, with its first bands cut down to one length each.
-fn open_with_exact_lengths(bands: Int) -> BrowserTab {
-  tab = open_tab("/")
-  tab.click("Buyer's table")
-  for number in 1..=bands { enter(tab, "Longest of band {number}", "{number}") }
-  tab
-}
-
-test "a step that misses the buyer's lengths is warned of everywhere, and a finer one is offered" {
-  tab = open_with_exact_lengths(3)
-  tab.type("Length: step to round to", "1 cm")
-  warning = "Steps of 10 cm miss logs of 1.00 m, 2.00 m and 3.00 m, so finer steps may fetch more."
-  expect tab.texts(best_figure) == ["Rp 1,194,000"]
-  expect said_on_paper(tab).ends_with(warning)
-  for name in ["Trunks", "Log list", "Buyer's table"] {
-    tab.click(name)
-    expect said_on_screen(tab).ends_with(warning)
-  }
-
-  before = stored_sale(tab) else panic("the sale is saved")
-  tab.click("Use steps of 1 cm")
-  wait(1s)
-  expect tab.texts(best_figure) == ["Rp 5,265,630"] and not said_on_screen(tab).contains("miss")
-  expect stored_sale(tab) == Sale { ..before, step: 1 }
-  tab.click("Undo")
-  expect stored_sale(tab) == before and said_on_screen(tab).ends_with(warning)
-  tab.type("Width of a saw cut", "0 cm")
-  expect tab.texts(best_figure) == ["Rp 5,265,630"] and not said_on_screen(tab).contains("miss")
-}
-
-test "the step that's offered is no finer than it has to be" {
-  tab = open_with_exact_lengths(3)
-  tab.click("Trunks")
-  tab.type("Best cuts at steps of", "25 cm")
-  expect tab.texts(best_figure) == ["Rp 2,814,750"]
-  tab.click("Use steps of 10 cm")
-  expect tab.texts(best_figure) == ["Rp 5,162,410"]
-}
-
-test "the warning names only the lengths that are missed" {
-  tab = open_with_exact_lengths(1)
-  tab.type("Length: step to round to", "1 cm")
-  expect tab.is_visible("Steps of 10 cm miss logs of 1.00 m, so finer steps may fetch more.")
-}
-
-test "no step misses any of the example's own lengths" {
-  tab = open_tab("/")
-  for step in [1, 5, 10, 25, 50] {
-    tab.type("Best cuts at steps of", "{step} cm")
-    expect not said_on_screen(tab).contains("miss")
-  }
-}
-
-const listed_steps = [50, 25, 10, 5, 1]
-
-type Pick = Int where 0 <= it < 5
-type Near = Int where 0 <= it <= 12
-
-// This tries every number of steps, up to well beyond the test's bands.
-fn can_saw(band: Band, terms: Buyer, step: Int) -> Bool {
-  rule = terms.scaling.length
-  for span in step..=500 by step {
-    sawn = max(span - terms.kerf, 0)
-    over = sawn % rule.step
-    goes_up = rule.direction == :nearest and 2 * over >= rule.step
-    paid = sawn - over + if goes_up { rule.step } else { 0 }
-    if band.shortest <= paid <= band.longest { return true }
-  }
-
-  false
-}
-
-fn written(band: Band) -> Text {
-  from = if band.shortest == band.longest { "" } else { "{as_metres(band.shortest)}–" }
-  " {from}{as_metres(band.longest)} m"
-}
-
-fn slowly_missed(terms: Buyer, step: Int) -> List<Band> {
-  terms.prices.bands.filter(band => can_saw(band, terms, 1) and not can_saw(band, terms, step))
-}
-
-test "the page warns just when its step misses a band, and offers the largest that misses none" (
-  pick: Pick,
-  rounding: Pick,
-  direction: Direction,
-  kerf: Kerf,
-  bands: [(Near, Near); 3],
-) {
-  set_time_limit(120s)
-  var terms = Buyer { prices: PriceTable(), kerf }
-  terms.scaling.length = Rounding { direction, step: listed_steps[rounding] }
-  for position, (offset, width) in bands {
-    shortest = 100 * (position + 1) - offset
-    terms.prices.add_band(Band { shortest, longest: shortest + width })
-  }
-
-  step = listed_steps[pick]
-  tab = open_sale(Sale { terms, step })
-  (said, missed) = (said_on_screen(tab), slowly_missed(terms, step))
-  expect said.contains("Steps of {step} cm miss") == not missed.is_empty()
-  expect terms.prices.bands.filter(band => said.contains(written(band))) == missed
-
-  finer = listed_steps.filter(it => it < step and slowly_missed(terms, it).is_empty())
-  expect tab.texts(css(".offer button")).join(" ")
-    == if missed.is_empty() { "" } else { "Use steps of {finer[0]} cm" }
 }

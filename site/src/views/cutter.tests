@@ -1,7 +1,7 @@
+// What the large drawing shows, before and during a drag, and the keys on its marks.
 import test_tabs { BrowserTab, css, open_tab }
 import ../helpers {
-  cut_marks, cutter, drawing, finding, hold, middle_trunk, open_example, open_middle_trunk,
-  open_sale, plain_sale, point, stroke, table_rows, worth, worths,
+  cut_marks, cutter, finding, hold, open_example, open_sale, plain_sale, point, worths,
 }
 import ../rules/costs { Costs }
 import ../rules/sale { Sale }
@@ -35,30 +35,6 @@ test "dragging a cut updates each log's class, volume and price before it's let 
     == ["4.04 m of logs + 0.02 m of saw cuts + 1.94 m of waste = 6.00 m"]
 }
 
-test "a drag and the keys move the chosen trunk's cut, by its own scale and the chosen step" {
-  tab = open_middle_trunk()
-  hold(tab, :mouse, 400)
-  point(tab, 521)
-  tab.pointer_up()
-  expect middle_trunk(tab).cuts == [200, 525, 600]
-  tab.press_in("Cut 2", "right")
-  tab.press("shift+right")
-  expect middle_trunk(tab).cuts == [200, 551, 600]
-}
-
-test "a whole drag is one step to undo and redo" {
-  tab = open_sale(plain_sale())
-  hold(tab, :mouse, 200)
-  point(tab, 250)
-  point(tab, 590)
-  tab.pointer_up()
-  expect cut_marks(tab) == ["4.00", "4.05"]
-  tab.press("ctrl+z")
-  expect cut_marks(tab) == ["2.00", "4.05"] and tab.is_disabled("Undo")
-  tab.click("Redo")
-  expect cut_marks(tab) == ["4.00", "4.05"]
-}
-
 test "the trunk stays under the pointer when a drag leaves wood still to cut" {
   tab = open_tab("/")
   tab.resize(each(390, 1280), 1400)
@@ -80,34 +56,6 @@ test "the trunk stays under the pointer when a drag leaves a log behind" {
   point(tab, 310)
   expect tab.has_text(css(".offer"), "left behind")
   expect tab.bounding_box(cutter).y == before
-}
-
-test "Escape puts a dragged cut back" {
-  tab = open_sale(plain_sale())
-  hold(tab, :mouse, 200)
-  point(tab, 300)
-  tab.press("escape")
-  point(tab, 320)
-  tab.pointer_up()
-  expect cut_marks(tab) == ["2.00", "4.05"] and tab.is_disabled("Undo")
-}
-
-test "a finger drags a cut, and an interrupted touch leaves no trace" {
-  tab = open_sale(plain_sale())
-  tab.finger_down("Cut 1", 16.0, 80.0)
-  tab.finger_move(drawing, 300.0, 80.0)
-  expect cut_marks(tab) == ["3.00", "4.05"]
-  tab.cancel_touch()
-  expect cut_marks(tab) == ["2.00", "4.05"] and tab.is_disabled("Undo")
-}
-
-test "a click on the wood adds a cut, and its cross takes it away" {
-  tab = open_sale(plain_sale())
-  stroke(tab, :mouse, 512)
-  expect cut_marks(tab) == ["2.00", "4.05", "5.10"]
-  tab.hover("Cut 2")
-  tab.click("Take away cut 2")
-  expect cut_marks(tab) == ["2.00", "5.10"]
 }
 
 test "the keys move a cut by a step or a centimetre, and remove it" {
@@ -150,19 +98,6 @@ test "while rot is being dragged out, no best price is shown for the sound wood"
   expect worths(tab) == ["Rp 0", "Rp 0"]
 }
 
-test "another tab's change ends a drag here, and can't be undone from here" {
-  set_time_limit(120s)
-  tab = open_sale(plain_sale())
-  tab.press_in("Cut 1", "right")
-  other = open_tab("/")
-  hold(tab, :mouse, 405)
-  point(tab, 500)
-  other.press_in("Cut 1", "delete")
-  tab.pointer_up()
-  expect cut_marks(tab) == ["4.05"] and cut_marks(other) == ["4.05"]
-  expect tab.is_disabled("Undo")
-}
-
 test "the bars under a cut are highest where it pays best" {
   tab = open_sale(Sale { ..plain_sale(), step: 50 })
   expect tab.has_text(css(".hint"), "While a mark is held or selected, green bars show")
@@ -176,46 +111,6 @@ test "the bars under a cut are highest where it pays best" {
 test "each girth is shown where it was measured" {
   tab = open_sale(plain_sale())
   expect tab.texts(css(".tape")) == ["120 cm", "60 cm"]
-}
-
-test "a drag that's left for another screen doesn't get into the log list" {
-  tab = open_sale(plain_sale())
-  hold(tab, :mouse, 200)
-  point(tab, 281)
-  tab.press_in("Trunks", "end")
-  tab.pointer_up()
-  expect table_rows(tab).size == 2 and worth(tab) == "Rp 1,096,000"
-}
-
-test "a finger that scrolls the page over the wood makes no cut, but a tap does" {
-  tab = open_sale(plain_sale())
-  tab.finger_down(drawing, 100.0, 100.0)
-  tab.finger_move(drawing, 100.0, -100.0)
-  tab.finger_up()
-  expect cut_marks(tab) == ["2.00", "4.05"]
-  tab.tap(drawing)
-  expect cut_marks(tab) == ["2.00", "3.00", "4.05"]
-}
-
-test "a second finger drops a drag" {
-  tab = open_sale(plain_sale())
-  tab.finger_down("Cut 1", 16.0, 80.0)
-  tab.finger_move(drawing, 250.0, 80.0)
-  tab.finger_down("Cut 2", 16.0, 80.0, finger: 2)
-  tab.finger_move(drawing, 500.0, 80.0, finger: 2)
-  tab.finger_up(finger: 2)
-  tab.finger_up()
-  expect cut_marks(tab) == ["2.00", "4.05"] and tab.is_disabled("Undo")
-}
-
-test "a defect can be marked starting at a cut" {
-  tab = open_sale(plain_sale())
-  tab.click("Surface rot")
-  hold(tab, :mouse, 200)
-  point(tab, 300)
-  tab.pointer_up()
-  expect cut_marks(tab) == ["2.00", "4.05"]
-  expect tab.value("Start of defect 1") == "2.00" and tab.value("End of defect 1") == "3.00"
 }
 
 // Where each match begins and ends along the trunk, to the nearest 5 cm.

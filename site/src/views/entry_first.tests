@@ -1,6 +1,8 @@
 // What she has typed over a value counts before the press that takes her away from it.
 import test_tabs { BrowserTab, css }
-import ../helpers { Hand, cut_marks, open_desktop, open_phone, stored_sale, stroke, worth, worths }
+import ../helpers {
+  Hand, cut_marks, is_untouched, open_desktop, open_phone, stored_sale, stroke, worth, worths,
+}
 import ../rules/example { example_sale }
 
 with test_tabs
@@ -24,7 +26,7 @@ test "a typed cut counts before the one that she taps, and is undone after it" {
   tab.tap("Undo")
   expect cut_marks(tab) == ["2.10", "4.20", "6.00", "8.40"]
   tab.tap("Undo")
-  expect worth(tab) == "Rp 3,247,125" and tab.is_disabled("Undo")
+  expect is_untouched(tab)
 }
 
 // One of each kind of field on the screen. The last sends a cut past the one that's then dragged.
