@@ -1,5 +1,5 @@
 import test_tabs { css, open_tab }
-import ./helpers { cut_marks, enter, open_sale, plain_sale, worth }
+import ./helpers { cut_marks, enter, open_desktop, open_sale, plain_sale, worth }
 
 test "the example's first trunk is drawn with its logs and its waste" with test_tabs {
   tab = open_tab("/")
@@ -71,4 +71,20 @@ test "a saved sale that can't be read is reported, and the example is shown" wit
 test "clicking and typing at random breaks nothing" with test_tabs {
   set_time_limit(120s)
   open_tab("/").run_random_steps(80)
+}
+
+test "each field for a name keeps just as many letters as that name may have" with test_tabs {
+  (button, field, kept) = each(
+    ("Trunks", "Name of the trunk", 30),
+    ("Add a trunk", "Name", 30),
+    ("Buyer's table", "Name of class 1", 12),
+    ("Buyer's table", "Name of a new class", 12),
+    ("Log list", "Grower", 60),
+    ("Log list", "Buyer", 60),
+  )
+
+  tab = open_desktop()
+  tab.click(button)
+  tab.type(field, "w".repeat(70))
+  expect tab.value(field) == "w".repeat(kept)
 }

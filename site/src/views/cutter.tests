@@ -1,7 +1,8 @@
 // What the large drawing shows, before and during a drag, and the keys on its marks.
 import test_tabs { BrowserTab, css, open_tab }
 import ../helpers {
-  cut_marks, cutter, finding, hold, open_example, open_sale, plain_sale, point, worths,
+  cut_marks, cutter, finding, hold, open_desktop, open_example, open_sale, plain_sale, point, worth,
+  worths,
 }
 import ../rules/costs { Costs }
 import ../rules/sale { Sale }
@@ -68,6 +69,20 @@ test "the keys move a cut by a step or a centimetre, and remove it" {
   expect cut_marks(tab) == ["4.10"]
 }
 
+test "the Up and Down arrows move a cut too" {
+  tab = open_desktop()
+  tab.press_in("Cut 1", "up")
+  expect cut_marks(tab)[0] == "2.20" and worth(tab) == "Rp 2,925,525"
+  for _ in 0..2 { tab.press("down") }
+  expect cut_marks(tab)[0] == "2.00" and worth(tab) == "Rp 3,295,125"
+}
+
+test "Backspace removes a cut too" {
+  tab = open_desktop()
+  tab.press_in("Cut 2", "backspace")
+  expect cut_marks(tab) == ["2.10", "6.30", "8.40"] and worth(tab) == "Rp 1,964,250"
+}
+
 test "the left arrow never moves a cut to the right" {
   var near_butt = Sale { ..plain_sale(), step: 50 }
   near_butt.trunks[0].set_cuts([40, 405])
@@ -106,6 +121,15 @@ test "the bars under a cut are highest where it pays best" {
 
   // At 2.5 m the two logs fetch Rp 1,129,000, and at 2 m they fetch Rp 1,096,000.
   expect tab.attribute(css(".payoff .peak"), "x") == "225"
+}
+
+test "a resting mouse shows where a click would cut, but only with the Cut tool" {
+  tab = open_desktop()
+  point(tab, 102)
+  expect tab.texts(css(".guide")) == ["+ 1.00"]
+  tab.click("Heart rot")
+  point(tab, 102)
+  expect tab.count(css(".guide")) == 0
 }
 
 test "each girth is shown where it was measured" {

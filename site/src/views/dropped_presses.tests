@@ -1,8 +1,8 @@
 // The presses on the trunk that change nothing: a scroll, a pinch, and a drag that's interrupted.
 import test_tabs { BrowserTab, css, open_tab }
 import ../helpers {
-  along, cut_marks, cutter, drawing, grips, hold, is_untouched, open_phone, open_sale, plain_sale,
-  point, stroke, table_rows, worth,
+  along, cut_marks, cutter, drawing, grips, hold, is_untouched, open_desktop, open_phone, open_sale,
+  plain_sale, point, stroke, table_rows, worth,
 }
 
 with test_tabs
@@ -147,4 +147,33 @@ test "another tab's change ends a drag here, and can't be undone from here" {
   tab.pointer_up()
   expect cut_marks(tab) == ["4.05"] and cut_marks(other) == ["4.05"]
   expect tab.is_disabled("Undo")
+}
+
+test "a right click on the wood changes nothing" {
+  tab = open_desktop()
+  tab.click(each("Cut", "Heart rot"))
+  point(tab, 300)
+  tab.right_click(cutter)
+  expect is_untouched(tab)
+}
+
+test "Escape drops the rot that's being dragged out" {
+  tab = open_desktop()
+  tab.click("Heart rot")
+  hold(tab, :mouse, 250)
+  point(tab, 300)
+  expect worth(tab) == "Rp 2,287,125"
+  tab.press("escape")
+  tab.pointer_up()
+  expect is_untouched(tab)
+}
+
+test "a finger's tap drops the cut that the mouse holds, and adds none" {
+  tab = open_desktop()
+  hold(tab, :mouse, 210)
+  point(tab, 250)
+  expect cut_marks(tab)[0] == "2.50"
+  stroke(tab, :finger, 100)
+  tab.pointer_up()
+  expect is_untouched(tab)
 }

@@ -1,5 +1,7 @@
-import test_tabs { css }
-import ../helpers { enter, open_sale, plain_sale, table_rows }
+import test_tabs { css, role }
+import ../helpers {
+  add_defect, enter, open_desktop, open_phone, open_sale, plain_sale, table_headings, table_rows,
+}
 import ../rules/stem { Defect, Stem }
 import ../rules/trunk { Trunk }
 
@@ -53,4 +55,33 @@ test "a later trunk's logs carry on from the numbers of the one before" {
   tab.click(css(".tile", showing: "Second"))
   expect tab.texts(css(".log-table .log-number")) == ["3", "4"]
   expect tab.texts(css(".piece-labels .log-number")) == ["3", "4"]
+}
+
+test "a trunk with no logs and a piece of waste take no number, wherever the logs are numbered" {
+  tab = open_desktop()
+  tab.click(css(".tile", showing: "Tegalan"))
+  for number in reverse 1..=3 { tab.click("Remove cut {number}") }
+  tab.click(css(".tile", showing: "Kali"))
+  add_defect(tab, "Heart rot", "3", "3.1")
+  expect tab.texts(css(".piece-labels li")).map(it => it.cut(' ').0) == ["5", "Waste", "6", "Waste"]
+  expect table_rows(tab).map(it => it.words().list()[..2].join(" "))
+    == ["5 0.00–2.10", "Waste 2.11–4.20", "6 4.21–6.30", "Waste 6.31–6.80"]
+  tab.click("Log list")
+  expect tab.texts(css(".plan .log-number")) == ["1", "2", "3", "4", "5", "6"]
+  expect tab.texts(css(".totals dt, .totals dd"))[..2] == ["6 logs, 0.573 m³", "Rp 1,821,150"]
+}
+
+test "a phone has just the columns that a price is checked by, with or without the mean" {
+  tab = open_phone()
+  expect table_headings(tab)
+    == "No. | Paid, m | Thin end Ø, cm | Class | Grade | Volume, m³ | Price, Rp"
+  expect table_rows(tab)[..2] == ["Waste Rejected defect", "1 2.00 32 A3 A 0.160 960,000"]
+  tab.click("Buyer's table")
+  tab.type("Volume is taken at", "the mean of both ends")
+  for (screen, row) in [("Trunks", 1), ("Log list", 0)] {
+    tab.click(role(:tab, screen))
+    expect table_headings(tab)
+      == "No. | Paid, m | Mean Ø, cm | Thin end Ø, cm | Class | Grade | Volume, m³ | Price, Rp"
+    expect table_rows(tab)[row] == "1 2.00 34 32 A3 A 0.181 1,086,000"
+  }
 }

@@ -1,7 +1,8 @@
 import json
 import test_tabs { BrowserTab, css, open_tab, wait }
 import ../helpers {
-  as_metres, enter, open_sale, plain_sale, said_on_paper, said_on_screen, stored_sale, worths,
+  as_metres, enter, open_desktop, open_sale, plain_sale, said_on_paper, said_on_screen, stored_sale,
+  worths,
 }
 import ../rules/buyer { Buyer, Kerf }
 import ../rules/fixtures { plain_stem }
@@ -142,6 +143,27 @@ test "the paper says all that the screen does, but never asks for the offer" {
   tab = open_sale(current)
   expect said_on_paper(tab)
     == said_on_screen(tab).replace("Type in the offer to check it.", "").trim()
+}
+
+test "the screen and the paper give every warning, in the same order" {
+  tab = open_desktop()
+  for number in [4, 3] { tab.click("Remove cut {number}") }
+  tab.type("Best cuts at steps of", "50 cm")
+  tab.click("Buyer's table")
+  enter(tab, "Longest of band 1", "1")
+  enter(tab, "Felling", "300,000")
+  enter(tab, "Loading", "100,000")
+  tab.click("Grade C")
+  enter(tab, "A2, 2.00–2.90 m", "")
+  expect worths(tab) == ["Rp 808,000", "Rp 2,995,175"]
+  in_bold = "The offer is Rp 3,192,000 more than these logs are worth after costs."
+    + " 4 pieces have no price in the table. 5.79 m of wood is still to cut, and isn't counted."
+    + " 1 log costs more to load and haul than it fetches, and is left behind."
+    + " 1 trunk costs more than it fetches."
+  better = "Better cuts would add Rp 2,187,175."
+  missed = "Steps of 50 cm miss logs of 1.00 m, so finer steps may fetch more."
+  expect tab.texts(css(".offer p")) == ["{in_bold} {better}", missed] and conclusion(tab) == in_bold
+  expect said_on_paper(tab) == "{in_bold} {better} {missed}"
 }
 
 // The longest log is 2.90 m after rounding down to 10 cm, and the saw takes 1 cm.

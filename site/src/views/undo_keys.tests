@@ -1,8 +1,8 @@
 // In a field, the keys for Undo and Redo act on typing that isn't entered yet, or else on the sale.
 import test_tabs { BrowserTab, css }
 import ../helpers {
-  add_defect, cut_marks, enter, open_desktop, open_prices, open_sale, plain_sale, stored_sale,
-  worth,
+  add_defect, cut_marks, enter, fill_in_new_trunk, open_desktop, open_prices, open_sale, plain_sale,
+  print_on_a4, stored_sale, worth,
 }
 import ../rules/stem { Defect }
 
@@ -133,4 +133,35 @@ test "in a dialog the key takes back typing, and leaves the sale behind it alone
   tab.focus(field)
   for _ in 0..3 { tab.press("ctrl+z") }
   expect tab.value(field) == entered and tab.value(other) == "7" and stored_sale(tab) == before
+}
+
+test "the key gives a new trunk its suggested name back, and the form then adds that one" {
+  tab = open_desktop()
+  fill_in_new_trunk(tab, "6", "150", "100")
+  expect tab.value("Name") == "Trunk 4"
+  enter(tab, "Name", "Kali")
+  expect tab.is_visible("Give the trunk a name that no other trunk has.")
+  tab.press_in("Name", "ctrl+z")
+  expect tab.value("Name") == "Trunk 4"
+  tab.press("enter")
+  expect tab.texts(css(".tile .name")) == ["Sumur", "Tegalan", "Kali", "Trunk 4"]
+}
+
+test "typing that's taken back from a name isn't printed" {
+  tab = open_desktop()
+  tab.click("Log list")
+  enter(tab, "Grower", "Sri")
+  for key in ["end", "x"] { tab.press(key) }
+  expect tab.value("Grower") == "Srix"
+  tab.press("ctrl+z")
+  print_on_a4(tab)
+  expect tab.texts(css(".parties p")).first() == "Sri"
+}
+
+test "the key goes back through the last 200 changes, and no farther" {
+  set_time_limit(300s)
+  tab = open_desktop()
+  for offer in 1..=201 { enter(tab, "The offer", "{offer}") }
+  for _ in 0..201 { tab.press("ctrl+z") }
+  expect tab.value("The offer") == "1" and tab.is_disabled("Undo")
 }
