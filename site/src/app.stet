@@ -22,16 +22,16 @@ var screen = Screen.trunks
 
 // A drag can't be let go once its trunk is off the screen.
 fn show(next: Screen) {
-  store.cancel_drag()
+  store.drop_gesture()
   @screen = next
 }
 
 view Page() {
   fn press_key(key: KeyEvent) {
-    if key.key == "Escape" { store.cancel_drag() } else { undo_keys.press(key) }
+    if key.key == "Escape" { store.drop_gesture() } else { undo_keys.press(key) }
   }
 
-  <div class="app" on.pointerup={presses.note_release(event)} on.keydown={press_key(event)}>
+  <div class="app" on.pointerup={presses.watch_for_first_half(event)} on.keydown={press_key(event)}>
     <Masthead/>
     <main>
       if store.is_unreadable {

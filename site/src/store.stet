@@ -4,7 +4,7 @@ import extra/undo
 import widgets/toasts
 import ./rules/bill { Bill }
 import ./rules/example { example_sale }
-import ./rules/gesture { Gesture, Spot }
+import ./rules/gesture { Gesture }
 import ./rules/prices { PriceTable }
 import ./rules/sale { Sale }
 import ./rules/stem { Stem }
@@ -14,8 +14,9 @@ import ./words { say }
 var history = undo.History<Sale>.new(max_steps: 200)
 var chosen: Size = 0
 
-// A drag isn't saved until it's let go, so one that's interrupted leaves no trace.
-pub var drag: Gesture? = none
+// The press that's under way on the trunk, whether it's still, a drag or a scroll. It isn't saved
+// until it's let go, so one that's interrupted leaves no trace.
+pub var gesture: Gesture? = none
 
 // In any area but :unsent, a browser that's killed loses up to a minute of changes.
 live slot =
@@ -36,12 +37,12 @@ pub live can_redo = @history.can_redo()
 // The position of the trunk that's on the workbench.
 pub live selected: Size = min(@chosen, max(@saved.trunks.size - 1, 0))
 
-// The sale as it would be if the drag were let go now.
-pub live shown = with_drag(@saved, @selected, @drag)
+// The sale as it would be if the gesture were let go now.
+pub live shown = with_gesture(@saved, @selected, @gesture)
 pub live log_list = Bill(@shown.trunks, @shown.terms)
 pub live logs_left_behind = @shown.logs_left_behind()
 
-fn with_drag(take current: Sale, position: Size, held: Gesture?) -> Sale {
+fn with_gesture(take current: Sale, position: Size, held: Gesture?) -> Sale {
   step = current.step
   if held is some(moving) and position < current.trunks.size {
     moving.apply(edit current.trunks[position], step)
@@ -53,11 +54,11 @@ fn with_drag(take current: Sale, position: Size, held: Gesture?) -> Sale {
 // Undo would otherwise erase what was done in another tab.
 fn forget_history() {
   @history.clear()
-  @drag = none
+  @gesture = none
 }
 
 pub fn change(make_change: fn(edit Sale)) {
-  @drag = none
+  @gesture = none
   var next = copy @saved
   make_change(edit next)
   if next == @saved { return }
@@ -92,7 +93,7 @@ pub fn change_prices(make_change: fn(edit PriceTable)) {
 }
 
 pub fn select(position: Size) {
-  @drag = none
+  @gesture = none
   @chosen = position
 }
 
@@ -117,20 +118,10 @@ fn restore(next: Sale) {
   save(next)
 }
 
-// A second pointer drops a drag that's under way. The same one starts afresh, since then its
-// release was never heard.
-pub fn begin_drag(pressed: Gesture) {
-  @drag = if @drag is some(held) and held.pointer != pressed.pointer { none } else { pressed }
-}
+pub fn preview_gesture(held: Gesture) { @gesture = held }
+pub fn drop_gesture() { @gesture = none }
 
-pub fn continue_drag(pointer: Int, spot: Spot) {
-  if edit @drag is some(held) and held.pointer == pointer { held.move_to(spot) }
+pub fn save_gesture() {
+  let_go = copy @shown
+  change(it => it = let_go)
 }
-
-pub fn end_drag(pointer: Int) {
-  if @drag?.pointer != pointer { return }
-  dropped = copy @shown
-  change(it => it = dropped)
-}
-
-pub fn cancel_drag() { @drag = none }

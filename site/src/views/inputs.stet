@@ -4,6 +4,7 @@ import locale
 import widgets/toasts
 import ../rules/entry { Quantity }
 import ../words { Say, say }
+import ./presses
 import ./undo_keys { press_in_field }
 
 table unit(quantity: Quantity) -> Str {
@@ -98,7 +99,7 @@ pub view RemoveButton(label: Str, on.remove) {
     class="ghost icon"
     aria-label={label}
     data-tip={label}
-    on.click={if event.click_count <= 1 { on.remove() }}
+    on.click={if not presses.is_second_half(event) { on.remove() }}
   >
     <Icon name={icons.trash_2}/>
   </button>

@@ -31,7 +31,7 @@ pub view Workbench(tree: Trunk) {
     <p class="hint">
       {say(if @tool == :add_cut { :cutting_hint } else { :marking_hint })}
     </p>
-    <div class="scroller" class.locked={store.drag?.locks_sideways() else false}>
+    <div class="scroller" class.locked={store.gesture?.locks_sideways() else false}>
       <div class="to-scale" style.--metres={tree.wood.length() / 100}>
         <PieceLabels
           wood={tree.wood}
