@@ -3,7 +3,7 @@ import ../rules/prices { Band, Length, PriceTable }
 import ../store
 import ../wording { band_range }
 import ../words { say }
-import ./inputs { AddButton, DraftField, NumberField, RemoveButton, read_or_refuse, refuse }
+import ./inputs { AddButton, NumberDraft, NumberField, RemoveButton, read_or_refuse, refuse }
 import ./row_keys { RowKeys }
 
 var keys = RowKeys()
@@ -77,8 +77,8 @@ view NewBand(sheet: PriceTable) {
   }
 
   <form class="entry" on.submit={submit()}>
-    <DraftField quantity={:length} label={say(:new_shortest)} text={edit @from}/>
-    <DraftField quantity={:length} label={say(:new_longest)} text={edit @to}/>
+    <NumberDraft quantity={:length} label={say(:new_shortest)} text={edit @from}/>
+    <NumberDraft quantity={:length} label={say(:new_longest)} text={edit @to}/>
     <AddButton label={say(:add_band)}/>
   </form>
 }

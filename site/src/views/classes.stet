@@ -2,9 +2,11 @@
 import ../rules/prices { Class, PriceTable }
 import ../store
 import ../words { say }
-import ./inputs { AddButton, DraftField, NumberField, RemoveButton, read_or_refuse, refuse }
+import ./inputs { AddButton, NumberDraft, NumberField, RemoveButton, read_or_refuse, refuse }
 import ./row_keys { RowKeys }
-import ./undo_keys { press_in_field }
+import ./text_fields { TextDraft, TextField }
+
+const max_name_length = 12
 
 var keys = RowKeys()
 
@@ -36,12 +38,11 @@ view ClassEntry(sheet: PriceTable, row: Size, class: Class) {
   }
 
   <li class="entry">
-    <input
+    <TextField
       aria-label={say(:name_of_class(row + 1))}
-      maxlength="12"
-      value={class.name}
-      on.keydown={press_in_field(event, class.name)}
-      on.change={change(value, class.from)}
+      maxlength={max_name_length}
+      text={class.name}
+      on.enter={change(value, class.from)}
     />
     <NumberField
       quantity={:diameter}
@@ -68,13 +69,8 @@ view NewClass(sheet: PriceTable) {
   }
 
   <form class="entry" on.submit={submit()}>
-    <input
-      aria-label={say(:new_class_name)}
-      maxlength="12"
-      value={edit @name}
-      on.keydown={if press_in_field(event, "") { @name = "" }}
-    />
-    <DraftField quantity={:diameter} label={say(:new_class_start)} text={edit @start}/>
+    <TextDraft aria-label={say(:new_class_name)} maxlength={max_name_length} text={edit @name}/>
+    <NumberDraft quantity={:diameter} label={say(:new_class_start)} text={edit @start}/>
     <AddButton label={say(:add_class)}/>
   </form>
 }

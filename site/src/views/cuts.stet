@@ -4,7 +4,7 @@ import ../rules/trunk { Trunk }
 import ../store
 import ../wording { metres }
 import ../words { say }
-import ./inputs { AddButton, DraftField, NumberField, RemoveButton, read_or_refuse, refuse }
+import ./inputs { AddButton, NumberDraft, NumberField, RemoveButton, read_or_refuse, refuse }
 import ./row_keys { RowKeys }
 
 // The marks on the drawing use these too.
@@ -58,7 +58,7 @@ pub view Cuts(tree: Trunk) {
       }
     </ul>
     <form class="entry" on.submit={add()}>
-      <DraftField quantity={:place} label={say(:new_cut)} text={edit @typed}/>
+      <NumberDraft quantity={:place} label={say(:new_cut)} text={edit @typed}/>
       <AddButton label={say(:add_cut)}/>
     </form>
   </section>

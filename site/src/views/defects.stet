@@ -3,7 +3,7 @@ import ../rules/stem { Defect, DefectKind, Place, Stem }
 import ../store
 import ../wording { defect_name, metres }
 import ../words { say }
-import ./inputs { AddButton, DraftField, NumberField, RemoveButton, read_or_refuse, refuse }
+import ./inputs { AddButton, NumberDraft, NumberField, RemoveButton, read_or_refuse, refuse }
 
 pub view Defects(wood: Stem) {
   <section class="card entries defects">
@@ -78,8 +78,8 @@ view NewDefect(wood: Stem) {
 
   <form class="entry" on.submit={submit()}>
     <select aria-label={say(:new_defect_kind)} value={edit @kind}><KindOptions/></select>
-    <DraftField quantity={:place} label={say(:new_defect_start)} text={edit @start}/>
-    <DraftField quantity={:place} label={say(:new_defect_end)} text={edit @end}/>
+    <NumberDraft quantity={:place} label={say(:new_defect_start)} text={edit @start}/>
+    <NumberDraft quantity={:place} label={say(:new_defect_end)} text={edit @end}/>
     <AddButton label={say(:add_defect)}/>
   </form>
 }

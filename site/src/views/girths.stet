@@ -3,7 +3,7 @@ import ../rules/stem { Measurement, Stem }
 import ../store
 import ../wording { metres }
 import ../words { say }
-import ./inputs { AddButton, DraftField, NumberField, RemoveButton, read_or_refuse, refuse }
+import ./inputs { AddButton, NumberDraft, NumberField, RemoveButton, read_or_refuse, refuse }
 
 pub view Girths(wood: Stem) {
   <section class="card entries girths">
@@ -68,8 +68,8 @@ view NewGirth() {
   }
 
   <form class="entry" on.submit={submit()}>
-    <DraftField id="new-girth" quantity={:place} label={say(:new_girth_place)} text={edit @place}/>
-    <DraftField quantity={:girth} label={say(:new_girth)} text={edit @girth}/>
+    <NumberDraft id="new-girth" quantity={:place} label={say(:new_girth_place)} text={edit @place}/>
+    <NumberDraft quantity={:girth} label={say(:new_girth)} text={edit @girth}/>
     <AddButton label={say(:add_girth)}/>
   </form>
 }

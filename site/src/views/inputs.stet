@@ -5,7 +5,7 @@ import widgets/toasts
 import ../rules/entry { Quantity }
 import ../words { Say, say }
 import ./presses
-import ./undo_keys { press_in_field }
+import ./text_fields { TextDraft, TextField }
 
 table unit(quantity: Quantity) -> Str {
   :place or :length        => "m"
@@ -52,31 +52,29 @@ pub view NumberField(
     on.enter(read_or_refuse(quantity, label, typed) else return)
   }
 
-  entered = number.map(it => written(quantity, it)) else ""
-
   <WithUnit quantity={quantity}>
-    <input
+    <TextField
+      class="digits"
       inputmode="decimal"
       autocomplete="off"
       aria-label={label}
       placeholder={placeholder}
-      value={entered}
-      on.keydown={press_in_field(event, entered)}
-      on.change={enter(value)}
+      text={number.map(it => written(quantity, it)) else ""}
+      on.enter={enter(value)}
     />
   </WithUnit>
 }
 
-// Holds what's being typed into a form, which reads it when it's sent. `entered` is for a form that
-// keeps its text afterward.
-pub view DraftField(quantity: Quantity, label: Str, edit text: Text, entered: Str = "", ...input) {
+// A TextDraft for a number, which its form reads with `read_or_refuse`.
+pub view NumberDraft(quantity: Quantity, label: Str, edit text: Text, entered: Str = "", ...input) {
   <WithUnit quantity={quantity}>
-    <input
+    <TextDraft
+      class="digits"
       inputmode="decimal"
       autocomplete="off"
       aria-label={label}
-      value={edit @text}
-      on.keydown={if press_in_field(event, entered) { @text = entered }}
+      text={edit @text}
+      entered={entered}
       ...
     />
   </WithUnit>

@@ -6,7 +6,7 @@ h3 { margin: 0.5rem 0 0; font-size: 1.15rem }
 time { color: var(--muted-foreground) }
 
 .parties { display: grid; grid-template-columns: 1fr 1fr; gap: 1.5rem }
-.parties input { border-width: 0 0 1px; border-radius: 0; background: none; box-shadow: none }
+.parties .name { border-width: 0 0 1px; border-radius: 0; background: none; box-shadow: none }
 .parties p { display: none; min-height: 2.25rem; margin: 0; padding-block: 0.35rem; border-bottom: 1px solid var(--input); overflow-wrap: anywhere }
 
 .totals { display: grid; justify-content: end; gap: 0.4rem; break-inside: avoid; text-align: end }
@@ -40,7 +40,7 @@ dd.charge { font-size: 0.9rem; font-weight: 400 }
   .sheet { display: block; padding: 0; border: 0; border-radius: 0; box-shadow: none; print-color-adjust: exact }
   .sheet > :global(*) { margin-bottom: 0.7rem }
   h3 { break-after: avoid }
-  header button, .parties input { display: none }
+  header button, .parties .name { display: none }
   .parties p { display: block }
   .drawing { --picture-height: 3.25rem }
 }

@@ -17,7 +17,7 @@ import ./annotations { LengthSum, LogNumbers }
 import ./log_table { LogTable, log_row }
 import ./offer { printed_verdict }
 import ./picture { Picture }
-import ./undo_keys { press_in_field }
+import ./text_fields { EchoedField }
 
 pub view LogListScreen() {
   var today = locale.local_date(Clock.now())
@@ -71,21 +71,15 @@ view Party(label: Str, name: Str, on.change: Text) {
   // She may print from the keyboard before she has left the field.
   var typed: Text? = none
 
-  fn enter(new_name: Str) {
-    @typed = none
-    on.change(new_name)
-  }
-
   <div>
     <label>
       {label}
-      <input
+      <EchoedField
+        class="name"
         maxlength="60"
-        value={@typed else name}
-        on.keydown={if press_in_field(event, name) { @typed = none }}
-        on.input={@typed = value}
-        on.change={enter(value)}
-        on.blur={@typed = none}
+        text={name}
+        typed={edit @typed}
+        on.enter={on.change(value)}
       />
     </label>
     <p>{@typed else name}</p>

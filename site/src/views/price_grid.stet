@@ -6,7 +6,7 @@ import ../rules/prices { Grade, PriceTable }
 import ../store
 import ../wording { band_range, class_range, grade_name }
 import ../words { say }
-import ./inputs { DraftField, NumberField, read_or_refuse }
+import ./inputs { NumberDraft, NumberField, read_or_refuse }
 
 const priced_grades: List<Grade> = [:a, :b, :c]
 
@@ -104,7 +104,7 @@ view FillFromBest(grade: Grade) {
 
   <form class="fill" on.submit={fill()}>
     <span>{say(:fill_hint)}</span>
-    <DraftField
+    <NumberDraft
       quantity={:percent}
       label={say(:share_of_best)}
       text={edit @typed}

@@ -8,9 +8,11 @@ import ../rules/trunk { Trunk }
 import ../store
 import ../wording { rupiah }
 import ../words { say }
-import ./inputs { DraftField, read_or_refuse, refuse }
+import ./inputs { NumberDraft, read_or_refuse, refuse }
 import ./picture { Picture }
-import ./undo_keys { press_in_field }
+import ./text_fields { TextDraft }
+
+pub const max_name_length = 30
 
 pub view TrunkPicker() {
   var is_adding = false
@@ -76,23 +78,19 @@ view NewTrunk(on.close) {
       <p class="muted">{say(:new_trunk_hint)}</p>
       <label>
         {say(:name)}
-        <input
-          maxlength="30"
-          value={edit @name}
-          on.keydown={if press_in_field(event, @suggested) { @name = @suggested }}
-        />
+        <TextDraft maxlength={max_name_length} text={edit @name} entered={@suggested}/>
       </label>
       <label>
         {say(:length)}
-        <DraftField quantity={:length} label={say(:length)} text={edit @length} autofocus/>
+        <NumberDraft quantity={:length} label={say(:length)} text={edit @length} autofocus/>
       </label>
       <label>
         {say(:butt_girth)}
-        <DraftField quantity={:girth} label={say(:butt_girth)} text={edit @butt}/>
+        <NumberDraft quantity={:girth} label={say(:butt_girth)} text={edit @butt}/>
       </label>
       <label>
         {say(:top_girth)}
-        <DraftField quantity={:girth} label={say(:top_girth)} text={edit @top}/>
+        <NumberDraft quantity={:girth} label={say(:top_girth)} text={edit @top}/>
       </label>
       <footer>
         <button type="button" on.click={on.close()}>{say(:cancel)}</button>

@@ -2,7 +2,7 @@
 header { display: flex; flex-wrap: wrap; align-items: center; gap: 0.5rem 1rem }
 
 .title { display: flex; align-items: center; gap: 0.25rem; min-width: 0 }
-.title input {
+.title .name {
   field-sizing: content;
   width: auto;
   min-width: 4rem;
@@ -10,7 +10,7 @@ header { display: flex; flex-wrap: wrap; align-items: center; gap: 0.5rem 1rem }
   padding: 0 0.4rem;
   font: 700 1.5rem var(--font-heading);
 }
-.title input:not(:hover, :focus) { border-color: transparent; background: none; box-shadow: none }
+.title .name:not(:hover, :focus) { border-color: transparent; background: none; box-shadow: none }
 
 .tools { margin-inline-start: auto }
 .tools :global(svg) { color: var(--defect, var(--blade)) }

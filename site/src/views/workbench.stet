@@ -13,8 +13,8 @@ import ./annotations { DefectLabels, LengthSum, PieceLabels, Ruler }
 import ./best_cuts { BestCuts }
 import ./cutter { Cutter }
 import ./inputs { RemoveButton }
-import ./trunk_picker { name_or_refuse }
-import ./undo_keys { press_in_field }
+import ./text_fields { TextField }
+import ./trunk_picker { max_name_length, name_or_refuse }
 
 pub view Workbench(tree: Trunk) {
   var tool: Aim = :add_cut
@@ -63,12 +63,12 @@ view Title(name: Str) {
   }
 
   <div class="title">
-    <input
+    <TextField
+      class="name"
       aria-label={say(:trunk_name)}
-      maxlength="30"
-      value={name}
-      on.keydown={press_in_field(event, name)}
-      on.change={rename(value)}
+      maxlength={max_name_length}
+      text={name}
+      on.enter={rename(value)}
     />
     <RemoveButton label={say(:remove_trunk)} on.remove={remove()}/>
   </div>
