@@ -8,7 +8,7 @@ import ../rules/buyer { Buyer }
 import ../rules/pieces { Piece }
 import ../rules/prices { Grade }
 import ../wording { grade_letter, in_cubic_metres, in_metres, refusal_reason }
-import ../words { say }
+import ../words { Say, say }
 
 pub data Row {
   id: Text,
@@ -73,25 +73,36 @@ pub fn piece_rows(pieces: [Piece], first_number: Int, terms: Buyer) -> List<Row>
 
 fn columns(shows_trunk: Bool, shows_mean: Bool) -> List<data_table.Column> {
   [
-    data_table.column("number", say(:number_column), sortable: false),
-    data_table.column("trunk", say(:trunk), sortable: false, hidden: not shows_trunk),
-    data_table.column("span", say(:span_column), sortable: false),
-    data_table.column("sawn", say(:sawn_column), sortable: false, numeric: true),
-    data_table.column("length", say(:length_column), sortable: false, numeric: true),
-    data_table.column(
-      "mean",
-      say(:mean_column),
-      sortable: false,
-      hidden: not shows_mean,
-      numeric: true,
-    ),
-    data_table.column("diameter", say(:diameter_column), sortable: false, numeric: true),
-    data_table.column("class", say(:class_column), sortable: false),
-    data_table.column("grade", say(:grade_column), sortable: false),
-    data_table.column("volume", say(:volume_column), sortable: false, numeric: true),
-    data_table.column("rate", say(:rate_column), sortable: false, numeric: true),
-    data_table.column("price", say(:price_column), sortable: false, numeric: true),
+    column("number", :number_column),
+    column("trunk", :trunk, hidden: not shows_trunk),
+    column("span", :span_column),
+    column("sawn", :sawn_column, numeric: true),
+    column("length", :length_column, numeric: true),
+    column("mean", :mean_column, hidden: not shows_mean, numeric: true),
+    column("diameter", :diameter_column, numeric: true),
+    column("class", :class_column),
+    column("grade", :grade_column),
+    column("volume", :volume_column, numeric: true),
+    column("rate", :rate_column, numeric: true),
+    column("price", :price_column, numeric: true),
   ]
+}
+
+// The styles know a column by its class, such as `column-price`.
+fn column(
+  field: Str,
+  heading: Say,
+  hidden: Bool = false,
+  numeric: Bool = false,
+) -> data_table.Column {
+  data_table.column(
+    field,
+    say(heading),
+    sortable: false,
+    hidden: hidden,
+    numeric: numeric,
+    cell_class: "column-{field}",
+  )
 }
 
 pub view LogTable(
@@ -110,8 +121,13 @@ pub view LogTable(
     empty={say(if has_left_behind { :all_left_behind } else { :no_logs })}
     cards={false}
     class="log-table"
+    class.with-trunk={shows_trunk}
     class.with-mean={shows_mean}
   >
+    // data_table's own heading doesn't take its column's class.
+    view header(_, shown) {
+      <th scope="col" class={shown.cell_class} class.numeric={shown.numeric}>{shown.label}</th>
+    }
     view cell(row, field) {
       match field {
         "number" if row.number.is_empty() => <span class="muted">{say(:waste)}</span>
