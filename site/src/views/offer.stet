@@ -7,6 +7,20 @@ import ../wording { band_range, cubic_metres, listing, metres, rupiah }
 import ../words { say }
 import ./inputs { NumberField }
 
+// The panel has a warning in bold after the comparison, or beside the button that mends it.
+type PanelSpot = with_comparison | by_best_cuts | by_finer_step
+
+// Each points out something that lowers the worth, and so makes an offer look better. The panel and
+// the paper both go by this list.
+table Warning    | spot: PanelSpot {
+  unpriced       | :with_comparison
+  uncut          | :with_comparison
+  left_behind    | :with_comparison
+  losing         | :with_comparison
+  better_cuts    | :by_best_cuts
+  missed_lengths | :by_finer_step
+}
+
 live gain = (proposals.best_worth else store.log_list.worth()) - store.log_list.worth()
 
 pub view OfferPanel() {
@@ -55,24 +69,16 @@ pub view OfferPanel() {
     </div>
     <footer class.with-costs={store.has_costs}>
       <p>
-        <b>
-          {in_turn([
-            comparison() else say(:no_offer),
-            unpriced(),
-            uncut(),
-            left_behind(),
-            losing(),
-          ])}
-        </b>
-        if better_cuts() is some(sentence) { " {sentence}" }
+        <b>{in_turn([comparison() else say(:no_offer), warnings_at(:with_comparison)])}</b>
+        if warnings_at(:by_best_cuts) is some(said) { " {said}" }
       </p>
       if @gain > 0 {
         <button class="small" on.click={proposals.use_for_all()}>{say(:use_all_best_cuts)}</button>
       }
     </footer>
-    if missed_lengths() is some(sentence) {
+    if warnings_at(:by_finer_step) is some(said) {
       <div class="missed">
-        <p>{sentence}</p>
+        <p>{said}</p>
         if finer_step(store.terms, store.saved.step) is some(step) {
           <button class="small" on.click={store.change(it => it.step = step)}>
             {say(:use_step(step))}
@@ -91,10 +97,11 @@ view Bar(amount: Int, highest: Int) {
 }
 
 // The paper says all that the panel does, except that it doesn't ask for an offer.
-pub fn printed_verdict() -> Text {
-  in_turn([
-    comparison(), unpriced(), uncut(), left_behind(), losing(), better_cuts(), missed_lengths(),
-  ])
+pub fn printed_verdict() -> Text { in_turn([comparison()] + Warning.all.map(sentence_for)) }
+
+fn warnings_at(spot: PanelSpot) -> Text? {
+  said = in_turn(Warning.all.filter(it => it.spot == spot).map(sentence_for))
+  if said.is_empty() { none } else { said }
 }
 
 fn in_turn(sentences: [Text?]) -> Text { sentences.filter_map(it => it).join(" ") }
@@ -115,32 +122,22 @@ fn comparison() -> Text? {
   })
 }
 
-// Each of the rest points out something that lowers the worth, and so makes an offer look better.
-fn unpriced() -> Text? {
-  pieces = store.shown.unpriced_pieces()
-  if pieces > 0 { say(:unpriced(pieces)) } else { none }
+// This is none if there's nothing to warn of.
+fn sentence_for(warning: Warning) -> Text? {
+  say(match warning {
+    :unpriced => :unpriced(try if_any(store.shown.unpriced_pieces()))
+    :uncut => :uncut_wood(metres(try if_any(store.shown.uncut_length())))
+    :left_behind => :left_behind(try if_any(store.logs_left_behind))
+    :losing => :losing_trunks(try if_any(store.shown.losing_trunks()))
+    :better_cuts => :better_cuts_add(rupiah(try if_any(@gain)))
+    :missed_lengths => {
+      missed = missed_bands(store.terms, store.saved.step)
+      if missed.is_empty() { return none }
+      :steps_miss(store.saved.step, listing(missed.map(band_range)))
+    }
+  })
 }
 
-fn uncut() -> Text? {
-  length = store.shown.uncut_length()
-  if length > 0 { say(:uncut_wood(metres(length))) } else { none }
-}
-
-fn left_behind() -> Text? {
-  if store.logs_left_behind > 0 { say(:left_behind(store.logs_left_behind)) } else { none }
-}
-
-fn losing() -> Text? {
-  trunks = store.shown.losing_trunks()
-  if trunks > 0 { say(:losing_trunks(trunks)) } else { none }
-}
-
-fn better_cuts() -> Text? {
-  if @gain > 0 { say(:better_cuts_add(rupiah(@gain))) } else { none }
-}
-
-fn missed_lengths() -> Text? {
-  missed = missed_bands(store.terms, store.saved.step)
-  if missed.is_empty() { return none }
-  say(:steps_miss(store.saved.step, listing(missed.map(band_range))))
+fn if_any(amount: Int) -> Int? {
+  if amount > 0 { amount } else { none }
 }
