@@ -8,6 +8,8 @@ import ./trunk { Trunk }
 // `tree` is the trunk's position in the sale.
 pub data Line { number: Int, tree: Size, from: Place, to: Place, log: Log }
 
+pub type TrunkLines = Map<Place, Line>
+
 // `quantity` is a volume for hauling, and a count for the other costs.
 pub data Charge { kind: CostKind, quantity: Int, rate: Cost, amount: Int }
 
@@ -202,8 +204,11 @@ pub proof fn dearer_sale_is_never_better(trunks: [Trunk], terms: Buyer, dearer: 
 
 pub fn Bill.volume(self) -> Int { @lines.sum(line => line.log.volume) }
 
-// The number that a trunk's first log has, or would have.
-pub fn Bill.first_number(self, tree: Size) -> Int { @lines.count(line => line.tree < tree) + 1 }
+// One trunk's lines, by the place where each log begins. Whatever shows a log's number gets it
+// here.
+pub fn Bill.lines_of(self, position: Size) -> TrunkLines {
+  Map.of(@lines.filter(line => line.tree == position), line => (line.from, line))
+}
 
 // `percent` is the offer as a share of what the logs are worth. It's rounded down, so that an offer
 // that falls short never shows as 100%.

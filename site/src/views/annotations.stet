@@ -1,5 +1,6 @@
 // The rows of labels that run above and below the picture of a trunk, lined up with it.
 import locale
+import ../rules/bill { Line, TrunkLines }
 import ../rules/buyer { Buyer }
 import ../rules/outline
 import ../rules/pieces { Piece, Tally }
@@ -9,16 +10,17 @@ import ../words { say }
 import ./picture { percent_along }
 
 // A narrow piece shows only as much of its label as fits. The table has the rest.
-pub view PieceLabels(wood: Stem, pieces: [Piece], terms: Buyer, first_number: Int) {
+pub view PieceLabels(wood: Stem, pieces: [Piece], terms: Buyer, lines: TrunkLines) {
   <ol class="piece-labels">
     for index, piece in pieces key index {
       <li
         style.left="{percent_along(piece.from, wood)}%"
         style.width="{percent_along(piece.length(), wood)}%"
       >
-        if piece.verdict is :log(log) {
+        if lines.get(piece.from) is some(line) {
+          log = line.log
           <div class="heading">
-            <LogNumber pieces={pieces} index={index} first_number={first_number}/>
+            <LogNumber line={line}/>
             <span class="class">
               " {terms.prices.classes[log.row].name} · {grade_name(log.grade)}"
             </span>
@@ -59,19 +61,16 @@ pub view ProposedLogs(wood: Stem, pieces: [Piece], terms: Buyer) {
 }
 
 // Just the numbers, to lay over a small picture.
-pub view LogNumbers(wood: Stem, pieces: [Piece], first_number: Int) {
-  for index, piece in pieces key index {
-    <span class="over" style.left="{percent_along((piece.from + piece.to) / 2, wood)}%">
-      <LogNumber pieces={pieces} index={index} first_number={first_number}/>
+pub view LogNumbers(wood: Stem, lines: TrunkLines) {
+  for _, line in lines {
+    <span class="over" style.left="{percent_along((line.from + line.to) / 2, wood)}%">
+      <LogNumber line={line}/>
     </span>
   }
 }
 
-view LogNumber(pieces: [Piece], index: Size, first_number: Int) {
-  if pieces.get(index)?.verdict is some(:log(log)) {
-    number = first_number + pieces[..index].count(it => it.is_log())
-    <span class="log-number" data-grade={log.grade.name}>{number}</span>
-  }
+view LogNumber(line: Line) {
+  <span class="log-number" data-grade={line.log.grade.name}>{line.number}</span>
 }
 
 pub view DefectLabels(wood: Stem) {

@@ -2,7 +2,7 @@
 import icons { Icon }
 import locale
 import ../proposals
-import ../rules/bill { Charge }
+import ../rules/bill { Charge, TrunkLines }
 import ../rules/buyer { Buyer }
 import ../rules/pieces { saw, tally }
 import ../rules/stem { DefectKind }
@@ -45,7 +45,7 @@ pub view LogListScreen() {
     <Totals/>
     if not @trunks.is_empty() { <h3>{say(:where_to_cut)}</h3> }
     for position, tree in @trunks key position {
-      <CuttingPlan tree={tree} first_number={store.log_list.first_number(position)}/>
+      <CuttingPlan tree={tree} lines={store.log_list.lines_of(position)}/>
     }
     <SmallPrint terms={store.terms}/>
   </article>
@@ -131,7 +131,7 @@ fn quantity(charge: Charge) -> Text {
   }
 }
 
-view CuttingPlan(tree: Trunk, first_number: Int) {
+view CuttingPlan(tree: Trunk, lines: TrunkLines) {
   live sawn = saw(tree, store.terms)
   live sums = tally(tree, store.terms)
   live places = tree.cuts.map(cut => in_metres(cut)).join(" · ")
@@ -146,7 +146,7 @@ view CuttingPlan(tree: Trunk, first_number: Int) {
     </h4>
     <div class="drawing">
       <Picture wood={tree.wood} pieces={@sawn} role="img" aria-label={say(:picture_of(tree.name))}/>
-      <LogNumbers wood={tree.wood} pieces={@sawn} first_number={first_number}/>
+      <LogNumbers wood={tree.wood} lines={lines}/>
     </div>
     <p class="places">
       {say(if tree.cuts.is_empty() { :not_cut } else { :cut_at(@places) })}

@@ -3,7 +3,7 @@
 import fields
 import locale
 import extra/data_table
-import ../rules/bill { Line }
+import ../rules/bill { Line, TrunkLines }
 import ../rules/buyer { Buyer }
 import ../rules/pieces { Piece }
 import ../rules/prices { Grade }
@@ -55,20 +55,11 @@ pub fn log_row(line: Line, tree: Str, terms: Buyer) -> Row {
 }
 
 // The rows for all of one trunk's pieces, where waste says why it isn't bought.
-pub fn piece_rows(pieces: [Piece], first_number: Int, terms: Buyer) -> List<Row> {
-  var rows = List<Row>(), number = first_number
-  for piece in pieces {
-    match piece.verdict {
-      :log(log) => {
-        rows.push(log_row(Line { number, tree: 0, from: piece.from, to: piece.to, log }, "", terms))
-        number += 1
-      }
-      :waste(why) =>
-        rows.push(Row { ..bare_row("", piece.from, piece.to), class: refusal_reason(why) })
-    }
-  }
-
-  rows
+pub fn piece_rows(pieces: [Piece], lines: TrunkLines, terms: Buyer) -> List<Row> {
+  pieces.map(piece => match piece.verdict {
+    :log(_) => log_row(lines[piece.from], "", terms)
+    :waste(why) => Row { ..bare_row("", piece.from, piece.to), class: refusal_reason(why) }
+  })
 }
 
 fn columns(shows_trunk: Bool, shows_mean: Bool) -> List<data_table.Column> {

@@ -32,8 +32,8 @@ pub view TrunksScreen() {
 }
 
 view Pieces(tree: Trunk) {
-  live first_number = store.log_list.first_number(store.selected)
-  live rows = piece_rows(saw(tree, store.terms), @first_number, store.terms)
+  live lines = store.log_list.lines_of(store.selected)
+  live rows = piece_rows(saw(tree, store.terms), @lines, store.terms)
 
   <section class="card entries">
     <h3>{say(:pieces)}</h3>

@@ -21,7 +21,7 @@ pub view Workbench(tree: Trunk) {
 
   live sawn = saw(tree, store.terms)
   live sums = tally(tree, store.terms)
-  live first_number = store.log_list.first_number(store.selected)
+  live lines = store.log_list.lines_of(store.selected)
 
   <section class="card workbench" aria-label={tree.name}>
     <header>
@@ -33,12 +33,7 @@ pub view Workbench(tree: Trunk) {
     </p>
     <div class="scroller" class.locked={store.gesture?.locks_sideways() else false}>
       <div class="to-scale" style.--metres={tree.wood.length() / 100}>
-        <PieceLabels
-          wood={tree.wood}
-          pieces={@sawn}
-          terms={store.terms}
-          first_number={@first_number}
-        />
+        <PieceLabels wood={tree.wood} pieces={@sawn} terms={store.terms} lines={@lines}/>
         <Cutter tree={tree} pieces={@sawn} step={store.shown.step} tool={@tool}/>
         <Ruler wood={tree.wood}/>
         <DefectLabels wood={tree.wood}/>
