@@ -193,7 +193,7 @@
   "site/src/words.Say.band_unreachable: No log can count as {lengths}, since lengths are rounded to {step} cm.": "Tidak ada gelondong yang bisa dihitung {lengths}, karena panjang dibulatkan per {step} cm.",
   "site/src/words.Say.bands_overlap: A length can only be in one band.": "Satu panjang hanya boleh masuk satu rentang.",
   "site/src/words.Say.measuring: How the buyer rounds": "Cara pembeli membulatkan",
-  "site/src/words.Say.measuring_hint: A log is paid as a cylinder as thick as its thinner end: 0.7854 × diameter² × length.": "Gelondong dibayar sebagai silinder setebal ujung kecilnya: 0,7854 × diameter² × panjang.",
+  "site/src/words.Say.thinner_end_hint: A log is paid as a cylinder as thick as its thinner end: 0.7854 × diameter² × length.": "Gelondong dibayar sebagai silinder setebal ujung kecilnya: 0,7854 × diameter² × panjang.",
   "site/src/words.Say.mean_hint: A log is paid as a cylinder as thick as the mean of both ends: 0.7854 × mean² × length. Each end's diameter is rounded, and then so is their mean. Its class goes by its thinner end.": "Gelondong dibayar sebagai silinder setebal rata-rata kedua ujungnya: 0,7854 × rata-rata² × panjang. Diameter tiap ujung dibulatkan, lalu rata-ratanya dibulatkan lagi. Kelasnya mengikuti ujung kecilnya.",
   "site/src/words.Say.diameter: Diameter": "Diameter",
   "site/src/words.Say.volume: Volume": "Isi",

@@ -45,9 +45,9 @@ pub fn open_sale(saved: Sale) -> BrowserTab {
   tab
 }
 
-pub fn open_example(rates: Costs) -> BrowserTab {
+pub fn open_example(costs: Costs) -> BrowserTab {
   var example = example_sale()
-  example.terms.costs = rates
+  example.terms.costs = costs
   open_sale(example)
 }
 

@@ -80,7 +80,7 @@ pub fn class_range(sheet: PriceTable, row: Size) -> Text {
 }
 
 pub fn volume_rule(scaling: Scaling) -> Text {
-  say(if scaling.volume_at == :mean { :mean_hint } else { :measuring_hint })
+  say(if scaling.volume_at == :mean { :mean_hint } else { :thinner_end_hint })
 }
 
 pub fn direction_name(direction: Direction) -> Text {

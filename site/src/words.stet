@@ -195,7 +195,7 @@ pub table Say                                | text: Literal? {
 
   // Rounding and grading.
   measuring                                  | `How the buyer rounds`
-  measuring_hint                             | `A log is paid as a cylinder as thick as its thinner end: 0.7854 × diameter² × length.`
+  thinner_end_hint                           | `A log is paid as a cylinder as thick as its thinner end: 0.7854 × diameter² × length.`
   mean_hint                                  | `A log is paid as a cylinder as thick as the mean of both ends: 0.7854 × mean² × length. Each end's diameter is rounded, and then so is their mean. Its class goes by its thinner end.`
   diameter                                   | `Diameter`
   volume                                     | `Volume`

@@ -5,8 +5,8 @@ import ./pieces { Piece, dearer_is_never_better, saw, trunk_worth }
 import ./stem { Place }
 import ./trunk { Trunk }
 
-// `tree` is the trunk's position in the sale.
-pub data Line { number: Int, tree: Size, from: Place, to: Place, log: Log }
+// `position` is that of the log's trunk in the sale.
+pub data Line { number: Int, position: Size, from: Place, to: Place, log: Log }
 
 pub type TrunkLines = Map<Place, Line>
 
@@ -31,9 +31,9 @@ pub fn Bill.new(trunks: [Trunk], terms: Buyer) -> Bill {
 
   // Each line is priced as the buyer would price that very wood.
   claim every line in result.lines {
-    line.tree < trunks.size
-      and line.from <= line.to <= trunks[line.tree].wood.length()
-      and terms.appraise(trunks[line.tree].wood, line.from, line.to) == :log(line.log)
+    line.position < trunks.size
+      and line.from <= line.to <= trunks[line.position].wood.length()
+      and terms.appraise(trunks[line.position].wood, line.from, line.to) == :log(line.log)
   }
 
   // Each cost that isn't 0 has just one line, with its own rate and quantity.
@@ -59,9 +59,9 @@ pub fn Bill.new(trunks: [Trunk], terms: Buyer) -> Bill {
     invariant bill.price - all_costs(trunks[..position], bill.lines, terms.costs)
       == trunks[..position].sum(it => trunk_worth(it, terms)) - terms.costs.papers
     invariant every line in bill.lines {
-      line.tree < position
-        and line.from <= line.to <= trunks[line.tree].wood.length()
-        and terms.appraise(trunks[line.tree].wood, line.from, line.to) == :log(line.log)
+      line.position < position
+        and line.from <= line.to <= trunks[line.position].wood.length()
+        and terms.appraise(trunks[line.position].wood, line.from, line.to) == :log(line.log)
     }
 
     proof margins_add_up(saw(tree, terms), terms.costs)
@@ -72,86 +72,86 @@ pub fn Bill.new(trunks: [Trunk], terms: Buyer) -> Bill {
   bill
 }
 
-spec fn is_due(charge: Charge, trunks: [Trunk], lines: [Line], rates: Costs) -> Bool {
+spec fn is_due(charge: Charge, trunks: [Trunk], lines: [Line], costs: Costs) -> Bool {
   is_multiplied = charge.amount == charge.rate * charge.quantity
   match charge.kind {
     :felling => charge.quantity == trunks.size and is_multiplied
     :sawing => charge.quantity == trunks.sum(tree => tree.cuts.size) and is_multiplied
     :loading => charge.quantity == lines.size and is_multiplied
     :hauling => charge.quantity == lines.sum(line => line.log.volume)
-      and charge.amount == all_hauling(lines, rates)
+      and charge.amount == all_hauling(lines, costs)
     :papers => charge.quantity == 1 and is_multiplied
   }
 }
 
-spec fn all_hauling(lines: [Line], rates: Costs) -> Int {
-  lines.sum(line => rates.hauling * line.log.volume / 10_000)
+spec fn all_hauling(lines: [Line], costs: Costs) -> Int {
+  lines.sum(line => costs.hauling * line.log.volume / 10_000)
 }
 
-spec fn all_costs(trunks: [Trunk], lines: [Line], rates: Costs) -> Int {
-  rates.felling * trunks.size
-    + rates.sawing * trunks.sum(tree => tree.cuts.size)
-    + rates.loading * lines.size
-    + all_hauling(lines, rates)
-    + rates.papers
+spec fn all_costs(trunks: [Trunk], lines: [Line], costs: Costs) -> Int {
+  costs.felling * trunks.size
+    + costs.sawing * trunks.sum(tree => tree.cuts.size)
+    + costs.loading * lines.size
+    + all_hauling(lines, costs)
+    + costs.papers
 }
 
-proof fn margins_add_up(pieces: [Piece], rates: Costs) {
-  claim pieces.sum(it => it.margin(rates))
+proof fn margins_add_up(pieces: [Piece], costs: Costs) {
+  claim pieces.sum(it => it.margin(costs))
     == pieces.sum(it => it.price())
-      - rates.loading * pieces.count(it => it.is_log())
-      - pieces.sum(it => it.hauling(rates))
+      - costs.loading * pieces.count(it => it.is_log())
+      - pieces.sum(it => it.hauling(costs))
 
-  if not pieces.is_empty() { margins_add_up(pieces[..pieces.size - 1], rates) }
+  if not pieces.is_empty() { margins_add_up(pieces[..pieces.size - 1], costs) }
 }
 
-fn charges_for(trunks: [Trunk], lines: [Line], rates: Costs) -> List<Charge> {
+fn charges_for(trunks: [Trunk], lines: [Line], costs: Costs) -> List<Charge> {
   claim every kind: CostKind {
-    result.count(it => it.kind == kind) == if rates.rate(kind) == 0 { 0 } else { 1 }
+    result.count(it => it.kind == kind) == if costs.rate(kind) == 0 { 0 } else { 1 }
   }
 
   claim every charge in result {
-    charge.rate == rates.rate(charge.kind) and is_due(charge, trunks, lines, rates)
+    charge.rate == costs.rate(charge.kind) and is_due(charge, trunks, lines, costs)
   }
 
-  claim result.sum(it => it.amount) == all_costs(trunks, lines, rates) >= 0
+  claim result.sum(it => it.amount) == all_costs(trunks, lines, costs) >= 0
 
   proof sum_same(
     lines,
-    line => rates.hauling_for(line.log.volume),
-    line => rates.hauling * line.log.volume / 10_000,
+    line => costs.hauling_for(line.log.volume),
+    line => costs.hauling * line.log.volume / 10_000,
   )
   hauling = Charge {
     kind: :hauling,
     quantity: lines.sum(line => line.log.volume),
-    rate: rates.hauling,
-    amount: lines.sum(line => rates.hauling_for(line.log.volume)),
+    rate: costs.hauling,
+    amount: lines.sum(line => costs.hauling_for(line.log.volume)),
   }
 
   [
-    counted(:felling, trunks.size, rates),
-    counted(:sawing, trunks.sum(tree => tree.cuts.size), rates),
-    counted(:loading, lines.size, rates),
+    counted(:felling, trunks.size, costs),
+    counted(:sawing, trunks.sum(tree => tree.cuts.size), costs),
+    counted(:loading, lines.size, costs),
     hauling,
-    counted(:papers, 1, rates),
+    counted(:papers, 1, costs),
   ].filter(it => it.rate > 0)
 }
 
-fn counted(kind: CostKind, quantity: Int, rates: Costs) -> Charge {
-  Charge { kind, quantity, rate: rates.rate(kind), amount: rates.rate(kind) * quantity }
+fn counted(kind: CostKind, quantity: Int, costs: Costs) -> Charge {
+  Charge { kind, quantity, rate: costs.rate(kind), amount: costs.rate(kind) * quantity }
 }
 
 // A log, as its trunk's position, its two ends and what the buyer makes of it.
-spec data Listed { tree: Int, from: Place, to: Place, verdict: Verdict }
+spec data Listed { position: Int, from: Place, to: Place, verdict: Verdict }
 
 spec fn listed(line: Line) -> Listed {
-  Listed { tree: line.tree, from: line.from, to: line.to, verdict: :log(line.log) }
+  Listed { position: line.position, from: line.from, to: line.to, verdict: :log(line.log) }
 }
 
-spec fn logs_among(pieces: [Piece], tree: Int) -> [Listed] {
+spec fn logs_among(pieces: [Piece], position: Int) -> [Listed] {
   pieces
     .filter(it => it.is_log())
-    .map(it => Listed { tree, from: it.from, to: it.to, verdict: it.verdict })
+    .map(it => Listed { position, from: it.from, to: it.to, verdict: it.verdict })
 }
 
 spec fn logs_of_all(trunks: [Trunk], terms: Buyer) -> [Listed] {
@@ -160,25 +160,25 @@ spec fn logs_of_all(trunks: [Trunk], terms: Buyer) -> [Listed] {
   logs_of_all(trunks[..position], terms) + logs_among(saw(last, terms), position)
 }
 
-fn Bill.add_logs(edit self, tree: Size, pieces: [Piece]) {
+fn Bill.add_logs(edit self, position: Size, pieces: [Piece]) {
   claim @lines.size == old @lines.size + pieces.count(it => it.is_log())
   claim @price == old @price + pieces.sum(it => it.price())
-  claim every rates: Costs {
-    all_hauling(@lines, rates)
-      == all_hauling(old @lines, rates) + pieces.sum(it => it.hauling(rates))
+  claim every costs: Costs {
+    all_hauling(@lines, costs)
+      == all_hauling(old @lines, costs) + pieces.sum(it => it.hauling(costs))
   }
 
-  claim @lines.map(listed) == (old @lines).map(listed) + logs_among(pieces, tree)
+  claim @lines.map(listed) == (old @lines).map(listed) + logs_among(pieces, position)
   claim every line in @lines {
     (old @lines).has(line)
-      or line.tree == tree and any piece in pieces {
+      or line.position == position and any piece in pieces {
         piece.from == line.from and piece.to == line.to and piece.verdict == :log(line.log)
       }
   }
 
   for piece in pieces {
     :log(log) = piece.verdict else continue
-    @lines.push(Line { number: @lines.size + 1, tree, from: piece.from, to: piece.to, log })
+    @lines.push(Line { number: @lines.size + 1, position, from: piece.from, to: piece.to, log })
     @price += log.price
   }
 }
@@ -207,7 +207,7 @@ pub fn Bill.volume(self) -> Int { @lines.sum(line => line.log.volume) }
 // One trunk's lines, by the place where each log begins. Whatever shows a log's number gets it
 // here.
 pub fn Bill.lines_of(self, position: Size) -> TrunkLines {
-  Map.of(@lines.filter(line => line.tree == position), line => (line.from, line))
+  Map.of(@lines.filter(line => line.position == position), line => (line.from, line))
 }
 
 // `percent` is the offer as a share of what the logs are worth. It's rounded down, so that an offer

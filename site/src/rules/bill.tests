@@ -2,7 +2,7 @@ import ./fixtures { plain_buyer, sawn_at, usual_costs }
 
 test "logs are numbered across the trunks, and waste gets no number" {
   bill = Bill([sawn_at([200, 405]), sawn_at([]), sawn_at([50, 251])], plain_buyer())
-  listed = bill.lines.map(line => "{line.number}: trunk {line.tree} from {line.from}")
+  listed = bill.lines.map(line => "{line.number}: trunk {line.position} from {line.from}")
   expect listed == ["1: trunk 0 from 0", "2: trunk 0 from 201", "3: trunk 2 from 51"]
   expect [0, 1, 2].map(
     position => bill.lines_of(position).map((from, line) => "{from}: {line.number}")

@@ -11,17 +11,17 @@ pub fn Piece.length(self) -> Place { @to - @from }
 pub fn Piece.price(self) -> Int { @verdict.price() }
 pub fn Piece.is_log(self) -> Bool { @verdict is :log(_) }
 
-pub fn Piece.hauling(self, rates: Costs) -> Int {
-  if @verdict is :log(log) { rates.hauling_for(log.volume) } else { 0 }
+pub fn Piece.hauling(self, costs: Costs) -> Int {
+  if @verdict is :log(log) { costs.hauling_for(log.volume) } else { 0 }
 }
 
 // What the piece leaves her once it's loaded and hauled.
-pub fn Piece.margin(self, rates: Costs) -> Int {
-  if @is_log() { @price() - rates.loading - @hauling(rates) } else { 0 }
+pub fn Piece.margin(self, costs: Costs) -> Int {
+  if @is_log() { @price() - costs.loading - @hauling(costs) } else { 0 }
 }
 
 // The claims about sums all call those five, so this says what they have to mean.
-pub proof fn only_logs_are_paid(piece: Piece, rates: Costs) {
+pub proof fn only_logs_are_paid(piece: Piece, costs: Costs) {
   claim piece.from + piece.length() == piece.to
   claim match piece.verdict {
     :log(log) => piece.is_log() and piece.price() == log.price
@@ -29,9 +29,9 @@ pub proof fn only_logs_are_paid(piece: Piece, rates: Costs) {
   }
 
   claim match piece.verdict {
-    :log(log) => piece.hauling(rates) == rates.hauling * log.volume / 10_000
-      and piece.margin(rates) == log.price - rates.loading - piece.hauling(rates)
-    :waste(_) => piece.hauling(rates) == 0 and piece.margin(rates) == 0
+    :log(log) => piece.hauling(costs) == costs.hauling * log.volume / 10_000
+      and piece.margin(costs) == log.price - costs.loading - piece.hauling(costs)
+    :waste(_) => piece.hauling(costs) == 0 and piece.margin(costs) == 0
   }
 }
 
@@ -56,11 +56,11 @@ pub fn piece_between(wood: Stem, terms: Buyer, mark: Place, next_mark: Place) ->
 pub spec fn worth(wood: Stem, terms: Buyer, cuts: [Place], top: Place) -> Int {
   require 0 < top <= wood.length() and are_cuts_of(cuts, top)
 
-  rates = terms.costs
-  last = cuts.last() else return piece_between(wood, terms, 0, top).margin(rates) - rates.felling
+  costs = terms.costs
+  last = cuts.last() else return piece_between(wood, terms, 0, top).margin(costs) - costs.felling
   worth(wood, terms, cuts[..cuts.size - 1], last)
-    - rates.sawing
-    + piece_between(wood, terms, last, top).margin(rates)
+    - costs.sawing
+    + piece_between(wood, terms, last, top).margin(costs)
 }
 
 pub spec fn trunk_worth(tree: Trunk, terms: Buyer) -> Int {

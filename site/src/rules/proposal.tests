@@ -59,12 +59,13 @@ test "trying every set of cuts finds no higher price, nor the same with less saw
 // These are of the size of a log's price, and coarse enough for ties.
 type Tenths = Int where 0 <= it <= 10
 
-// From the ticket's words, and the prices that the buyer would pay if there were no costs.
-fn slow_worth(wood: Stem, cuts: [Place], rates: Costs, volume_at: VolumeAt) -> Int {
-  var total = -rates.felling - rates.sawing * cuts.size
+// A trunk's worth by the rule in README.md, from the prices that the buyer would pay if there were
+// no costs. It's kept apart from `tally`, which it checks.
+fn slow_worth(wood: Stem, cuts: [Place], costs: Costs, volume_at: VolumeAt) -> Int {
+  var total = -costs.felling - costs.sawing * cuts.size
   for piece in saw(sawn_at(cuts, wood: wood), plain_buyer(volume_at: volume_at)) {
     :log(log) = piece.verdict else continue
-    delivery = rates.loading + rates.hauling * log.volume / 10_000
+    delivery = costs.loading + costs.hauling * log.volume / 10_000
     if log.price >= delivery { total += log.price - delivery }
   }
 
@@ -77,7 +78,7 @@ test "with costs, trying every set of cuts finds no higher worth, nor the same w
   shares: [Tenths; 4],
 ) {
   set_time_limit(120s)
-  rates = Costs {
+  costs = Costs {
     felling: shares[0] * 100_000,
     sawing: shares[1] * 20_000,
     loading: shares[2] * 50_000,
@@ -86,14 +87,14 @@ test "with costs, trying every set of cuts finds no higher worth, nor the same w
 
   volume_at: VolumeAt = each(:thinner_end, :mean)
   wood = flawed_stem(girths, flaws)
-  terms = Buyer { ..plain_buyer(volume_at: volume_at), costs: rates }
+  terms = Buyer { ..plain_buyer(volume_at: volume_at), costs }
   var ways: List<List<Place>> = [[]]
   for place in 50..473 by 50 { ways += ways.map(cuts => cuts + [place]) }
-  best = ways.map(cuts => (slow_worth(wood, cuts, rates, volume_at), -cuts.size)).max()
+  best = ways.map(cuts => (slow_worth(wood, cuts, costs, volume_at), -cuts.size)).max()
   proposed = best_cuts(wood, terms, 50)
-  expect (slow_worth(wood, proposed, rates, volume_at), -proposed.size) == best
+  expect (slow_worth(wood, proposed, costs, volume_at), -proposed.size) == best
   expect tally(sawn_at(proposed, wood: wood), terms).worth
-    == slow_worth(wood, proposed, rates, volume_at)
+    == slow_worth(wood, proposed, costs, volume_at)
 }
 
 test "a cut that gains just what it costs isn't made" {

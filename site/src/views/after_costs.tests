@@ -155,8 +155,8 @@ test "the offer is set against the worth after costs, on the screen and on paper
 }
 
 test "the green bars peak where a cut leaves her the most" {
-  (rates, peak) = each((Costs {}, 640), (usual_costs, 450))
-  tab = open_example(rates)
+  (costs, peak) = each((Costs {}, 640), (usual_costs, 450))
+  tab = open_example(costs)
   tab.click(css(".tile", showing: "Tegalan"))
   tab.focus("Cut 3")
   expect tab.attribute(css(".payoff .peak"), "x") == "{peak - 5}"

@@ -3,8 +3,10 @@ import ../rules/prices { Band, Length, PriceTable }
 import ../store
 import ../wording { band_range }
 import ../words { say }
-import ./inputs { AddButton, NumberDraft, NumberField, RemoveButton, read_or_refuse, refuse }
+import ./number_fields { NumberDraft, NumberField, read_or_refuse }
+import ./row_buttons { AddButton, RemoveButton }
 import ./row_keys { RowKeys }
+import ./text_fields { refuse }
 
 var keys = RowKeys()
 

@@ -49,7 +49,7 @@ view Proposal(tree: Trunk) {
 
 fn outcome(found: Int?, own_worth: Int) -> Text {
   best = found else return say(:searching)
-  (figure, rates) = (rupiah(best), store.terms.costs)
+  (figure, costs) = (rupiah(best), store.terms.costs)
   if best > own_worth {
     gain = rupiah(best - own_worth)
     return say(
@@ -62,9 +62,9 @@ fn outcome(found: Int?, own_worth: Int) -> Text {
   }
 
   // No cuts bring in anything. If a log has costs of its own, that needn't be for want of a price.
-  if own_worth == -rates.felling {
+  if own_worth == -costs.felling {
     return say(
-      if rates.sawing + rates.loading + rates.hauling > 0 { :nothing_pays } else { :nothing_sells }
+      if costs.sawing + costs.loading + costs.hauling > 0 { :nothing_pays } else { :nothing_sells }
     )
   }
 

@@ -8,7 +8,7 @@ import ./price_grid { PriceGrid }
 
 pub view BuyerScreen() {
   <PriceGrid sheet={store.terms.prices}/>
-  <CostFields rates={store.terms.costs}/>
+  <CostFields costs={store.terms.costs}/>
   <div class="pairs">
     <Classes sheet={store.terms.prices}/>
     <Bands sheet={store.terms.prices}/>

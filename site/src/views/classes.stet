@@ -2,9 +2,10 @@
 import ../rules/prices { Class, PriceTable }
 import ../store
 import ../words { say }
-import ./inputs { AddButton, NumberDraft, NumberField, RemoveButton, read_or_refuse, refuse }
+import ./number_fields { NumberDraft, NumberField, read_or_refuse }
+import ./row_buttons { AddButton, RemoveButton }
 import ./row_keys { RowKeys }
-import ./text_fields { TextDraft, TextField }
+import ./text_fields { TextDraft, TextField, refuse }
 
 const max_name_length = 12
 

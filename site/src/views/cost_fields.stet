@@ -3,7 +3,7 @@ import ../rules/costs { CostKind, Costs }
 import ../store
 import ../wording { cost_name }
 import ../words { Say, say }
-import ./inputs { NumberField }
+import ./number_fields { NumberField }
 
 table basis(kind: CostKind) -> Say {
   :felling => :per_trunk
@@ -13,13 +13,13 @@ table basis(kind: CostKind) -> Say {
   :papers  => :per_sale
 }
 
-pub view CostFields(rates: Costs) {
+pub view CostFields(costs: Costs) {
   <section class="card entries">
     <h3>{say(:costs)}</h3>
     <p>{say(:costs_hint)}</p>
     <div class="costs">
       for kind in CostKind.all {
-        rate = rates.rate(kind)
+        rate = costs.rate(kind)
         <label>
           <span>{cost_name(kind)} " " <small>{say(basis(kind))}</small></span>
           <NumberField

@@ -4,8 +4,10 @@ import ../rules/trunk { Trunk }
 import ../store
 import ../wording { metres }
 import ../words { say }
-import ./inputs { AddButton, NumberDraft, NumberField, RemoveButton, read_or_refuse, refuse }
+import ./number_fields { NumberDraft, NumberField, read_or_refuse }
+import ./row_buttons { AddButton, RemoveButton }
 import ./row_keys { RowKeys }
+import ./text_fields { refuse }
 
 // The marks on the drawing use these too.
 pub var cut_keys = RowKeys()

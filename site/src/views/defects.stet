@@ -3,7 +3,9 @@ import ../rules/stem { Defect, DefectKind, Place, Stem }
 import ../store
 import ../wording { defect_name, metres }
 import ../words { say }
-import ./inputs { AddButton, NumberDraft, NumberField, RemoveButton, read_or_refuse, refuse }
+import ./number_fields { NumberDraft, NumberField, read_or_refuse }
+import ./row_buttons { AddButton, RemoveButton }
+import ./text_fields { refuse }
 
 pub view Defects(wood: Stem) {
   <section class="card entries defects">

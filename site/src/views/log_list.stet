@@ -23,7 +23,8 @@ pub view LogListScreen() {
   var today = locale.local_date(Clock.now())
 
   live trunks = store.shown.trunks
-  live rows = store.log_list.lines.map(line => log_row(line, @trunks[line.tree].name, store.terms))
+  live rows =
+    store.log_list.lines.map(line => log_row(line, @trunks[line.position].name, store.terms))
 
   <article class="card sheet">
     <header>

@@ -28,19 +28,19 @@ pub data Row {
 
 pub Row is fields.Fields
 
-fn bare_row(tree: Str, from: Int, to: Int) -> Row {
+fn bare_row(trunk_name: Str, from: Int, to: Int) -> Row {
   Row {
-    id: "{tree} {from} {to}",
-    trunk: tree,
+    id: "{trunk_name} {from} {to}",
+    trunk: trunk_name,
     span: "{in_metres(from)}–{in_metres(to)}",
     sawn: in_metres(to - from),
   }
 }
 
-pub fn log_row(line: Line, tree: Str, terms: Buyer) -> Row {
+pub fn log_row(line: Line, trunk_name: Str, terms: Buyer) -> Row {
   log = line.log
   Row {
-    ..bare_row(tree, line.from, line.to),
+    ..bare_row(trunk_name, line.from, line.to),
     id: "{line.number}",
     number: "{line.number}",
     length: in_metres(log.length),

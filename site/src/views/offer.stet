@@ -5,7 +5,7 @@ import ../rules/steps { finer_step, missed_bands }
 import ../store
 import ../wording { band_range, cubic_metres, listing, metres, rupiah }
 import ../words { say }
-import ./inputs { NumberField }
+import ./number_fields { NumberField }
 
 // The panel has a warning in bold after the comparison, or beside the button that mends it.
 type PanelSpot = with_comparison | by_best_cuts | by_finer_step

@@ -6,7 +6,7 @@ import ../rules/prices { Grade, PriceTable }
 import ../store
 import ../wording { band_range, class_range, grade_name }
 import ../words { say }
-import ./inputs { NumberDraft, NumberField, read_or_refuse }
+import ./number_fields { NumberDraft, NumberField, read_or_refuse }
 
 const priced_grades: List<Grade> = [:a, :b, :c]
 

@@ -1,7 +1,12 @@
 // Every field that's typed in is one of these, and never a bare <input>, so that it has the keys
 // for Undo and Redo.
 import browser
+import widgets/toasts
+import ../words { Say, say }
 import ./undo_keys { command_for }
+
+// Says what's wrong with an entry.
+pub fn refuse(reason: Say) { toasts.show(say(reason), kind: :error) }
 
 // Shows a text of the sale. If an entry doesn't change that text, the field goes back to it.
 pub view TextField(text: Str, on.enter: Text, ...input) {

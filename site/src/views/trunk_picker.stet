@@ -8,9 +8,9 @@ import ../rules/trunk { Trunk }
 import ../store
 import ../wording { rupiah }
 import ../words { say }
-import ./inputs { NumberDraft, read_or_refuse, refuse }
+import ./number_fields { NumberDraft, read_or_refuse }
 import ./picture { Picture }
-import ./text_fields { TextDraft }
+import ./text_fields { TextDraft, refuse }
 
 pub const max_name_length = 30
 

@@ -12,7 +12,7 @@ import ../words { say }
 import ./annotations { DefectLabels, LengthSum, PieceLabels, Ruler }
 import ./best_cuts { BestCuts }
 import ./cutter { Cutter }
-import ./inputs { RemoveButton }
+import ./row_buttons { RemoveButton }
 import ./text_fields { TextField }
 import ./trunk_picker { max_name_length, name_or_refuse }
 

@@ -1,11 +1,7 @@
 // Fields for numbers. They say what's wrong with an entry in a toast.
-import icons { Icon }
 import locale
-import widgets/toasts
 import ../rules/entry { Quantity }
-import ../words { Say, say }
-import ./presses
-import ./text_fields { TextDraft, TextField }
+import ./text_fields { TextDraft, TextField, refuse }
 
 table unit(quantity: Quantity) -> Str {
   :place or :length        => "m"
@@ -24,8 +20,6 @@ fn written(quantity: Quantity, value: Int) -> Text {
     :rate | :offer | :cost => locale.number(value)
   }
 }
-
-pub fn refuse(reason: Say) { toasts.show(say(reason), kind: :error) }
 
 pub fn read_or_refuse(quantity: Quantity, label: Str, typed: Str) -> Int? {
   value = quantity.read(typed)
@@ -88,21 +82,4 @@ view WithUnit(quantity: Quantity, children: view()) {
     children()
     if not is_money { <span class="unit">{unit(quantity)}</span> }
   </span>
-}
-
-// The next row slides under the pointer, so the second half of a double click is ignored.
-pub view RemoveButton(label: Str, on.remove) {
-  <button
-    type="button"
-    class="ghost icon"
-    aria-label={label}
-    data-tip={label}
-    on.click={if not presses.is_second_half(event) { on.remove() }}
-  >
-    <Icon name={icons.trash_2}/>
-  </button>
-}
-
-pub view AddButton(label: Str) {
-  <button class="icon" aria-label={label} data-tip={label}><Icon name={icons.plus}/></button>
 }
