@@ -1,6 +1,7 @@
 // A buyer's price table. It has a row for each class of thickness and a column for each band of
 // lengths, and each cell has a price per cubic metre for each grade.
 import json { Json }
+import ./stem { max_length }
 
 pub const max_rate = 1_000_000_000
 pub const max_diameter = 300
@@ -11,7 +12,7 @@ pub type Grade = a | b | c | rejected
 // Rupiah per cubic metre.
 pub type Rate = Int where 1 <= it <= max_rate
 pub type Diameter = Int where 1 <= it <= max_diameter
-pub type Length = Int where 1 <= it <= 4000
+pub type Length = Int where 1 <= it <= max_length
 
 // A grade with no rate isn't bought.
 pub data Cell { a: Rate? = none, b: Rate? = none, c: Rate? = none }

@@ -1,8 +1,16 @@
 // How a buyer rounds the sizes of a log, and how those sizes give its volume.
 import json { Json }
+import ./stem { max_girth, max_length }
+
+const max_step = 100
+
+// Rounding adds half a step at most, so no size that's paid for is beyond these. `max_girth` is
+// 318 cm across, which leaves the diameter room to spare.
+const max_paid_diameter = 400
+const max_paid_length = max_length + max_step
 
 pub type Direction = down | nearest
-pub type Step = Int where 1 <= it <= 100
+pub type Step = Int where 1 <= it <= max_step
 
 pub data Rounding { direction: Direction = :down, step: Step }
 
@@ -50,14 +58,11 @@ pub Scaling is Json
 
 // The diameter in centimetres that's paid for, from a girth in millimetres.
 pub fn Scaling.paid_diameter(self, girth: Size) -> Size {
-  require girth <= 10_000
+  require girth <= max_girth
 
   // It's girth ÷ π less the bark, with π to nine decimals, rounded once by the rule for diameters.
   spec ten_pi = 31_415_926_536
   claim @diameter.gives(result, max(girth * 1_000_000_000 - @bark * ten_pi, 0), ten_pi)
-
-  // A table that rounds down never gives a diameter that the girth couldn't go round.
-  claim if @diameter.direction == :down { result * 31_415 <= girth * 1000 }
 
   // 355/113 is so near to pi that it gives the same millimetre for any girth of a tree.
   over_bark = girth * 113 / 355
@@ -66,7 +71,7 @@ pub fn Scaling.paid_diameter(self, girth: Size) -> Size {
 
 // The two ends are paid diameters, so the bark is already off them.
 pub fn Scaling.paid_mean(self, one_end: Size, other_end: Size) -> Size {
-  require one_end <= 400 and other_end <= 400
+  require one_end <= max_paid_diameter and other_end <= max_paid_diameter
 
   // It's half their sum, rounded by the rule for diameters again.
   claim @diameter.gives(result, one_end + other_end, 2)
@@ -75,7 +80,7 @@ pub fn Scaling.paid_mean(self, one_end: Size, other_end: Size) -> Size {
 }
 
 pub fn Scaling.paid_length(self, length: Size) -> Size {
-  require length <= 4000
+  require length <= max_length
   claim @length.gives(result, length, 1)
 
   @length.apply(length)
@@ -83,7 +88,7 @@ pub fn Scaling.paid_length(self, length: Size) -> Size {
 
 // A log is paid as a cylinder, by the trade's formula of 0.7854 × diameter² × length.
 pub fn Scaling.paid_volume(self, diameter: Size, length: Size) -> Volume {
-  require diameter <= 400 and length <= 4100
+  require diameter <= max_paid_diameter and length <= max_paid_length
 
   // It's rounded once, by the rule for volumes. There are 100 cm³ to the unit.
   claim @volume.gives(result, 7854 * diameter * diameter * length, 10_000 * 100)
@@ -93,6 +98,6 @@ pub fn Scaling.paid_volume(self, diameter: Size, length: Size) -> Volume {
 }
 
 pub proof fn thicker_holds_no_less(scaling: Scaling, thin: Size, thick: Size, length: Size) {
-  require thin <= thick <= 400 and length <= 4100
+  require thin <= thick <= max_paid_diameter and length <= max_paid_length
   claim scaling.paid_volume(thin, length) <= scaling.paid_volume(thick, length)
 }

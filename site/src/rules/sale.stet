@@ -89,7 +89,6 @@ pub fn proposed(wood: Stem, terms: Buyer, step: CutStep) -> Trunk {
 
 // The grower's own cuts may lie between the steps, so they can beat the proposal. Then they stay.
 pub fn adopt(edit tree: Trunk, best: Trunk, terms: Buyer) {
-  claim tally(tree, terms).worth >= tally(old tree, terms).worth
   claim if tree.wood == best.wood { tally(tree, terms).worth >= tally(best, terms).worth }
   claim tree.wood == old tree.wood and tree.name == old tree.name
   claim tree == old tree or tally(tree, terms).worth > tally(old tree, terms).worth
