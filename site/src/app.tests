@@ -1,11 +1,38 @@
 import test_tabs { css, open_tab }
-import ./helpers { cut_marks, enter, open_desktop, open_sale, plain_sale, worth }
+import ./helpers {
+  cut_marks, enter, fill_in_new_trunk, open_desktop, open_sale, plain_sale, said_on_screen, stroke,
+  worth,
+}
 
 test "the example's first trunk is drawn with its logs and its waste" with test_tabs {
   tab = open_tab("/")
   expect tab.count(css(".cutter .piece")) == 5
   expect tab.texts(css(".length-sum"))
     == ["7.86 m of logs + 0.04 m of saw cuts + 2.10 m of waste = 10.00 m"]
+}
+
+test "the steps in README.md give the figures that it shows" with test_tabs {
+  tab = open_desktop()
+  tab.click("Start my own sale")
+  tab.click("With a blank price table")
+  tab.click("Buyer's table")
+  enter(tab, "A3, 2.00–2.90 m", "6,000,000")
+  tab.click("Trunks")
+  fill_in_new_trunk(tab, "5", "120", "100")
+  tab.click("Add")
+  stroke(tab, :mouse, 200)
+  enter(tab, "The offer", "2,000,000")
+
+  // That's 2.00 m at 35 cm and 2.90 m at 31 cm, or 0.192 m³ and 0.218 m³.
+  expect worth(tab) == "Rp 2,460,000"
+  expect said_on_screen(tab).starts_with("The offer is Rp 460,000 short.")
+
+  // And this is 2.50 m at 35 cm and 2.40 m at 31 cm, or 0.240 m³ and 0.181 m³.
+  tab.click("Use these cuts")
+  expect cut_marks(tab) == ["2.50"] and worth(tab) == "Rp 2,526,000"
+  tab.click("Log list")
+  expect tab.texts(css(".totals dt"))[0] == "2 logs, 0.421 m³"
+  expect tab.has_text(css(".totals p"), "It pays 79% of what these logs are worth.")
 }
 
 test "no screen is wider than a phone or a tablet" with test_tabs {
