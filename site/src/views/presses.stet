@@ -36,10 +36,9 @@ pub fn begin(press: PointerEvent, spot: Spot, tool: Aim) {
   // way round. The same pointer starts afresh, since then its release was never heard.
   if store.gesture is some(held) and held.pointer != press.id { return store.drop_gesture() }
 
-  (aim, pointer) = (aim_of(press, tool), press.id)
   store.preview_gesture(Gesture {
-    aim,
-    pointer,
+    aim: aim_of(press, tool),
+    pointer: press.id,
     is_finger: is_finger(press),
     start: spot,
     now: spot,
@@ -76,7 +75,7 @@ pub fn watch_for_first_half(release: PointerEvent) {
 }
 
 // A cut's cross begins no gesture. It keeps its press from the drawing, which would capture the
-// pointer, so that the release was no longer a button's. Only a pinch goes on to `begin`.
+// pointer and hide from `watch_for_first_half` that it was on a button. A pinch goes on to `begin`.
 pub fn press_cross(press: PointerEvent) {
   if is_extra_finger(press) { return }
   press.stop_propagation()
